@@ -1,0 +1,16 @@
+# Notes
+
+## Open questions about the spec
+- How full is "reasonably full"? We take 90% of the home slots, and a caller may choose from 50%
+  to 100%. Keys in the overflow list count too, so memory follows the number of keys alone.
+- How many are "the next few slots"? We take 31, counting the home slot, so that the bitmap and the
+  overflow flag share 32 bits.
+
+## Rules that must always hold
+1. A key gives back the value that I last stored for it, until I remove it. No other key is found.
+2. Every key is stored once: in its home's neighborhood and marked in that home's bitmap, or else
+   in the overflow list with its home flagged. So a lookup never searches the table.
+3. A shuffle loses nothing, whether or not it frees a slot.
+4. The table grows only when it's reasonably full, however my keys collide.
+5. If I remove entries as I iterate, I still see every other entry exactly once.
+6. The figures that the map reports are true of it.
