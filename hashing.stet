@@ -1,0 +1,29 @@
+// Decides where a key belongs in a table.
+
+const golden_ratio: u64 = 0x9e37_79b9_7f4a_7c15
+
+// Never 0, which marks a free slot.
+pub type Tag = u8 where it != 0
+
+// A key's home slot, and a few more bits of its hash that tell it from most of its neighbors.
+pub data Address { home: Int, tag: Tag }
+
+pub type Hasher { salt: u64, home_count: u64 }
+
+// Each size of table hashes differently. So keys that collided are scattered when a table grows,
+// and keys that are copied in one table's order don't pile up at the front of a smaller one.
+pub fn Hasher.new(home_count: Size, seed: u64) -> Hasher {
+  Hasher { salt: mix(mix(seed) +% u64(home_count)), home_count: u64(home_count) }
+}
+
+// The home is the hash scaled to the table, so a table's size needn't be a power of two.
+pub inline fn Hasher.address(self, key: Int) -> Address {
+  hash = mix(u64.wrap(key) ^ @salt)
+  Address { home: Int(hash.mul_high(@home_count)), tag: u8.wrap(hash >> 24) | 1 }
+}
+
+// Less than this isn't enough. With one multiplication, or without the high half of the first
+// product, keys at some regular strides bunch together.
+inline fn mix(bits: u64) -> u64 {
+  ((bits *% golden_ratio) ^ bits.mul_high(golden_ratio)) *% 0xd6e8_feb8_6659_fd93
+}
