@@ -1,0 +1,79 @@
+// A hopscotch table that never changes size. It takes any number of keys, since those that don't
+// fit near their homes go in the overflow list.
+
+import masks
+import sorted { SortedMap }
+import ./bitmap { Bitmap, neighborhood_size }
+import ./hashing { Address, Hasher }
+
+// A lookup compares this many tags at once, which covers a neighborhood.
+const window_size = 32
+
+const free_tag: u8 = 0
+
+pub data Entry<V: Plain> { key: Int, value: V }
+
+// A slot is one index of `bitmaps`, `tags` and `entries`. They're separate lists so that a lookup
+// for a missing key seldom reads more than the two small ones.
+//
+// Neighborhoods don't wrap around. Instead the last home is followed by slots that are nobody's.
+pub type FixedTable<V: Plain> {
+  pub readonly home_count: Size,
+  hasher: Hasher,
+  bitmaps: List<Bitmap>,
+  tags: List<u8>,
+  // A free slot's entry means nothing. There's no V to fill this list with until the first
+  // insertion, so it's empty until then.
+  entries: List<Entry<V>> = [],
+  // The overflow list is sorted by home and then key, so it's quick to search however long it gets.
+  overflow: SortedMap<(Int, Int), V> = SortedMap.new(),
+}
+
+pub fn FixedTable.new(home_count: Size, seed: u64) -> FixedTable<V> {
+  require home_count > 0
+
+  slot_count = home_count + window_size - 1
+  FixedTable {
+    home_count,
+    hasher: Hasher(home_count, seed),
+    bitmaps: List.filled(slot_count, Bitmap.empty()),
+    tags: List.filled(slot_count, free_tag),
+  }
+}
+
+pub inline fn FixedTable.get(self, key: Int) -> edit V? {
+  address = @hasher.address(key)
+  if @find_slot(address, key) is some(slot) { return @entries[slot].value }
+  if @bitmaps[address.home].has_overflow() { @overflow.get((address.home, key)) } else { none }
+}
+
+// The bitmap says which neighbors to examine, and the tags rule out nearly all of those that hold
+// another key. So the first slot that's read is almost always the right one.
+inline fn FixedTable.find_slot(self, address: Address, key: Int) -> Int? {
+  window = @tags[address.home..address.home + window_size]
+  var candidates = @bitmaps[address.home].neighbors()
+    & masks.bitmask_x32(distance => window[distance] == address.tag)
+
+  while candidates != 0 {
+    slot = address.home + candidates.trailing_zeros()
+    if @entries[slot].key == key { return slot }
+    candidates &= candidates - 1
+  }
+
+  none
+}
+
+// Stores an entry whose key isn't in the table.
+pub fn FixedTable.insert(edit self, entry: Entry<V>) {
+  if @entries.is_empty() { @entries = List.filled(@tags.size, entry) }
+
+  Address { home, tag } = @hasher.address(entry.key)
+  if @tags[home..home + neighborhood_size].find(free_tag) is some(distance) {
+    @entries[home + distance] = entry
+    @tags[home + distance] = tag
+    @bitmaps[home].mark(distance)
+  } else {
+    _ = @overflow.put((home, entry.key), entry.value)
+    @bitmaps[home].set_overflow(true)
+  }
+}
