@@ -29,6 +29,13 @@ pub fn Bitmap.mark(edit self, distance: Distance) {
   @bits |= u32(1) << distance
 }
 
+pub fn Bitmap.unmark(edit self, distance: Distance) {
+  claim every other: Distance { @has(other) == (other != distance and (old self).has(other)) }
+  claim @has_overflow() == (old self).has_overflow()
+
+  @bits &= ~(u32(1) << distance)
+}
+
 pub fn Bitmap.set_overflow(edit self, has_overflow: Bool) {
   claim @has_overflow() == has_overflow and @neighbors() == (old self).neighbors()
 

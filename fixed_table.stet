@@ -9,9 +9,16 @@ import ./hashing { Address, Hasher }
 // A lookup compares this many tags at once, which covers a neighborhood.
 const window_size = 32
 
+// How many slots an insertion searches for a free one. This bounds its work in a packed table,
+// where a slot that's farther away could seldom be brought all the way home.
+const search_limit = 2048
+
 const free_tag: u8 = 0
 
 pub data Entry<V: Plain> { key: Int, value: V }
+
+// How an insertion went: how many other entries it moved, and whether it used the overflow list.
+pub data Placement { moves: Int, overflowed: Bool }
 
 // A slot is one index of `bitmaps`, `tags` and `entries`. They're separate lists so that a lookup
 // for a missing key seldom reads more than the two small ones.
@@ -64,16 +71,50 @@ inline fn FixedTable.find_slot(self, address: Address, key: Int) -> Int? {
 }
 
 // Stores an entry whose key isn't in the table.
-pub fn FixedTable.insert(edit self, entry: Entry<V>) {
+pub fn FixedTable.insert(edit self, entry: Entry<V>) -> Placement {
   if @entries.is_empty() { @entries = List.filled(@tags.size, entry) }
 
   Address { home, tag } = @hasher.address(entry.key)
-  if @tags[home..home + neighborhood_size].find(free_tag) is some(distance) {
-    @entries[home + distance] = entry
-    @tags[home + distance] = tag
-    @bitmaps[home].mark(distance)
+  (free_slot, moves) = @make_room(home)
+  if free_slot is some(slot) {
+    @entries[slot] = entry
+    @tags[slot] = tag
+    @bitmaps[home].mark(slot - home)
   } else {
     _ = @overflow.put((home, entry.key), entry.value)
     @bitmaps[home].set_overflow(true)
   }
+
+  Placement { moves, overflowed: free_slot is none }
+}
+
+// Shuffles entries along to free a slot in a home's neighborhood. Returns that slot, or none if the
+// shuffle failed, and the number of moves. Each move leaves a sound table, so there's nothing to
+// undo after a failure.
+fn FixedTable.make_room(edit self, home: Int) -> (Int?, Int) {
+  distance = @tags[home..].first_items(search_limit).find(free_tag) else return (none, 0)
+  var free_slot = home + distance, moves = 0
+  while free_slot - home >= neighborhood_size {
+    free_slot = @hop_into(free_slot) else return (none, moves)
+    moves += 1
+  }
+
+  (free_slot, moves)
+}
+
+// Fills a free slot with an earlier entry whose neighborhood reaches it, and returns the slot that
+// this frees. The farthest home is tried first, for the longest hop.
+fn FixedTable.hop_into(edit self, free_slot: Int) -> Int? {
+  for home in free_slot - (neighborhood_size - 1)..free_slot {
+    slot = home + @bitmaps[home].neighbors().trailing_zeros()  // Past free_slot, if it has no keys.
+    if slot < free_slot {
+      @entries[free_slot] = @entries[slot]
+      @tags[free_slot] = replace(edit @tags[slot], free_tag)
+      @bitmaps[home].unmark(slot - home)
+      @bitmaps[home].mark(free_slot - home)
+      return slot
+    }
+  }
+
+  none
 }

@@ -36,7 +36,7 @@ pub fn audit<V: Plain>(fixed: FixedTable<V>) -> Map<Int, V> {
 
 // In these tests a key's value is its complement.
 fn insert_all(edit fixed: FixedTable<Int>, keys: [Int]) {
-  for key in keys { fixed.insert(Entry { key, value: ~key }) }
+  for key in keys { _ = fixed.insert(Entry { key, value: ~key }) }
 }
 
 fn holds_exactly(fixed: FixedTable<Int>, keys: [Int]) -> Bool {
@@ -75,4 +75,50 @@ test "a table holds any number of keys" (homes: u8, count: u8, seed: u64) {
   keys = List.filled_by(count, key => key)
   insert_all(edit fixed, keys)
   expect holds_exactly(fixed, keys) and fixed.get(count) is none
+}
+
+// Returns one key for each home in a range. In an empty table they fill exactly those slots.
+fn one_key_each(fixed: FixedTable<Int>, first_home: Int, end: Int) -> List<Int> {
+  List.filled_by(end - first_home, n => keys_for(fixed, first_home + n, 1)[0])
+}
+
+test "a shuffle brings a free slot home, 30 slots at a time" {
+  (run, moves) = each((30, 0), (31, 1), (60, 1), (61, 2), (100, 3))
+  var fixed = FixedTable<Int>.new(128, 0)
+  keys = one_key_each(fixed, 0, run)
+  insert_all(edit fixed, keys)
+
+  key = keys_for(fixed, 0, 2)[1]
+  expect fixed.insert(Entry { key, value: ~key }) == Placement { moves, overflowed: false }
+  expect holds_exactly(fixed, keys + [key])
+}
+
+test "a shuffle that fails partway loses nothing" {
+  var fixed = FixedTable<Int>.new(128, 0)
+  colliding = keys_for(fixed, 5, 32)
+  keys = colliding[..31] + one_key_each(fixed, 36, 81)
+  insert_all(edit fixed, keys)
+
+  // The free slot hops from 81 to 51 to 36, and none of home 5's keys may move there.
+  key = colliding[31]
+  expect fixed.insert(Entry { key, value: ~key }) == Placement { moves: 2, overflowed: true }
+  expect holds_exactly(fixed, keys + [key])
+}
+
+test "a key overflows if the nearest free slot is beyond the search" {
+  (run, overflowed) = each((2047, false), (2048, true))
+  var fixed = FixedTable<Int>.new(2100, 0)
+  keys = one_key_each(fixed, 0, run)
+  insert_all(edit fixed, keys)
+
+  key = keys_for(fixed, 0, 2)[1]
+  expect fixed.insert(Entry { key, value: ~key }).overflowed == overflowed
+  expect holds_exactly(fixed, keys + [key])
+}
+
+test "shuffles keep nearly every key out of the overflow list at 90% full" {
+  var fixed = FixedTable<Int>.new(10_000, each(u64(0), 1, 2))
+  keys = List.filled_by(9000, key => key)
+  insert_all(edit fixed, keys)
+  expect holds_exactly(fixed, keys) and fixed.overflow.size < 20
 }
