@@ -118,3 +118,18 @@ fn FixedTable.hop_into(edit self, free_slot: Int) -> Int? {
 
   none
 }
+
+// Returns a table of another size with the same entries.
+pub fn FixedTable.resized(self, home_count: Size, seed: u64) -> FixedTable<V> {
+  require home_count > 0
+  claim result.home_count == home_count
+
+  var resized = FixedTable<V>.new(home_count, seed)
+  for slot, tag in @tags {
+    if tag != free_tag { _ = resized.insert(@entries[slot]) }
+  }
+
+  for ((_, key), value) in @overflow.pairs() { _ = resized.insert(Entry { key, value }) }
+
+  resized
+}

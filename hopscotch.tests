@@ -1,0 +1,62 @@
+import ./fixed_table { audit, keys_for }
+
+test "a key gives back the value that was last stored" {
+  var map = HopscotchMap<Int>.new()
+  expect map.get(7) is none and not map.has(7)
+  expect map.put(7, 1) is none
+  expect map.put(7, 2) == 1
+  expect map.get(7) == 2 and map.has(7) and map.size == 1
+}
+
+data Point { x: F32, y: F32 }
+
+test "a value can be changed in place" {
+  var map = HopscotchMap<Point>.new()
+  map.get_or_insert(1, Point { x: 1.0, y: 2.0 }).x += 10.0
+  map.get_or_insert(1, Point { x: 0.0, y: 0.0 }).x += 10.0
+  if edit map.get(1) is some(point) { point.y = 5.0 }
+  expect map.get(1) == Point { x: 21.0, y: 5.0 } and map.size == 1
+}
+
+test "the table doubles for the first new key that finds it full enough" {
+  percent = each(50, 90, 100)
+  var map = HopscotchMap<Int>.new(Options { expected_size: percent, grow_at_percent: percent })
+  for key in 0..percent { map.put(key, key) }
+  map.put(0, 0)
+  expect map.capacity() == 100
+
+  map.put(percent, percent)
+  expect map.capacity() == 200
+  expect audit(map.slots) == Map.of_pairs(List.filled_by(percent + 1, key => (key, key)))
+}
+
+test "a map holds its expected size without growing" (count: u8, percent: GrowthPercent) {
+  var map = HopscotchMap<Int>.new(Options { expected_size: count, grow_at_percent: percent })
+  capacity = map.capacity()
+  for key in 0..count { map.put(key, key) }
+  expect map.capacity() == capacity
+}
+
+test "colliding keys don't make the table grow" {
+  var map = HopscotchMap<Int>.new(Options { expected_size: 180 })
+  keys = keys_for(map.slots, 9, 180)
+  for key in keys { map.put(key, key) }
+  expect map.capacity() == 200
+  expect audit(map.slots) == Map.of(keys, key => (key, key))
+}
+
+test "keys that are aimed at one home after every doubling get no more memory than others" {
+  var attacked = HopscotchMap<Int>.new(), ordinary = HopscotchMap<Int>.new()
+  var model = Map<Int, Int>()
+  while attacked.size < 300 {
+    for key in keys_for(attacked.slots, 0, attacked.capacity()) {
+      if model.has(key) { continue }
+      attacked.put(key, key)
+      model[key] = key
+      ordinary.put(model.size, 0)
+      expect attacked.capacity() == ordinary.capacity()
+    }
+
+    expect audit(attacked.slots) == model
+  }
+}
