@@ -119,6 +119,26 @@ fn FixedTable.hop_into(edit self, free_slot: Int) -> Int? {
   none
 }
 
+// Removes a key and returns its value. No other entry moves.
+pub fn FixedTable.remove(edit self, key: Int) -> V? {
+  address = @hasher.address(key)
+  home = address.home
+  if @find_slot(address, key) is some(slot) {
+    @tags[slot] = free_tag
+    @bitmaps[home].unmark(slot - home)
+    return @entries[slot].value
+  }
+
+  if not @bitmaps[home].has_overflow() { return none }
+  value = try @overflow.remove((home, key))
+  @bitmaps[home].set_overflow(@overflow_has_home(home))
+  value
+}
+
+fn FixedTable.overflow_has_home(self, home: Int) -> Bool {
+  @overflow.iter().at_least((home, Int.min_value())).first() is some(entry) and entry.key.0 == home
+}
+
 // Returns a table of another size with the same entries.
 pub fn FixedTable.resized(self, home_count: Size, seed: u64) -> FixedTable<V> {
   require home_count > 0

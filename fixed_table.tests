@@ -122,3 +122,23 @@ test "shuffles keep nearly every key out of the overflow list at 90% full" {
   insert_all(edit fixed, keys)
   expect holds_exactly(fixed, keys) and fixed.overflow.size < 20
 }
+
+test "a home stays flagged until its own last overflowing key is removed" {
+  var fixed = FixedTable<Int>.new(128, 0)
+  (low, high) = (keys_for(fixed, 5, 33), keys_for(fixed, 70, 32))
+  insert_all(edit fixed, low + high)
+
+  expect fixed.remove(low[31]) == ~low[31] and fixed.remove(low[31]) is none
+  expect fixed.bitmaps[5].has_overflow()
+  expect fixed.remove(low[32]) == ~low[32]
+  expect not fixed.bitmaps[5].has_overflow()
+  expect holds_exactly(fixed, low[..31] + high)
+}
+
+test "an overflowing key is still found once its neighborhood is empty" {
+  var fixed = FixedTable<Int>.new(64, 0)
+  keys = keys_for(fixed, 5, 32)
+  insert_all(edit fixed, keys)
+  for key in keys[..31] { expect fixed.remove(key) == ~key }
+  expect holds_exactly(fixed, keys[31..]) and fixed.get(keys[0]) is none
+}

@@ -62,6 +62,16 @@ pub fn HopscotchMap.get_or_insert(edit self, key: Int, value: V) -> edit V {
   @get(key) else panic("a key that was just stored is missing")
 }
 
+// Removes a key and returns its value, or returns none if it wasn't there. The table never shrinks.
+pub fn HopscotchMap.remove(edit self, key: Int) -> ignorable V? {
+  claim @size == old @size - if result is none { 0 } else { 1 }
+  claim @capacity() == (old self).capacity()
+
+  value = try @slots.remove(key)
+  @size -= 1
+  value
+}
+
 // Every new key comes through here, and this is the only place where the table grows.
 fn HopscotchMap.add(edit self, entry: Entry<V>) {
   claim @size == old @size + 1

@@ -1,3 +1,4 @@
+import random
 import ./fixed_table { audit, keys_for }
 
 test "a key gives back the value that was last stored" {
@@ -59,4 +60,47 @@ test "keys that are aimed at one home after every doubling get no more memory th
 
     expect audit(attacked.slots) == model
   }
+}
+
+test "a removed key is gone, and can be stored again" {
+  var map = HopscotchMap<Int>.new()
+  expect map.remove(7) is none
+  map.put(7, 1)
+  expect map.remove(7) == 1 and map.remove(7) is none
+  expect map.get(7) is none and map.size == 0
+  expect map.put(7, 2) is none and map.get(7) == 2
+}
+
+// Half of these keys share a few homes, so that most runs have shuffles that fail.
+fn crowded_keys(map: HopscotchMap<Int>) -> List<Int> {
+  [0, 20, 45, map.capacity() - 1].flat_map(home => keys_for(map.slots, home, 40))
+    + List.filled_by(160, n => n - 80)
+}
+
+// Generated lists of steps are too short to fill a neighborhood, so a seed chooses the steps.
+test "it behaves like a Map" (seed: u64, percent: GrowthPercent) {
+  var rng = random.new(seed), model = Map<Int, Int>()
+  var map = HopscotchMap<Int>.new(Options { expected_size: 150, grow_at_percent: percent, seed })
+  keys = crowded_keys(map)
+  for step in 0..800 {
+    key = keys[rng.below(keys.size)]
+    (size, capacity) = (map.size, map.capacity())
+    match rng.below(4) {
+      0 => expect map.remove(key) == model.swap_remove(key)
+      1 => {
+        map.get_or_insert(key, step) += 1
+        model.get_or_insert(key, step) += 1
+      }
+      else => {
+        expect map.put(key, step) == model.get(key)
+        model[key] = step
+      }
+    }
+
+    expect map.size == model.size and map.get(key) == model.get(key)
+    expect map.capacity() == capacity or size * 100 >= capacity * percent
+    if step % 20 == 0 { expect audit(map.slots) == model }
+  }
+
+  expect keys.all(key => map.get(key) == model.get(key))
 }
