@@ -9,8 +9,8 @@ import ./hashing { Address, Hasher }
 // A lookup compares this many tags at once, which covers a neighborhood.
 const window_size = 32
 
-// How many slots an insertion searches for a free one. This bounds its work in a packed table,
-// where a slot that's farther away could seldom be brought all the way home.
+// How many slots an insertion searches each way for a free one. This bounds its work in a packed
+// table, where a slot that's farther away could seldom be brought all the way home.
 const search_limit = 2048
 
 const free_tag: u8 = 0
@@ -19,6 +19,9 @@ pub data Entry<V: Plain> { key: Int, value: V }
 
 // How an insertion went: how many other entries it moved, and whether it used the overflow list.
 pub data Placement { moves: Int, overflowed: Bool }
+
+// Where an entry lies, and whose bitmap marks it.
+data Resident { home: Int, slot: Int }
 
 // A slot is one index of `bitmaps`, `tags` and `entries`. They're separate lists so that a lookup
 // for a missing key seldom reads more than the two small ones.
@@ -75,7 +78,8 @@ pub fn FixedTable.insert(edit self, entry: Entry<V>) -> Placement {
   if @entries.is_empty() { @entries = List.filled(@tags.size, entry) }
 
   Address { home, tag } = @hasher.address(entry.key)
-  (free_slot, moves) = @make_room(home)
+  var moves = 0
+  free_slot = @room_from_after(home, edit moves) else @room_from_before(home, edit moves)
   if free_slot is some(slot) {
     @entries[slot] = entry
     @tags[slot] = tag
@@ -88,35 +92,64 @@ pub fn FixedTable.insert(edit self, entry: Entry<V>) -> Placement {
   Placement { moves, overflowed: free_slot is none }
 }
 
-// Shuffles entries along to free a slot in a home's neighborhood. Returns that slot, or none if the
-// shuffle failed, and the number of moves. Each move leaves a sound table, so there's nothing to
-// undo after a failure.
-fn FixedTable.make_room(edit self, home: Int) -> (Int?, Int) {
-  distance = @tags[home..].first_items(search_limit).find(free_tag) else return (none, 0)
-  var free_slot = home + distance, moves = 0
+// Takes the first free slot at or after a home, and hops it back into the home's neighborhood.
+// Returns where it ends up, or none if the shuffle fails. Each move leaves a sound table, so
+// there's nothing to undo after a failure.
+fn FixedTable.room_from_after(edit self, home: Int, edit moves: Int) -> Int? {
+  var free_slot = home + try @tags[home..].first_items(search_limit).find(free_tag)
   while free_slot - home >= neighborhood_size {
-    free_slot = @hop_into(free_slot) else return (none, moves)
+    free_slot = @move_into(free_slot, try @earlier_entry_for(free_slot))
     moves += 1
   }
 
-  (free_slot, moves)
+  free_slot
 }
 
-// Fills a free slot with an earlier entry whose neighborhood reaches it, and returns the slot that
-// this frees. The farthest home is tried first, for the longest hop.
-fn FixedTable.hop_into(edit self, free_slot: Int) -> Int? {
-  for home in free_slot - (neighborhood_size - 1)..free_slot {
+// Does the same with the last free slot before the home. Removals leave such gaps behind, and
+// without this a steady turnover at 90% full sends over 1% of the keys to the overflow list.
+fn FixedTable.room_from_before(edit self, home: Int, edit moves: Int) -> Int? {
+  start = max(0, home - search_limit)
+  var free_slot = start + try @tags[start..home].find_last(free_tag)
+  while free_slot < home {
+    free_slot = @move_into(free_slot, try @later_entry_for(free_slot))
+    moves += 1
+  }
+
+  free_slot
+}
+
+// Finds an entry before a free slot that may move there. The farthest home is tried first, for a
+// long hop.
+fn FixedTable.earlier_entry_for(self, free_slot: Int) -> Resident? {
+  for home in first_home_reaching(free_slot)..free_slot {
     slot = home + @bitmaps[home].neighbors().trailing_zeros()  // Past free_slot, if it has no keys.
-    if slot < free_slot {
-      @entries[free_slot] = @entries[slot]
-      @tags[free_slot] = replace(edit @tags[slot], free_tag)
-      @bitmaps[home].unmark(slot - home)
-      @bitmaps[home].mark(free_slot - home)
-      return slot
-    }
+    if slot < free_slot { return Resident { home, slot } }
   }
 
   none
+}
+
+// Finds an entry after a free slot that may move there. The nearest home is tried first, since its
+// keys can lie the farthest ahead.
+fn FixedTable.later_entry_for(self, free_slot: Int) -> Resident? {
+  for home in reverse first_home_reaching(free_slot)..free_slot + 1 {
+    slot = home + @bitmaps[home].neighbors().bit_width() - 1  // Before home, if it has no keys.
+    if slot > free_slot { return Resident { home, slot } }
+  }
+
+  none
+}
+
+fn first_home_reaching(slot: Int) -> Int { max(0, slot - (neighborhood_size - 1)) }
+
+// Moves an entry to a free slot in its own neighborhood, and returns the slot that it left.
+fn FixedTable.move_into(edit self, free_slot: Int, resident: Resident) -> Int {
+  Resident { home, slot } = resident
+  @entries[free_slot] = @entries[slot]
+  @tags[free_slot] = replace(edit @tags[slot], free_tag)
+  @bitmaps[home].unmark(slot - home)
+  @bitmaps[home].mark(free_slot - home)
+  slot
 }
 
 // Removes a key and returns its value. No other entry moves.

@@ -1,3 +1,5 @@
+import random
+
 // Returns the first few keys that a table sends to this home.
 pub fn keys_for<V: Plain>(fixed: FixedTable<V>, home: Int, count: Int) -> List<Int> {
   var keys = List<Int>(), key = 0
@@ -141,4 +143,51 @@ test "an overflowing key is still found once its neighborhood is empty" {
   insert_all(edit fixed, keys)
   for key in keys[..31] { expect fixed.remove(key) == ~key }
   expect holds_exactly(fixed, keys[31..]) and fixed.get(keys[0]) is none
+}
+
+test "a gap before the home is used when nothing can move forward" {
+  var fixed = FixedTable<Int>.new(128, 0)
+  (earlier, later) = (keys_for(fixed, 4, 2), keys_for(fixed, 5, 31))
+  insert_all(edit fixed, earlier + later[..30])
+  _ = fixed.remove(earlier[0])
+
+  key = later[30]
+  expect fixed.insert(Entry { key, value: ~key }) == Placement { moves: 1, overflowed: false }
+  expect holds_exactly(fixed, earlier[1..] + later)
+}
+
+// Whether keys with these homes can each have a slot of their own, at most 30 slots from home.
+fn can_all_fit(homes: [Int]) -> Bool {
+  var slot = -1
+  for home in homes.sorted() {
+    slot = max(slot + 1, home)
+    if slot - home > 30 { return false }
+  }
+
+  true
+}
+
+test "a key overflows only if no arrangement has room for it" (seed: u64) {
+  var rng = random.new(seed), fixed = FixedTable<Int>.new(150, seed)
+  var placed = List<Int>(), overflowing = List<Int>()
+  for key in 0..500 {
+    if placed.size > 165 { _ = fixed.remove(placed.swap_remove(rng.below(placed.size))) }
+    fits = can_all_fit((placed + [key]).map(each_key => fixed.hasher.address(each_key).home))
+    expect fixed.insert(Entry { key, value: ~key }).overflowed == not fits
+    if fits { placed.push(key) } else { overflowing.push(key) }
+  }
+
+  expect holds_exactly(fixed, placed + overflowing)
+}
+
+test "a steady turnover at 90% full keeps the overflow list short" {
+  var rng = random.new(1), fixed = FixedTable<Int>.new(10_000, 0)
+  var keys = List.filled_by(9000, key => key)
+  insert_all(edit fixed, keys)
+  for key in 9000..60_000 {
+    _ = fixed.remove(replace(edit keys[rng.below(9000)], key))
+    insert_all(edit fixed, [key])
+  }
+
+  expect holds_exactly(fixed, keys) and fixed.overflow.size < 30
 }
