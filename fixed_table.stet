@@ -20,6 +20,12 @@ pub data Entry<V: Plain> { key: Int, value: V }
 // How an insertion went: how many other entries it moved, and whether it used the overflow list.
 pub data Placement { moves: Int, overflowed: Bool }
 
+// How far a walk has got. It takes the slots in order, and then the overflow list. Its place there
+// is a key and not an index, so that removals don't shift it.
+pub type Position { next_slot: Size, last_overflow_key: (Int, Int) }
+
+pub fn Position.start() -> Position { Position { next_slot: 0, last_overflow_key: (-1, 0) } }
+
 // Where an entry lies, and whose bitmap marks it.
 data Resident { home: Int, slot: Int }
 
@@ -152,7 +158,7 @@ fn FixedTable.move_into(edit self, free_slot: Int, resident: Resident) -> Int {
   slot
 }
 
-// Removes a key and returns its value. No other entry moves.
+// Removes a key and returns its value. No other entry may move, or a walk could miss it.
 pub fn FixedTable.remove(edit self, key: Int) -> V? {
   address = @hasher.address(key)
   home = address.home
@@ -172,17 +178,30 @@ fn FixedTable.overflow_has_home(self, home: Int) -> Bool {
   @overflow.iter().at_least((home, Int.min_value())).first() is some(entry) and entry.key.0 == home
 }
 
+// Returns the entry at or after a position, and steps past it.
+pub inline fn FixedTable.next(self, edit position: Position) -> Entry<V>? {
+  while position.next_slot < @tags.size {
+    slot = position.next_slot
+    position.next_slot += 1
+    if @tags[slot] != free_tag { return @entries[slot] }
+  }
+
+  @next_in_overflow(edit position)
+}
+
+fn FixedTable.next_in_overflow(self, edit position: Position) -> Entry<V>? {
+  found = try @overflow.iter().greater_than(position.last_overflow_key).first()
+  position.last_overflow_key = found.key
+  Entry { key: found.key.1, value: found.value }
+}
+
 // Returns a table of another size with the same entries.
 pub fn FixedTable.resized(self, home_count: Size, seed: u64) -> FixedTable<V> {
   require home_count > 0
   claim result.home_count == home_count
 
-  var resized = FixedTable<V>.new(home_count, seed)
-  for slot, tag in @tags {
-    if tag != free_tag { _ = resized.insert(@entries[slot]) }
-  }
-
-  for ((_, key), value) in @overflow.pairs() { _ = resized.insert(Entry { key, value }) }
+  var resized = FixedTable<V>.new(home_count, seed), position = Position.start()
+  while @next(edit position) is some(entry) { _ = resized.insert(entry) }
 
   resized
 }

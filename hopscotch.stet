@@ -6,7 +6,7 @@
 
 pub module
 
-import ./fixed_table { FixedTable }
+import ./fixed_table { FixedTable, Position }
 
 const min_capacity = 32
 
@@ -29,6 +29,7 @@ pub data Options {
 pub type HopscotchMap<V: Plain> {
   options: Options,
   slots: FixedTable<V>,
+  insertions: Int = 0,
   pub readonly size: Size = 0,
 }
 
@@ -80,8 +81,48 @@ fn HopscotchMap.add(edit self, entry: Entry<V>) {
   if @is_full() { @slots = @slots.resized(@capacity() * 2, @options.seed) }
   _ = @slots.insert(entry)
   @size += 1
+  @insertions += 1
 }
 
 // This goes by the number of keys alone. If a failed shuffle counted too, a few keys that collide
 // could double the table again and again.
 fn HopscotchMap.is_full(self) -> Bool { @size * 100 >= @capacity() * @options.grow_at_percent }
+
+pub type Entries<V: Plain> { slots: read FixedTable<V>, position: Position }
+
+pub Entries<V> is Iterator {
+  fn next(edit self) -> Entry<V>? { @slots.next(edit @position) }
+}
+
+// Returns every entry, in no particular order, for a loop that doesn't change the map.
+pub fn HopscotchMap.entries(self) -> Entries<V> {
+  Entries { slots: @slots, position: Position.start() }
+}
+
+// Lets `keep` change each value, and removes the entries for which it returns false. It stops at
+// the first call that fails.
+pub fn HopscotchMap.retain<V: Plain, E>(edit self, keep: fn(Int, edit V) -> Bool fails E) fails E {
+  var position = Position.start()
+  while @slots.next(edit position) is some(entry) {
+    edit value = @get(entry.key) else panic("a stored key can't be found")
+    if not keep(entry.key, edit value) { @remove(entry.key) }
+  }
+}
+
+// A place in a walk over one map. It doesn't borrow the map, so between steps you may remove any
+// keys and change any values. The walk still meets each entry once, unless that's removed first.
+pub type Cursor { position: Position, insertions: Int }
+
+pub fn HopscotchMap.cursor(self) -> Cursor {
+  Cursor { position: Position.start(), insertions: @insertions }
+}
+
+// A new key ends every walk, since its shuffle may carry entries past a cursor in either direction.
+pub fn HopscotchMap.can_resume(self, cursor: Cursor) -> Bool { cursor.insertions == @insertions }
+
+// Returns the cursor's next entry, or none when the walk is over.
+pub fn HopscotchMap.next(self, edit cursor: Cursor) -> Entry<V>? {
+  require @can_resume(cursor)
+
+  @slots.next(edit cursor.position)
+}

@@ -1,4 +1,6 @@
 import random
+import sim
+import tasks
 import ./fixed_table { audit, keys_for }
 
 test "a key gives back the value that was last stored" {
@@ -103,4 +105,91 @@ test "it behaves like a Map" (seed: u64, percent: GrowthPercent) {
   }
 
   expect keys.all(key => map.get(key) == model.get(key))
+}
+
+// A map with keys both in its slots and in its overflow list, and a Map with the same entries.
+fn crowded_map(seed: u64) -> (HopscotchMap<Int>, Map<Int, Int>) {
+  var map = HopscotchMap<Int>.new(Options { expected_size: 330, seed })
+  model = Map.of(crowded_keys(map) + [Int.min_value(), Int.max_value()], key => (key, key / 3))
+  for key, value in model { map.put(key, value) }
+  (map, model)
+}
+
+test "an empty map has no entries" {
+  var map = HopscotchMap<Int>.new(), cursor = map.cursor()
+  map.retain((_, edit _) => false)
+  expect map.entries().count() == 0 and map.next(edit cursor) is none
+}
+
+test "entries lists each one once" (seed: u64) {
+  (map, model) = crowded_map(seed)
+  pairs = map.entries().map(entry => (entry.key, entry.value))
+  expect pairs.size == model.size and Map.of_pairs(pairs) == model
+}
+
+test "retain visits each entry once, and keeps its changes" (seed: u64, modulus: u8) {
+  var (map, model) = crowded_map(seed)
+  var visited = List<Int>()
+  map.retain((key, edit value) => {
+    visited.push(key)
+    value += 1
+    key % (Int(modulus) + 1) != 0
+  })
+
+  expect visited.sorted() == model.keys().sorted()
+  model.retain((key, _) => key % (Int(modulus) + 1) != 0)
+  expect audit(map.slots) == Map.of_pairs(model.map((key, value) => (key, value + 1)))
+  expect map.size == model.size
+}
+
+data Stop {}
+
+test "retain leaves a sound map if its closure fails" {
+  var (map, model) = crowded_map(0)
+  var calls = 0
+  expect map.retain((_, edit _) => {
+    calls += 1
+    if calls > 10 { fail Stop {} }
+    false
+  }) fails Stop {}
+
+  expect map.size == model.size - 10 and audit(map.slots).size == map.size
+}
+
+test "a cursor meets each entry once, whichever keys are removed on the way" (seed: u64) {
+  var (map, model) = crowded_map(seed)
+  var rng = random.new(seed), cursor = map.cursor(), unvisited = Set.of(model.keys())
+  keys = model.keys()
+  while map.next(edit cursor) is some(entry) {
+    expect unvisited.has(entry.key) and model.get(entry.key) == entry.value
+    _ = unvisited.swap_remove(entry.key)
+
+    key = if rng.chance(0.5) { entry.key } else { keys[rng.below(keys.size)] }
+    if rng.chance(0.7) {
+      expect map.remove(key) == model.swap_remove(key)
+      _ = unvisited.swap_remove(key)
+    } else if model.has(key) {
+      map.put(key, -1)
+      model[key] = -1
+    }
+  }
+
+  expect unvisited.is_empty() and map.next(edit cursor) is none
+  expect audit(map.slots) == model
+}
+
+test "a new key ends a walk, even if the size is what it was" {
+  var map = HopscotchMap<Int>.new()
+  map.put(1, 1)
+  cursor = map.cursor()
+  map.remove(1)
+  expect map.can_resume(cursor)
+
+  map.put(2, 2)
+  expect not map.can_resume(cursor)
+  sim.allow_panics(1)
+  expect tasks.isolated(() => {
+    var stale = copy cursor
+    map.next(edit stale)
+  }) fails tasks.StopReport { .. }
 }
