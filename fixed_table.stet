@@ -5,6 +5,7 @@ import masks
 import sorted { SortedMap }
 import ./bitmap { Bitmap, neighborhood_size }
 import ./hashing { Address, Hasher }
+import ./reports { Crowding }
 
 // A lookup compares this many tags at once, which covers a neighborhood.
 const window_size = 32
@@ -204,4 +205,27 @@ pub fn FixedTable.resized(self, home_count: Size, seed: u64) -> FixedTable<V> {
   while @next(edit position) is some(entry) { _ = resized.insert(entry) }
 
   resized
+}
+
+pub fn FixedTable.crowding(self) -> Crowding {
+  var crowding = Crowding { overflow_size: @overflow.size }
+  for home, bitmap in @bitmaps[..@home_count] {
+    var neighbors = bitmap.neighbors()
+    crowding.homes_by_key_count[neighbors.count_ones()] += 1
+    crowding.flagged_homes += Int(bitmap.has_overflow())
+    crowding.full_neighborhoods += Int(not @tags[home..home + neighborhood_size].has(free_tag))
+    while neighbors != 0 {
+      crowding.keys_by_distance[neighbors.trailing_zeros()] += 1
+      neighbors &= neighbors - 1
+    }
+  }
+
+  crowding
+}
+
+// The bytes in the slots, free or not, and in the overflow list's entries.
+pub fn FixedTable.memory_size(self, value_size: Size) -> Int {
+  entry_size = 8 + value_size.round_up(8)  // The key aligns an entry to 8 bytes.
+  overflow_entry_size = 8 + entry_size     // It also has the home.
+  @bitmaps.size * 4 + @tags.size + @entries.size * entry_size + @overflow.size * overflow_entry_size
 }

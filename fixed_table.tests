@@ -80,7 +80,7 @@ test "a table holds any number of keys" (homes: u8, count: u8, seed: u64) {
 }
 
 // Returns one key for each home in a range. In an empty table they fill exactly those slots.
-fn one_key_each(fixed: FixedTable<Int>, first_home: Int, end: Int) -> List<Int> {
+pub fn one_key_each(fixed: FixedTable<Int>, first_home: Int, end: Int) -> List<Int> {
   List.filled_by(end - first_home, n => keys_for(fixed, first_home + n, 1)[0])
 }
 
@@ -190,4 +190,26 @@ test "a steady turnover at 90% full keeps the overflow list short" {
   }
 
   expect holds_exactly(fixed, keys) and fixed.overflow.size < 30
+}
+
+test "crowding agrees with a count of the keys where they lie" (homes: u8, count: u8, seed: u64) {
+  var fixed = FixedTable<Int>.new(Int(homes) + 1, seed)
+  insert_all(edit fixed, List.filled_by(count, key => key))
+
+  var expected = Crowding {}, key_counts = List.filled(fixed.home_count, 0)
+  for slot, entry in fixed.entries {
+    if fixed.tags[slot] == free_tag { continue }
+    home = fixed.hasher.address(entry.key).home
+    key_counts[home] += 1
+    expected.keys_by_distance[slot - home] += 1
+  }
+
+  for home, key_count in key_counts {
+    expected.homes_by_key_count[key_count] += 1
+    if fixed.tags[home..][..31].all(tag => tag != free_tag) { expected.full_neighborhoods += 1 }
+  }
+
+  expected.overflow_size = count - key_counts.sum()
+  expected.flagged_homes = Set.of(fixed.overflow.keys().map(key => key.0)).size
+  expect fixed.crowding() == expected
 }

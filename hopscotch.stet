@@ -7,10 +7,13 @@
 pub module
 
 import ./fixed_table { FixedTable, Position }
+import ./reports
 
 const min_capacity = 32
 
 pub type Entry<V: Plain> = fixed_table.Entry<V>
+pub type Crowding = reports.Crowding
+pub type Insertions = reports.Insertions
 
 // A table that's less than half full is never worth doubling.
 pub type GrowthPercent = Int where 50 <= it <= 100
@@ -29,8 +32,8 @@ pub data Options {
 pub type HopscotchMap<V: Plain> {
   options: Options,
   slots: FixedTable<V>,
-  insertions: Int = 0,
   pub readonly size: Size = 0,
+  pub readonly insertions: Insertions = Insertions {},
 }
 
 pub fn HopscotchMap.new(options: Options = Options {}) -> HopscotchMap<V> {
@@ -79,9 +82,12 @@ fn HopscotchMap.add(edit self, entry: Entry<V>) {
   claim @capacity() == (old self).capacity() * if (old self).is_full() { 2 } else { 1 }
 
   if @is_full() { @slots = @slots.resized(@capacity() * 2, @options.seed) }
-  _ = @slots.insert(entry)
+  placement = @slots.insert(entry)
   @size += 1
-  @insertions += 1
+  @insertions.count += 1
+  @insertions.moves += placement.moves
+  @insertions.most_moves = max(@insertions.most_moves, placement.moves)
+  @insertions.failed_shuffles += Int(placement.overflowed)
 }
 
 // This goes by the number of keys alone. If a failed shuffle counted too, a few keys that collide
@@ -111,18 +117,31 @@ pub fn HopscotchMap.retain<V: Plain, E>(edit self, keep: fn(Int, edit V) -> Bool
 
 // A place in a walk over one map. It doesn't borrow the map, so between steps you may remove any
 // keys and change any values. The walk still meets each entry once, unless that's removed first.
-pub type Cursor { position: Position, insertions: Int }
+pub type Cursor { position: Position, insertion_count: Int }
 
 pub fn HopscotchMap.cursor(self) -> Cursor {
-  Cursor { position: Position.start(), insertions: @insertions }
+  Cursor { position: Position.start(), insertion_count: @insertions.count }
 }
 
 // A new key ends every walk, since its shuffle may carry entries past a cursor in either direction.
-pub fn HopscotchMap.can_resume(self, cursor: Cursor) -> Bool { cursor.insertions == @insertions }
+pub fn HopscotchMap.can_resume(self, cursor: Cursor) -> Bool {
+  cursor.insertion_count == @insertions.count
+}
 
 // Returns the cursor's next entry, or none when the walk is over.
 pub fn HopscotchMap.next(self, edit cursor: Cursor) -> Entry<V>? {
   require @can_resume(cursor)
 
   @slots.next(edit cursor.position)
+}
+
+// Says how crowded the neighborhoods are. It reads the whole table.
+pub fn HopscotchMap.crowding(self) -> Crowding { @slots.crowding() }
+
+// The memory of all the slots and the overflow list, divided by the number of entries, or none if
+// there are none. It leaves out a few KB of fixed costs, and the overflow list's spare room.
+//
+// A package can't ask for the size of a type, so pass the bytes that one V takes, as 8 for an Int.
+pub fn HopscotchMap.bytes_per_entry(self, value_size: Size) -> F64? {
+  if @size == 0 { none } else { F64(@slots.memory_size(value_size)) / F64(@size) }
 }

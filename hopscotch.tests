@@ -1,7 +1,8 @@
+import bytes
 import random
 import sim
 import tasks
-import ./fixed_table { audit, keys_for }
+import ./fixed_table { audit, keys_for, one_key_each }
 
 test "a key gives back the value that was last stored" {
   var map = HopscotchMap<Int>.new()
@@ -192,4 +193,57 @@ test "a new key ends a walk, even if the size is what it was" {
     var stale = copy cursor
     map.next(edit stale)
   }) fails tasks.StopReport { .. }
+}
+
+test "an empty map has no averages to report" {
+  map = HopscotchMap<Int>.new()
+  expect map.insertions.moves_per_insertion() is none and map.bytes_per_entry(8) is none
+  expect map.crowding().homes_by_key_count[0] == map.capacity()
+}
+
+test "moves are counted for new keys, even when a shuffle fails" {
+  var map = HopscotchMap<Int>.new(Options { expected_size: 180 })
+  colliding = keys_for(map.slots, 5, 32)
+  for key in colliding[..31] + one_key_each(map.slots, 36, 81) { map.put(key, 0) }
+  map.put(colliding[0], 1)
+  expect map.insertions == Insertions { count: 76 }
+
+  map.put(colliding[31], 0)                  // This fails after two moves, and leaves slot 36 free.
+  map.put(keys_for(map.slots, 40, 2)[1], 0)  // This takes one move.
+  expect map.insertions == Insertions { count: 78, moves: 3, most_moves: 2, failed_shuffles: 1 }
+  expect map.insertions.moves_per_insertion() == 3.0 / 78.0
+}
+
+test "crowding shows keys that share a home" {
+  var map = HopscotchMap<Int>.new(Options { expected_size: 90 })
+  for key in keys_for(map.slots, 5, 40) { map.put(key, 0) }
+
+  crowding = map.crowding()
+  expect crowding.homes_by_key_count[0] == 99 and crowding.homes_by_key_count[31] == 1
+  expect crowding.keys_by_distance == [1; 31] and crowding.full_neighborhoods == 1
+  expect crowding.flagged_homes == 1 and crowding.overflow_size == 9
+}
+
+test "bytes per entry counts free slots and the overflow list" {
+  var map = HopscotchMap<Int>.new(Options { expected_size: 90 })
+  for key in keys_for(map.slots, 5, 40) { map.put(key, 0) }
+  expect map.bytes_per_entry(8) == (131.0 * 21.0 + 9.0 * 24.0) / 40.0
+}
+
+// The runtime's own measure also has the map's fixed fields, and rounds each of the three lists up
+// by as much as 4 KB. With this many entries, an error of one byte in a slot is far more than that.
+fn agrees_with_runtime<V: Plain>(value: V, value_size: Size) -> Bool {
+  var map = HopscotchMap<V>.new(Options { expected_size: 40_000 })
+  for key in 0..40_000 { map.put(key, value) }
+  measured = bytes.memory_size(map) else return false
+  per_entry = map.bytes_per_entry(value_size) else return false
+  0.0 <= F64(measured) - per_entry * 40_000.0 <= 3.0 * 4096.0 + 1024.0
+}
+
+test "bytes per entry agrees with the runtime, for values of several sizes" {
+  expect agrees_with_runtime(u8(1), 1)
+  expect agrees_with_runtime(1, 8)
+  expect agrees_with_runtime([u32(1); 3], 12)
+  expect agrees_with_runtime(i128(1), 16)
+  expect agrees_with_runtime([1; 8], 64)
 }
