@@ -5,6 +5,7 @@
 pub const neighborhood_size = 31
 
 const overflow_flag: u32 = 1 << neighborhood_size
+pub const whole_neighborhood: u32 = overflow_flag - 1
 
 // How far a slot is from the home of a neighborhood that it's in.
 pub type Distance = Int where 0 <= it < neighborhood_size
@@ -18,7 +19,7 @@ pub fn Bitmap.empty() -> Bitmap {
 }
 
 // Bit n is set if the slot at distance n holds one of this home's keys.
-pub fn Bitmap.neighbors(self) -> u32 { @bits & ~overflow_flag }
+pub fn Bitmap.neighbors(self) -> u32 { @bits & whole_neighborhood }
 
 pub fn Bitmap.has_overflow(self) -> Bool { @bits & overflow_flag != 0 }
 

@@ -3,7 +3,7 @@
 
 import masks
 import sorted { SortedMap }
-import ./bitmap { Bitmap, neighborhood_size }
+import ./bitmap { Bitmap, neighborhood_size, whole_neighborhood }
 import ./hashing { Address, Hasher }
 import ./reports { Crowding }
 
@@ -13,6 +13,9 @@ const window_size = 32
 // How many slots an insertion searches each way for a free one. This bounds its work in a packed
 // table, where a slot that's farther away could seldom be brought all the way home.
 const search_limit = 2048
+
+// How many slots ahead a resize looks, to have each key's new home in the cache when it gets there.
+const prefetch_distance = 16
 
 const free_tag: u8 = 0
 
@@ -67,12 +70,11 @@ pub inline fn FixedTable.get(self, key: Int) -> edit V? {
 // The bitmap says which neighbors to examine, and the tags rule out nearly all of those that hold
 // another key. So the first slot that's read is almost always the right one.
 inline fn FixedTable.find_slot(self, address: Address, key: Int) -> Int? {
-  window = @tags[address.home..address.home + window_size]
-  var candidates = @bitmaps[address.home].neighbors()
-    & masks.bitmask_x32(distance => window[distance] == address.tag)
-
+  home = address.home
+  @entries.prefetch(home)  // In a large table, a hit gains more from this than a miss loses.
+  var candidates = @bitmaps[home].neighbors() & @neighbors_tagged(home, address.tag)
   while candidates != 0 {
-    slot = address.home + candidates.trailing_zeros()
+    slot = home + candidates.trailing_zeros()
     if @entries[slot].key == key { return slot }
     candidates &= candidates - 1
   }
@@ -80,23 +82,41 @@ inline fn FixedTable.find_slot(self, address: Address, key: Int) -> Int? {
   none
 }
 
+// Returns a bitmap of the slots in a home's neighborhood that have this tag.
+inline fn FixedTable.neighbors_tagged(self, home: Int, tag: u8) -> u32 {
+  window = @tags[home..home + window_size]
+  masks.bitmask_x32(distance => window[distance] == tag) & whole_neighborhood
+}
+
 // Stores an entry whose key isn't in the table.
-pub fn FixedTable.insert(edit self, entry: Entry<V>) -> Placement {
+pub inline fn FixedTable.insert(edit self, entry: Entry<V>) -> Placement {
   if @entries.is_empty() { @entries = List.filled(@tags.size, entry) }
 
-  Address { home, tag } = @hasher.address(entry.key)
+  address = @hasher.address(entry.key)
+  free = @neighbors_tagged(address.home, free_tag)
+  if free == 0 { return @insert_by_shuffling(address, entry) }
+  @fill(address.home + free.trailing_zeros(), address, entry)
+  Placement { moves: 0, overflowed: false }
+}
+
+fn FixedTable.insert_by_shuffling(edit self, address: Address, entry: Entry<V>) -> Placement {
+  home = address.home
   var moves = 0
   free_slot = @room_from_after(home, edit moves) else @room_from_before(home, edit moves)
   if free_slot is some(slot) {
-    @entries[slot] = entry
-    @tags[slot] = tag
-    @bitmaps[home].mark(slot - home)
+    @fill(slot, address, entry)
   } else {
     _ = @overflow.put((home, entry.key), entry.value)
     @bitmaps[home].set_overflow(true)
   }
 
   Placement { moves, overflowed: free_slot is none }
+}
+
+inline fn FixedTable.fill(edit self, free_slot: Int, address: Address, entry: Entry<V>) {
+  @entries[free_slot] = entry
+  @tags[free_slot] = address.tag
+  @bitmaps[address.home].mark(free_slot - address.home)
 }
 
 // Takes the first free slot at or after a home, and hops it back into the home's neighborhood.
@@ -202,9 +222,22 @@ pub fn FixedTable.resized(self, home_count: Size, seed: u64) -> FixedTable<V> {
   claim result.home_count == home_count
 
   var resized = FixedTable<V>.new(home_count, seed), position = Position.start()
-  while @next(edit position) is some(entry) { _ = resized.insert(entry) }
+  while @next(edit position) is some(entry) {
+    if @entries.get(position.next_slot + prefetch_distance) is some(later) {
+      resized.prefetch(later.key)
+    }
+
+    _ = resized.insert(entry)
+  }
 
   resized
+}
+
+inline fn FixedTable.prefetch(self, key: Int) {
+  home = @hasher.address(key).home
+  @bitmaps.prefetch(home)
+  @tags.prefetch(home)
+  @entries.prefetch(home)
 }
 
 pub fn FixedTable.crowding(self) -> Crowding {
@@ -213,7 +246,7 @@ pub fn FixedTable.crowding(self) -> Crowding {
     var neighbors = bitmap.neighbors()
     crowding.homes_by_key_count[neighbors.count_ones()] += 1
     crowding.flagged_homes += Int(bitmap.has_overflow())
-    crowding.full_neighborhoods += Int(not @tags[home..home + neighborhood_size].has(free_tag))
+    crowding.full_neighborhoods += Int(@neighbors_tagged(home, free_tag) == 0)
     while neighbors != 0 {
       crowding.keys_by_distance[neighbors.trailing_zeros()] += 1
       neighbors &= neighbors - 1
