@@ -35,6 +35,13 @@ pub type HopscotchMap<V: Plain> {
   pub readonly size: Size = 0,
   pub readonly insertions: Insertions = Insertions {},
 }
+  claim every pub method except [get, get_or_insert] { grew_sparingly(old self, self) }
+
+// Whatever the keys are, one call doubles the table at most once, and only if it was half full.
+pub spec fn grew_sparingly<V: Plain>(before: HopscotchMap<V>, after: HopscotchMap<V>) -> Bool {
+  after.capacity() == before.capacity()
+    or (after.capacity() == 2 * before.capacity() and 2 * before.size >= before.capacity())
+}
 
 pub fn HopscotchMap.new(options: Options = Options {}) -> HopscotchMap<V> {
   claim result.size == 0
@@ -55,6 +62,9 @@ pub inline fn HopscotchMap.has(self, key: Int) -> Bool { @get(key) is not none }
 
 // Stores a value, and returns the one that it replaces, or none if the key is new.
 pub fn HopscotchMap.put(edit self, key: Int, value: V) -> ignorable V? {
+  claim @size == old @size + if result is none { 1 } else { 0 }
+  claim if result is not none { @capacity() == (old self).capacity() }
+
   if edit @get(key) is some(stored) { return replace(edit stored, value) }
   @add(Entry { key, value })
   none
@@ -79,7 +89,11 @@ pub fn HopscotchMap.remove(edit self, key: Int) -> ignorable V? {
 // Every new key comes through here, and this is the only place where the table grows.
 fn HopscotchMap.add(edit self, entry: Entry<V>) {
   claim @size == old @size + 1
-  claim @capacity() == (old self).capacity() * if (old self).is_full() { 2 } else { 1 }
+  claim if old @size * 100 >= (old self).capacity() * @options.grow_at_percent {
+    @capacity() == 2 * (old self).capacity()
+  } else {
+    @capacity() == (old self).capacity()
+  }
 
   if @is_full() { @slots = @slots.resized(@capacity() * 2, @options.seed) }
   placement = @slots.insert(entry)
