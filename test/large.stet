@@ -1,0 +1,87 @@
+// Runs large maps through the loads that hurt hash tables. Work that grew with the square of the
+// size would take hours here.
+import ../hashing { Hasher }
+import ../hopscotch { HopscotchMap, Options }
+
+const size = 2_000_000
+
+data Unmet { expectation: Text }
+
+fn check(holds: Bool, expectation: Str) {
+  if not holds { fail Unmet { expectation } }
+}
+
+fn filled(first_key: Int, count: Size, options: Options) -> HopscotchMap<Int> {
+  var map = HopscotchMap<Int>.new(options)
+  for key in first_key..first_key + count { map.put(key, ~key) }
+  map
+}
+
+fn holds_range(map: HopscotchMap<Int>, start: Int, end: Int) -> Bool {
+  for key in start..end {
+    if map.get(key) != ~key { return false }
+  }
+
+  map.size == end - start
+    and map.entries().count() == map.size
+    and not map.has(start - 1)
+    and not map.has(end)
+}
+
+fn turn_over(percent: hopscotch.GrowthPercent, most_overflow: Int) {
+  var map = filled(0, size, Options { expected_size: size, grow_at_percent: percent })
+  capacity = map.capacity()
+  for key in size..2 * size {
+    map.remove(key - size)
+    map.put(key, ~key)
+  }
+
+  check(holds_range(map, size, 2 * size), "a turnover keeps the newest keys")
+  check(map.capacity() == capacity, "a turnover doesn't grow the table")
+  check(map.crowding().overflow_size <= most_overflow, "few keys overflow in a turnover")
+}
+
+// A walk meets the keys in the order of their hashes.
+fn copy_in_walk_order() {
+  source = filled(0, size, Options {})
+  var copied = HopscotchMap<Int>.new()
+  for entry in source.entries() { copied.put(entry.key, entry.value) }
+  check(holds_range(copied, 0, size), "a copy has every key")
+  check(copied.insertions.failed_shuffles < size / 1000, "a copy's keys don't pile up")
+}
+
+// Here the two tables do share a hash, so the front of one is overfull until it grows.
+fn merge_equal_tables() {
+  options = Options { expected_size: size / 2 + size / 8 }
+  var merged = filled(0, size / 2, options)
+  for entry in filled(size / 2, size / 2, options).entries() { merged.put(entry.key, entry.value) }
+  check(holds_range(merged, 0, size), "a merge has every key")
+}
+
+// An attacker who knows the seed aims every key at a few homes.
+fn flood() {
+  var map = HopscotchMap<Int>.new(Options { expected_size: 200_000 })
+  capacity = map.capacity()
+  hasher = Hasher(capacity, 0)
+  var keys = List<Int>(), candidate = 0
+  while keys.size < 200_000 {
+    if hasher.address(candidate).home < 500 { keys.push(candidate) }
+    candidate += 1
+  }
+
+  for key in keys { map.put(key, ~key) }
+  check(map.capacity() == capacity, "a flood doesn't grow the table")
+  check(map.crowding().overflow_size == 200_000 - 530, "a flood fills just the slots in reach")
+  check(keys.all(key => map.get(key) == ~key), "a flood loses nothing")
+
+  map.retain((_, edit _) => false)
+  check(map.size == 0 and map.crowding().flagged_homes == 0, "a flood can be cleared away")
+}
+
+fn main() {
+  turn_over(90, size / 500)
+  turn_over(100, size / 25)
+  copy_in_walk_order()
+  merge_equal_tables()
+  flood()
+}
