@@ -63,7 +63,8 @@ pub inline fn HopscotchMap.has(self, key: Int) -> Bool { @get(key) is not none }
 // Stores a value, and returns the one that it replaces, or none if the key is new.
 pub fn HopscotchMap.put(edit self, key: Int, value: V) -> ignorable V? {
   claim @size == old @size + if result is none { 1 } else { 0 }
-  claim if result is not none { @capacity() == (old self).capacity() }
+  claim (@capacity() != (old self).capacity())
+    == (result is none and old @size * 100 >= (old self).capacity() * @options.grow_at_percent)
 
   if edit @get(key) is some(stored) { return replace(edit stored, value) }
   @add(Entry { key, value })
