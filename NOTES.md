@@ -14,3 +14,15 @@
 4. The table grows only when it's reasonably full, however my keys collide.
 5. If I remove entries as I iterate, I still see every other entry exactly once.
 6. The figures that the map reports are true of it.
+
+## Other rules that a user would notice
+- A table has at least 32 home slots, and 31 more slots after the last home.
+- An insertion looks for a free slot up to 2,048 slots each way. If there's none, the key overflows.
+- A removal moves nothing. So a key leaves the overflow list only when it's removed, or when the
+  table grows.
+- The order of entries depends only on the options and the calls that were made, so it's the same
+  on every run.
+- Moves are counted for new keys, including those of a shuffle that fails. Growth isn't counted.
+- `crowding()` leaves keys in the overflow list out of its keys per home and its distances.
+- An average of nothing is none: bytes per entry in an empty map, and moves before any insertion.
+- A cursor belongs to the map that made it. Nothing detects its use with another.

@@ -1,2 +1,90 @@
 # hopscotch
-A hopscotch hash map from integer keys to fixed-size values, as a Stet package.
+A hash map from `Int` keys to fixed-size values, for Stet programs that mostly read. Lookups stay
+short even when the table is nearly full.
+
+Each key lies within 30 slots of its home slot, and the home has a bitmap of the neighbors that
+hold its keys. An insertion shuffles other entries along to bring a free slot that close. If it
+can't, the key goes in a sorted overflow list and its home is flagged. Only the number of keys makes
+the table grow, so collisions never do.
+
+## Using it
+In your project, run `stet add PATH/TO/THIS/FOLDER local/hopscotch`. Then:
+
+```stet
+import local/hopscotch { HopscotchMap }
+
+fn main() {
+  var visits = HopscotchMap<Int>.new()
+  for page in [7, 42, 7, 1000, 7, 42] { visits.get_or_insert(page, 0) += 1 }
+  Console.print("page 7: {visits.get(7) else 0}")  // page 7: 3
+
+  visits.retain((_, edit count) => count > 1)
+  Console.print("{visits.size} pages were visited again")  // 2 pages were visited again
+}
+```
+
+A value can be of any `Plain` type, such as a number, or an array or a record of numbers.
+
+| Call | What it does |
+|-|-|
+| `new(options)` | Makes an empty map. The options may be left out. |
+| `get(key)`, `has(key)` | Looks a key up. You can change the value in place. |
+| `put(key, value)` | Stores a value, and returns the one that it replaces. |
+| `get_or_insert(key, value)` | Returns the key's value, storing `value` first if the key is new. |
+| `remove(key)` | Takes a value out and returns it. The table never shrinks. |
+| `entries()` | Gives each `key` and `value` to a `for` loop, in no particular order. |
+| `retain(keep)` | Removes the entries for which `keep` returns false. It may also edit them. |
+| `cursor()`, `next(edit cursor)` | Walks the entries while you remove any keys or change any values. |
+| `can_resume(cursor)` | Is false once a new key has been added. `next` would then panic. |
+| `size`, `capacity()` | The numbers of entries and of home slots. |
+| `crowding()` | Keys per home, distances from home, full neighborhoods and the overflow list's size. |
+| `insertions` | Totals of moves and failed shuffles, with `moves_per_insertion()`. |
+| `bytes_per_entry(value_size)` | Memory for each entry. Pass the bytes in one value, as 8 for an `Int`. |
+
+| Option | Default | What it sets |
+|-|-|-|
+| `expected_size` | 0 | How many entries fit before the table grows. |
+| `grow_at_percent` | 90 | How full the table gets before it doubles, from 50 to 100. |
+| `seed` | 0 | The hash function. Pass a random number if strangers pick the keys. |
+
+The hash isn't cryptographic. But keys that are made to collide cost only a binary search of the
+overflow list, and don't enlarge the table.
+
+demo/main.stet is a longer example, with a cursor and the reports. To try it:
+
+    stet build demo/main.stet -o tmp/demo && tmp/demo
+
+## Speed and memory
+These are nanoseconds for each call, with random keys and `Int` values in a table that's 90% full,
+on one core of a Xeon server. The standard `Map`'s times are in parentheses.
+
+| Keys | `get`, present | `get`, absent | `put`, with `expected_size` | `put`, growing | `remove` |
+|-:|-:|-:|-:|-:|-:|
+| 10,000 | 4.5 (5.1) | 3.4 (3.8) | 16 | 33 (55) | 8 (10) |
+| 1,000,000 | 13 (20) | 11 (16) | 25 | 60 (28) | 23 (34) |
+| 10,000,000 | 30 (46) | 19 (24) | 57 | 89 (46) | 38 (51) |
+
+Growing a large table is slow, so give `expected_size` if you know it. Such a table takes 23.4 bytes
+for each entry, and an insertion makes 0.08 moves. About 1 key in 8,000 overflows, or 1 in 700 after
+a long run of removals and insertions. To time your own machine:
+
+    stet build bench/main.stet -o tmp/bench && tmp/bench 10000 1000000 10000000
+
+## What's proved, and what's tested
+Proved, for maps of `Int` values and calls that return:
+- Whatever the keys are, no call grows a table that's less than half full, or more than doubles it.
+- `put` doubles the table exactly when it reports a new key and the table was at least
+  `grow_at_percent` full. Both rules go by `size`. That `size` is the number of keys is only tested.
+- Marking or unmarking a neighbor changes no other bit of a bitmap, and nor does setting its flag.
+
+Only tested:
+- The map gives the same answers as a plain `Map`, with keys that are chosen to collide.
+- Every key is stored once, in its marked neighborhood or the flagged overflow list.
+- A shuffle loses nothing, even if it fails partway. In small tables, it fails only when no
+  arrangement of the keys has room.
+- A walk meets each entry once, whichever keys are removed on the way.
+- The reports agree with direct counts, and with the runtime's measure of memory.
+- Two million keys survive turnover, copying and merging, and so do 200,000 that collide.
+
+Checked at run time: indexes and sums that the compiler can't prove safe, and that no key was added
+during a cursor's walk.
