@@ -1,6 +1,7 @@
 // A hopscotch table that never changes size. It takes any number of keys, since those that don't
 // fit near their homes go in the overflow list.
 
+import hint
 import masks
 import sorted { SortedMap }
 import ./bitmap { Bitmap, neighborhood_size, whole_neighborhood }
@@ -33,6 +34,9 @@ pub fn Position.start() -> Position { Position { next_slot: 0, last_overflow_key
 // Where an entry lies, and whose bitmap marks it.
 data Resident { home: Int, slot: Int }
 
+// Where a key was found. It may yet be missing from the overflow list.
+type Location = slot(Size) | overflow | nowhere
+
 // A slot is one index of `bitmaps`, `tags` and `entries`. They're separate lists so that a lookup
 // for a missing key seldom reads more than the two small ones.
 //
@@ -47,7 +51,7 @@ pub type FixedTable<V: Plain> {
   entries: List<Entry<V>> = [],
   // The overflow list is sorted by home and then key, so it's quick to search however long it gets.
   overflow: SortedMap<(Int, Int), V> = SortedMap.new(),
-}
+} where bitmaps.size == tags.size
 
 pub fn FixedTable.new(home_count: Size, seed: u64) -> FixedTable<V> {
   require home_count > 0
@@ -61,60 +65,99 @@ pub fn FixedTable.new(home_count: Size, seed: u64) -> FixedTable<V> {
   }
 }
 
-pub inline fn FixedTable.get(self, key: Int) -> edit V? {
-  address = @hasher.address(key)
-  if @find_slot(address, key) is some(slot) { return @entries[slot].value }
-  if @bitmaps[address.home].has_overflow() { @overflow.get((address.home, key)) } else { none }
+pub inline fn FixedTable.address(self, key: Int) -> Address { @hasher.address(key) }
+
+pub inline fn FixedTable.get(self, address: Address, key: Int) -> edit V? {
+  match @locate(address, key) {
+    :slot(slot) => @entries[slot].value
+    :overflow => @overflow.get((address.home, key))
+    :nowhere => none
+  }
 }
 
 // The bitmap says which neighbors to examine, and the tags rule out nearly all of those that hold
 // another key. So the first slot that's read is almost always the right one.
-inline fn FixedTable.find_slot(self, address: Address, key: Int) -> Int? {
+//
+// Only that case and a plain miss are inlined. The fewer instructions a lookup has, the more
+// lookups the processor can have waiting for memory at once.
+inline fn FixedTable.locate(self, address: Address, key: Int) -> Location {
   home = address.home
   @entries.prefetch(home)  // In a large table, a hit gains more from this than a miss loses.
-  var candidates = @bitmaps[home].neighbors() & @neighbors_tagged(home, address.tag)
-  while candidates != 0 {
+  candidates = @candidates(address)
+  if candidates != 0 {
     slot = home + candidates.trailing_zeros()
-    if @entries[slot].key == key { return slot }
+    if @entries[slot].key == key { return :slot(slot) }
+  } else if not @bitmaps[home].has_overflow() {
+    return :nowhere
+  }
+
+  hint.cold_path()
+  @search(key)
+}
+
+fn FixedTable.search(self, key: Int) -> Location {
+  hint.no_inline()
+  address = @address(key)
+  var candidates = @candidates(address)
+  while candidates != 0 {
+    slot = address.home + candidates.trailing_zeros()
+    if @entries[slot].key == key { return :slot(slot) }
     candidates &= candidates - 1
   }
 
-  none
+  if @bitmaps[address.home].has_overflow() { :overflow } else { :nowhere }
 }
 
-// Returns a bitmap of the slots in a home's neighborhood that have this tag.
-inline fn FixedTable.neighbors_tagged(self, home: Int, tag: u8) -> u32 {
-  window = @tags[home..home + window_size]
-  masks.bitmask_x32(distance => window[distance] == tag) & whole_neighborhood
+// Returns a bitmap of the neighbors that hold a key with this home and tag.
+inline fn FixedTable.candidates(self, address: Address) -> u32 {
+  @window_tagged(address.home, address.tag) & @bitmaps[address.home].neighbors()
 }
 
-// Stores an entry whose key isn't in the table.
-pub inline fn FixedTable.insert(edit self, entry: Entry<V>) -> Placement {
-  if @entries.is_empty() { @entries = List.filled(@tags.size, entry) }
+// Returns a bitmap of the free slots in a home's neighborhood.
+inline fn FixedTable.free_neighbors(self, home: Size) -> u32 {
+  @window_tagged(home, free_tag) & whole_neighborhood
+}
 
-  address = @hasher.address(entry.key)
-  free = @neighbors_tagged(address.home, free_tag)
-  if free == 0 { return @insert_by_shuffling(address, entry) }
-  @fill(address.home + free.trailing_zeros(), address, entry)
+// Bit n is set if slot `start + n` has this tag.
+inline fn FixedTable.window_tagged(self, start: Size, tag: u8) -> u32 {
+  window = @tags[start..start + window_size]
+  masks.bitmask_x32(distance => window[distance] == tag)
+}
+
+// Stores a key that isn't in the table. It takes no Entry, since one that's built on the stack and
+// then copied whole has to wait for every earlier store, and those are cache misses.
+pub inline fn FixedTable.insert(edit self, address: Address, key: Int, value: V) -> Placement {
+  free = @free_neighbors(address.home)
+  if free == 0 or @entries.is_empty() {
+    hint.cold_path()
+    return @insert_slowly(key, value)
+  }
+
+  @fill(address.home + free.trailing_zeros(), address, key, value)
   Placement { moves: 0, overflowed: false }
 }
 
-fn FixedTable.insert_by_shuffling(edit self, address: Address, entry: Entry<V>) -> Placement {
+fn FixedTable.insert_slowly(edit self, key: Int, value: V) -> Placement {
+  hint.no_inline()
+  if @entries.is_empty() { @entries = List.filled(@tags.size, Entry { key, value }) }
+
+  address = @address(key)
   home = address.home
   var moves = 0
   free_slot = @room_from_after(home, edit moves) else @room_from_before(home, edit moves)
   if free_slot is some(slot) {
-    @fill(slot, address, entry)
+    @fill(slot, address, key, value)
   } else {
-    _ = @overflow.put((home, entry.key), entry.value)
+    _ = @overflow.put((home, key), value)
     @bitmaps[home].set_overflow(true)
   }
 
   Placement { moves, overflowed: free_slot is none }
 }
 
-inline fn FixedTable.fill(edit self, free_slot: Int, address: Address, entry: Entry<V>) {
-  @entries[free_slot] = entry
+inline fn FixedTable.fill(edit self, free_slot: Int, address: Address, key: Int, value: V) {
+  @entries[free_slot].key = key
+  @entries[free_slot].value = value
   @tags[free_slot] = address.tag
   @bitmaps[address.home].mark(free_slot - address.home)
 }
@@ -180,16 +223,25 @@ fn FixedTable.move_into(edit self, free_slot: Int, resident: Resident) -> Int {
 }
 
 // Removes a key and returns its value. No other entry may move, or a walk could miss it.
-pub fn FixedTable.remove(edit self, key: Int) -> V? {
-  address = @hasher.address(key)
-  home = address.home
-  if @find_slot(address, key) is some(slot) {
-    @tags[slot] = free_tag
-    @bitmaps[home].unmark(slot - home)
-    return @entries[slot].value
+pub inline fn FixedTable.remove(edit self, key: Int) -> V? {
+  address = @address(key)
+  match @locate(address, key) {
+    :slot(slot) => {
+      @vacate(address.home, slot)
+      @entries[slot].value
+    }
+    :overflow => @remove_from_overflow(address.home, key)
+    :nowhere => none
   }
+}
 
-  if not @bitmaps[home].has_overflow() { return none }
+inline fn FixedTable.vacate(edit self, home: Size, slot: Size) {
+  @tags[slot] = free_tag
+  @bitmaps[home].unmark(slot - home)
+}
+
+fn FixedTable.remove_from_overflow(edit self, home: Size, key: Int) -> V? {
+  hint.no_inline()
   value = try @overflow.remove((home, key))
   @bitmaps[home].set_overflow(@overflow_has_home(home))
   value
@@ -219,7 +271,7 @@ fn FixedTable.next_in_overflow(self, edit position: Position) -> Entry<V>? {
 // Returns a table of another size with the same entries.
 pub fn FixedTable.resized(self, home_count: Size, seed: u64) -> FixedTable<V> {
   require home_count > 0
-  claim result.home_count == home_count
+  tested claim result.home_count == home_count
 
   var resized = FixedTable<V>.new(home_count, seed), position = Position.start()
   while @next(edit position) is some(entry) {
@@ -227,7 +279,7 @@ pub fn FixedTable.resized(self, home_count: Size, seed: u64) -> FixedTable<V> {
       resized.prefetch(later.key)
     }
 
-    _ = resized.insert(entry)
+    _ = resized.insert(resized.address(entry.key), entry.key, entry.value)
   }
 
   resized
@@ -246,7 +298,7 @@ pub fn FixedTable.crowding(self) -> Crowding {
     var neighbors = bitmap.neighbors()
     crowding.homes_by_key_count[neighbors.count_ones()] += 1
     crowding.flagged_homes += Int(bitmap.has_overflow())
-    crowding.full_neighborhoods += Int(@neighbors_tagged(home, free_tag) == 0)
+    crowding.full_neighborhoods += Int(@free_neighbors(home) == 0)
     while neighbors != 0 {
       crowding.keys_by_distance[neighbors.trailing_zeros()] += 1
       neighbors &= neighbors - 1

@@ -37,20 +37,26 @@ pub fn audit<V: Plain>(fixed: FixedTable<V>) -> Map<Int, V> {
 }
 
 // In these tests a key's value is its complement.
+fn insert(edit fixed: FixedTable<Int>, key: Int) -> Placement {
+  fixed.insert(fixed.address(key), key, ~key)
+}
+
+fn look_up(fixed: FixedTable<Int>, key: Int) -> Int? { fixed.get(fixed.address(key), key) }
+
 fn insert_all(edit fixed: FixedTable<Int>, keys: [Int]) {
-  for key in keys { _ = fixed.insert(Entry { key, value: ~key }) }
+  for key in keys { _ = insert(edit fixed, key) }
 }
 
 fn holds_exactly(fixed: FixedTable<Int>, keys: [Int]) -> Bool {
-  audit(fixed) == Map.of(keys, key => (key, ~key)) and keys.all(key => fixed.get(key) == ~key)
+  audit(fixed) == Map.of(keys, key => (key, ~key)) and keys.all(key => look_up(fixed, key) == ~key)
 }
 
 test "no key is special" {
   keys = [0, -1, 1, Int.min_value(), Int.max_value()]
   var fixed = FixedTable<Int>.new(8, 0)
-  expect keys.all(key => fixed.get(key) is none)
+  expect keys.all(key => look_up(fixed, key) is none)
   insert_all(edit fixed, keys)
-  expect holds_exactly(fixed, keys) and fixed.get(2) is none
+  expect holds_exactly(fixed, keys) and look_up(fixed, 2) is none
 }
 
 test "a home's 32nd key goes in the overflow list, at either end of the table" {
@@ -61,7 +67,7 @@ test "a home's 32nd key goes in the overflow list, at either end of the table" {
 
   insert_all(edit fixed, keys[31..32])
   expect fixed.overflow.size == 1
-  expect holds_exactly(fixed, keys[..32]) and fixed.get(keys[32]) is none
+  expect holds_exactly(fixed, keys[..32]) and look_up(fixed, keys[32]) is none
 }
 
 test "a key isn't mistaken for a neighbor with the same home and tag" {
@@ -69,14 +75,14 @@ test "a key isn't mistaken for a neighbor with the same home and tag" {
   tag = fixed.hasher.address(0).tag
   twins = keys_for(fixed, 0, 2000).filter(key => fixed.hasher.address(key).tag == tag)
   insert_all(edit fixed, twins[..3])
-  expect holds_exactly(fixed, twins[..3]) and fixed.get(twins[3]) is none
+  expect holds_exactly(fixed, twins[..3]) and look_up(fixed, twins[3]) is none
 }
 
 test "a table holds any number of keys" (homes: u8, count: u8, seed: u64) {
   var fixed = FixedTable<Int>.new(Int(homes) + 1, seed)
   keys = List.filled_by(count, key => key)
   insert_all(edit fixed, keys)
-  expect holds_exactly(fixed, keys) and fixed.get(count) is none
+  expect holds_exactly(fixed, keys) and look_up(fixed, count) is none
 }
 
 // Returns one key for each home in a range. In an empty table they fill exactly those slots.
@@ -91,7 +97,7 @@ test "a shuffle brings a free slot home, 30 slots at a time" {
   insert_all(edit fixed, keys)
 
   key = keys_for(fixed, 0, 2)[1]
-  expect fixed.insert(Entry { key, value: ~key }) == Placement { moves, overflowed: false }
+  expect insert(edit fixed, key) == Placement { moves, overflowed: false }
   expect holds_exactly(fixed, keys + [key])
 }
 
@@ -103,7 +109,7 @@ test "a shuffle that fails partway loses nothing" {
 
   // The free slot hops from 81 to 51 to 36, and none of home 5's keys may move there.
   key = colliding[31]
-  expect fixed.insert(Entry { key, value: ~key }) == Placement { moves: 2, overflowed: true }
+  expect insert(edit fixed, key) == Placement { moves: 2, overflowed: true }
   expect holds_exactly(fixed, keys + [key])
 }
 
@@ -114,7 +120,7 @@ test "a key overflows if the nearest free slot is beyond the search" {
   insert_all(edit fixed, keys)
 
   key = keys_for(fixed, 0, 2)[1]
-  expect fixed.insert(Entry { key, value: ~key }).overflowed == overflowed
+  expect insert(edit fixed, key).overflowed == overflowed
   expect holds_exactly(fixed, keys + [key])
 }
 
@@ -142,7 +148,7 @@ test "an overflowing key is still found once its neighborhood is empty" {
   keys = keys_for(fixed, 5, 32)
   insert_all(edit fixed, keys)
   for key in keys[..31] { expect fixed.remove(key) == ~key }
-  expect holds_exactly(fixed, keys[31..]) and fixed.get(keys[0]) is none
+  expect holds_exactly(fixed, keys[31..]) and look_up(fixed, keys[0]) is none
 }
 
 test "a gap before the home is used when nothing can move forward" {
@@ -152,7 +158,7 @@ test "a gap before the home is used when nothing can move forward" {
   _ = fixed.remove(earlier[0])
 
   key = later[30]
-  expect fixed.insert(Entry { key, value: ~key }) == Placement { moves: 1, overflowed: false }
+  expect insert(edit fixed, key) == Placement { moves: 1, overflowed: false }
   expect holds_exactly(fixed, earlier[1..] + later)
 }
 
@@ -173,7 +179,7 @@ test "a key overflows only if no arrangement has room for it" (seed: u64) {
   for key in 0..500 {
     if placed.size > 165 { _ = fixed.remove(placed.swap_remove(rng.below(placed.size))) }
     fits = can_all_fit((placed + [key]).map(each_key => fixed.hasher.address(each_key).home))
-    expect fixed.insert(Entry { key, value: ~key }).overflowed == not fits
+    expect insert(edit fixed, key).overflowed == not fits
     if fits { placed.push(key) } else { overflowing.push(key) }
   }
 

@@ -6,7 +6,7 @@ const golden_ratio: u64 = 0x9e37_79b9_7f4a_7c15
 pub type Tag = u8 where it != 0
 
 // A key's home slot, and a few more bits of its hash that tell it from most of its neighbors.
-pub data Address { home: Int, tag: Tag }
+pub data Address { home: Size, tag: Tag }
 
 pub type Hasher { salt: u64, home_count: u64 }
 
@@ -19,7 +19,7 @@ pub fn Hasher.new(home_count: Size, seed: u64) -> Hasher {
 // The home is the hash scaled to the table, so a table's size needn't be a power of two.
 pub inline fn Hasher.address(self, key: Int) -> Address {
   hash = mix(u64.wrap(key) ^ @salt)
-  Address { home: Int(hash.mul_high(@home_count)), tag: u8.wrap(hash >> 24) | 1 }
+  Address { home: Int(hash.mul_high(@home_count)), tag: u8.wrap(hash) | 1 }
 }
 
 // Less than this isn't enough. With one multiplication, or without the high half of the first

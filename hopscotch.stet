@@ -6,7 +6,9 @@
 
 pub module
 
-import ./fixed_table { FixedTable, Position }
+import hint
+import ./fixed_table { FixedTable, Placement, Position }
+import ./hashing { Address }
 import ./reports
 
 const min_capacity = 32
@@ -44,8 +46,8 @@ pub spec fn grew_sparingly<V: Plain>(before: HopscotchMap<V>, after: HopscotchMa
 }
 
 pub fn HopscotchMap.new(options: Options = Options {}) -> HopscotchMap<V> {
-  claim result.size == 0
-  claim result.capacity() * options.grow_at_percent >= options.expected_size * 100
+  tested claim result.size == 0
+  tested claim result.capacity() * options.grow_at_percent >= options.expected_size * 100
 
   capacity = max(min_capacity, (options.expected_size * 100).ceil_div(options.grow_at_percent))
   HopscotchMap { options, slots: FixedTable.new(capacity, options.seed) }
@@ -56,31 +58,32 @@ pub fn HopscotchMap.capacity(self) -> Size { @slots.home_count }
 
 // Returns the value itself and not a copy, so "if edit map.get(key) is some(value)" can change it
 // in place.
-pub inline fn HopscotchMap.get(self, key: Int) -> edit V? { @slots.get(key) }
+pub inline fn HopscotchMap.get(self, key: Int) -> edit V? { @slots.get(@slots.address(key), key) }
 
 pub inline fn HopscotchMap.has(self, key: Int) -> Bool { @get(key) is not none }
 
 // Stores a value, and returns the one that it replaces, or none if the key is new.
-pub fn HopscotchMap.put(edit self, key: Int, value: V) -> ignorable V? {
-  claim @size == old @size + if result is none { 1 } else { 0 }
-  claim (@capacity() != (old self).capacity())
+pub inline fn HopscotchMap.put(edit self, key: Int, value: V) -> ignorable V? {
+  tested claim @size == old @size + if result is none { 1 } else { 0 }
+  tested claim (@capacity() != (old self).capacity())
     == (result is none and old @size * 100 >= (old self).capacity() * @options.grow_at_percent)
 
-  if edit @get(key) is some(stored) { return replace(edit stored, value) }
-  @add(Entry { key, value })
+  address = @slots.address(key)
+  if edit @slots.get(address, key) is some(stored) { return replace(edit stored, value) }
+  @add(address, key, value)
   none
 }
 
 // Returns a key's value, to read or change in place. If the key is new, it's given `value` first.
 pub fn HopscotchMap.get_or_insert(edit self, key: Int, value: V) -> edit V {
-  if not @has(key) { @add(Entry { key, value }) }
+  if not @has(key) { @add(@slots.address(key), key, value) }
   @get(key) else panic("a key that was just stored is missing")
 }
 
 // Removes a key and returns its value, or returns none if it wasn't there. The table never shrinks.
-pub fn HopscotchMap.remove(edit self, key: Int) -> ignorable V? {
-  claim @size == old @size - if result is none { 0 } else { 1 }
-  claim @capacity() == (old self).capacity()
+pub inline fn HopscotchMap.remove(edit self, key: Int) -> ignorable V? {
+  tested claim @size == old @size - if result is none { 0 } else { 1 }
+  tested claim @capacity() == (old self).capacity()
 
   value = try @slots.remove(key)
   @size -= 1
@@ -88,21 +91,36 @@ pub fn HopscotchMap.remove(edit self, key: Int) -> ignorable V? {
 }
 
 // Every new key comes through here, and this is the only place where the table grows.
-fn HopscotchMap.add(edit self, entry: Entry<V>) {
-  claim @size == old @size + 1
-  claim if old @size * 100 >= (old self).capacity() * @options.grow_at_percent {
+inline fn HopscotchMap.add(edit self, address: Address, key: Int, value: V) {
+  tested claim @size == old @size + 1
+  tested claim if old @size * 100 >= (old self).capacity() * @options.grow_at_percent {
     @capacity() == 2 * (old self).capacity()
   } else {
     @capacity() == (old self).capacity()
   }
 
-  if @is_full() { @slots = @slots.resized(@capacity() * 2, @options.seed) }
-  placement = @slots.insert(entry)
+  placement = if @is_full() {
+    hint.cold_path()
+    @grow_and_insert(key, value)
+  } else {
+    @slots.insert(address, key, value)
+  }
+
   @size += 1
   @insertions.count += 1
-  @insertions.moves += placement.moves
-  @insertions.most_moves = max(@insertions.most_moves, placement.moves)
-  @insertions.failed_shuffles += Int(placement.overflowed)
+  if placement.moves != 0 or placement.overflowed {
+    @insertions.moves += placement.moves
+    @insertions.most_moves = max(@insertions.most_moves, placement.moves)
+    @insertions.failed_shuffles += Int(placement.overflowed)
+  }
+}
+
+fn HopscotchMap.grow_and_insert(edit self, key: Int, value: V) -> Placement {
+  tested claim @capacity() == 2 * (old self).capacity()
+
+  hint.no_inline()
+  @slots = @slots.resized(@capacity() * 2, @options.seed)
+  @slots.insert(@slots.address(key), key, value)
 }
 
 // This goes by the number of keys alone. If a failed shuffle counted too, a few keys that collide
