@@ -3,9 +3,9 @@
 
 import hint
 import masks
-import sorted { SortedMap }
 import ./bitmap { Bitmap, neighborhood_size, whole_neighborhood }
 import ./hashing { Address, Hasher }
+import ./overflow { Overflow, Rank, before_first }
 import ./reports { Crowding }
 
 // A lookup compares this many tags at once, which covers a neighborhood.
@@ -26,16 +26,15 @@ pub data Entry<V: Plain> { key: Int, value: V }
 pub data Placement { moves: Int, overflowed: Bool }
 
 // How far a walk has got. It takes the slots in order, and then the overflow list. Its place there
-// is a key and not an index, so that removals don't shift it.
-pub type Position { next_slot: Size, last_overflow_key: (Int, Int) }
+// is a rank and not an index, so that removals don't shift it.
+pub type Position { next_slot: Size, last_overflow: Rank }
 
-pub fn Position.start() -> Position { Position { next_slot: 0, last_overflow_key: (-1, 0) } }
+pub fn Position.start() -> Position { Position { next_slot: 0, last_overflow: before_first } }
 
 // Where an entry lies, and whose bitmap marks it.
 data Resident { home: Int, slot: Int }
 
-// Where a key was found. It may yet be missing from the overflow list.
-type Location = slot(Size) | overflow | nowhere
+type Location = slot(Size) | overflow(Int) | nowhere
 
 // A slot is one index of `bitmaps`, `tags` and `entries`. They're separate lists so that a lookup
 // for a missing key seldom reads more than the two small ones.
@@ -49,8 +48,7 @@ pub type FixedTable<V: Plain> {
   // A free slot's entry means nothing. There's no V to fill this list with until the first
   // insertion, so it's empty until then.
   entries: List<Entry<V>> = [],
-  // The overflow list is sorted by home and then key, so it's quick to search however long it gets.
-  overflow: SortedMap<(Int, Int), V> = SortedMap.new(),
+  overflow: Overflow<V> = Overflow.new(),
 } where bitmaps.size == tags.size
 
 pub fn FixedTable.new(home_count: Size, seed: u64) -> FixedTable<V> {
@@ -70,7 +68,7 @@ pub inline fn FixedTable.address(self, key: Int) -> Address { @hasher.address(ke
 pub inline fn FixedTable.get(self, address: Address, key: Int) -> edit V? {
   match @locate(address, key) {
     :slot(slot) => @entries[slot].value
-    :overflow => @overflow.get((address.home, key))
+    :overflow(index) => @overflow.value_at(index)
     :nowhere => none
   }
 }
@@ -105,7 +103,8 @@ fn FixedTable.search(self, key: Int) -> Location {
     candidates &= candidates - 1
   }
 
-  if @bitmaps[address.home].has_overflow() { :overflow } else { :nowhere }
+  if not @bitmaps[address.home].has_overflow() { return :nowhere }
+  if @overflow.find(key) is some(index) { :overflow(index) } else { :nowhere }
 }
 
 // Returns a bitmap of the neighbors that hold a key with this home and tag.
@@ -148,7 +147,7 @@ fn FixedTable.insert_slowly(edit self, key: Int, value: V) -> Placement {
   if free_slot is some(slot) {
     @fill(slot, address, key, value)
   } else {
-    _ = @overflow.put((home, key), value)
+    @overflow.add(home, key, value)
     @bitmaps[home].set_overflow(true)
   }
 
@@ -230,7 +229,7 @@ pub inline fn FixedTable.remove(edit self, key: Int) -> V? {
       @vacate(address.home, slot)
       @entries[slot].value
     }
-    :overflow => @remove_from_overflow(address.home, key)
+    :overflow(_) => @remove_from_overflow(address.home, key)
     :nowhere => none
   }
 }
@@ -242,13 +241,9 @@ inline fn FixedTable.vacate(edit self, home: Size, slot: Size) {
 
 fn FixedTable.remove_from_overflow(edit self, home: Size, key: Int) -> V? {
   hint.no_inline()
-  value = try @overflow.remove((home, key))
-  @bitmaps[home].set_overflow(@overflow_has_home(home))
+  value = try @overflow.remove(home, key)
+  @bitmaps[home].set_overflow(@overflow.has_home(home))
   value
-}
-
-fn FixedTable.overflow_has_home(self, home: Int) -> Bool {
-  @overflow.iter().at_least((home, Int.min_value())).first() is some(entry) and entry.key.0 == home
 }
 
 // Returns the entry at or after a position, and steps past it.
@@ -263,9 +258,9 @@ pub inline fn FixedTable.next(self, edit position: Position) -> Entry<V>? {
 }
 
 fn FixedTable.next_in_overflow(self, edit position: Position) -> Entry<V>? {
-  found = try @overflow.iter().greater_than(position.last_overflow_key).first()
-  position.last_overflow_key = found.key
-  Entry { key: found.key.1, value: found.value }
+  (rank, value) = try @overflow.after(position.last_overflow)
+  position.last_overflow = rank
+  Entry { key: rank.1, value }
 }
 
 // Returns a table of another size with the same entries.
@@ -293,7 +288,7 @@ inline fn FixedTable.prefetch(self, key: Int) {
 }
 
 pub fn FixedTable.crowding(self) -> Crowding {
-  var crowding = Crowding { overflow_size: @overflow.size }
+  var crowding = Crowding { overflow_size: @overflow.size() }
   for home, bitmap in @bitmaps[..@home_count] {
     var neighbors = bitmap.neighbors()
     crowding.homes_by_key_count[neighbors.count_ones()] += 1
@@ -311,6 +306,5 @@ pub fn FixedTable.crowding(self) -> Crowding {
 // The bytes in the slots, free or not, and in the overflow list's entries.
 pub fn FixedTable.memory_size(self, value_size: Size) -> Int {
   entry_size = 8 + value_size.round_up(8)  // The key aligns an entry to 8 bytes.
-  overflow_entry_size = 8 + entry_size     // It also has the home.
-  @bitmaps.size * 4 + @tags.size + @entries.size * entry_size + @overflow.size * overflow_entry_size
+  @bitmaps.size * 4 + @tags.size + @entries.size * entry_size + @overflow.memory_size(entry_size)
 }

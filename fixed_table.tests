@@ -1,4 +1,5 @@
 import random
+import ./overflow { listed }
 
 // Returns the first few keys that a table sends to this home.
 pub fn keys_for<V: Plain>(fixed: FixedTable<V>, home: Int, count: Int) -> List<Int> {
@@ -25,7 +26,7 @@ pub fn audit<V: Plain>(fixed: FixedTable<V>) -> Map<Int, V> {
     found[key] = value
   }
 
-  for ((home, key), value) in fixed.overflow.pairs() {
+  for ((home, key), value) in listed(fixed.overflow) {
     expect home == fixed.hasher.address(key).home and not found.has(key)
     flags[home] = true
     found[key] = value
@@ -63,10 +64,10 @@ test "a home's 32nd key goes in the overflow list, at either end of the table" {
   var fixed = FixedTable<Int>.new(64, 0)
   keys = keys_for(fixed, each(0, 63), 33)
   insert_all(edit fixed, keys[..31])
-  expect fixed.overflow.size == 0
+  expect fixed.overflow.size() == 0
 
   insert_all(edit fixed, keys[31..32])
-  expect fixed.overflow.size == 1
+  expect fixed.overflow.size() == 1
   expect holds_exactly(fixed, keys[..32]) and look_up(fixed, keys[32]) is none
 }
 
@@ -128,7 +129,7 @@ test "shuffles keep nearly every key out of the overflow list at 90% full" {
   var fixed = FixedTable<Int>.new(10_000, each(u64(0), 1, 2))
   keys = List.filled_by(9000, key => key)
   insert_all(edit fixed, keys)
-  expect holds_exactly(fixed, keys) and fixed.overflow.size < 20
+  expect holds_exactly(fixed, keys) and fixed.overflow.size() < 20
 }
 
 test "a home stays flagged until its own last overflowing key is removed" {
@@ -195,7 +196,7 @@ test "a steady turnover at 90% full keeps the overflow list short" {
     insert_all(edit fixed, [key])
   }
 
-  expect holds_exactly(fixed, keys) and fixed.overflow.size < 30
+  expect holds_exactly(fixed, keys) and fixed.overflow.size() < 30
 }
 
 test "crowding agrees with a count of the keys where they lie" (homes: u8, count: u8, seed: u64) {
@@ -216,6 +217,6 @@ test "crowding agrees with a count of the keys where they lie" (homes: u8, count
   }
 
   expected.overflow_size = count - key_counts.sum()
-  expected.flagged_homes = Set.of(fixed.overflow.keys().map(key => key.0)).size
+  expected.flagged_homes = Set.of(listed(fixed.overflow).map(((rank, _)) => rank.0)).size
   expect fixed.crowding() == expected
 }
