@@ -80,7 +80,11 @@ pub inline fn FixedTable.get(self, address: Address, key: Int) -> edit V? {
 // lookups the processor can have waiting for memory at once.
 inline fn FixedTable.locate(self, address: Address, key: Int) -> Location {
   home = address.home
-  @entries.prefetch(home)  // In a large table, a hit gains more from this than a miss loses.
+
+  // In a large table, a hit gains more from these than a miss loses. With 8-byte values they fetch
+  // two cache lines, and a third would cost about what it saves.
+  @entries.prefetch(home)
+  @entries.prefetch(home + 4)
   candidates = @candidates(address)
   if candidates != 0 {
     slot = home + candidates.trailing_zeros()
@@ -143,7 +147,7 @@ fn FixedTable.insert_slowly(edit self, key: Int, value: V) -> Placement {
   address = @address(key)
   home = address.home
   var moves = 0
-  free_slot = @room_from_after(home, edit moves) else @room_from_before(home, edit moves)
+  free_slot = @make_room(home, edit moves)
   if free_slot is some(slot) {
     @fill(slot, address, key, value)
   } else {
@@ -161,11 +165,38 @@ inline fn FixedTable.fill(edit self, free_slot: Int, address: Address, key: Int,
   @bitmaps[address.home].mark(free_slot - address.home)
 }
 
-// Takes the first free slot at or after a home, and hops it back into the home's neighborhood.
-// Returns where it ends up, or none if the shuffle fails. Each move leaves a sound table, so
-// there's nothing to undo after a failure.
-fn FixedTable.room_from_after(edit self, home: Int, edit moves: Int) -> Int? {
-  var free_slot = home + try @tags[home..].first_items(search_limit).find(free_tag)
+// Frees a slot in a home's neighborhood, or returns none if that can't be done. Each move leaves a
+// sound table, so there's nothing to undo after a failure.
+//
+// It starts from the side where a free slot has less far to come. Under turnover that takes a
+// quarter fewer moves than always starting forward, and it leaves keys nearer their homes.
+fn FixedTable.make_room(edit self, home: Size, edit moves: Int) -> Int? {
+  after = @free_after(home)
+  gap = if after is some(slot) { slot - home - (neighborhood_size - 1) } else { search_limit }
+  if gap <= 0 { return after }
+
+  if @free_before(home, gap) is some(before) {
+    @hop_forward(before, home, edit moves) else @hop_back(try after, home, edit moves)
+  } else {
+    if after is some(slot) and @hop_back(slot, home, edit moves) is some(room) { return room }
+    @hop_forward(try @free_before(home, search_limit), home, edit moves)
+  }
+}
+
+// Returns the first free slot at or after a home.
+inline fn FixedTable.free_after(self, home: Size) -> Int? {
+  home + try @tags[home..].first_items(search_limit).find(free_tag)
+}
+
+// Returns the last free slot before a home, if it's no farther than `reach`.
+inline fn FixedTable.free_before(self, home: Size, reach: Int) -> Int? {
+  start = max(0, home - reach)
+  start + try @tags[start..home].find_last(free_tag)
+}
+
+// Hops a free slot back into a home's neighborhood, and returns where it ends up.
+fn FixedTable.hop_back(edit self, from: Int, home: Size, edit moves: Int) -> Int? {
+  var free_slot = from
   while free_slot - home >= neighborhood_size {
     free_slot = @move_into(free_slot, try @earlier_entry_for(free_slot))
     moves += 1
@@ -174,11 +205,10 @@ fn FixedTable.room_from_after(edit self, home: Int, edit moves: Int) -> Int? {
   free_slot
 }
 
-// Does the same with the last free slot before the home. Removals leave such gaps behind, and
-// without this a steady turnover at 90% full sends over 1% of the keys to the overflow list.
-fn FixedTable.room_from_before(edit self, home: Int, edit moves: Int) -> Int? {
-  start = max(0, home - search_limit)
-  var free_slot = start + try @tags[start..home].find_last(free_tag)
+// Does the same with a free slot before the home. Removals leave such gaps behind, and without
+// this a steady turnover at 90% full sends over 1% of the keys to the overflow list.
+fn FixedTable.hop_forward(edit self, from: Int, home: Size, edit moves: Int) -> Int? {
+  var free_slot = from
   while free_slot < home {
     free_slot = @move_into(free_slot, try @later_entry_for(free_slot))
     moves += 1

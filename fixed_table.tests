@@ -163,6 +163,21 @@ test "a gap before the home is used when nothing can move forward" {
   expect holds_exactly(fixed, earlier[1..] + later)
 }
 
+test "a shuffle starts from the side where a free slot has less far to come" {
+  // The gap at slot 10 is 5 slots before home 15's neighborhood, which ends at slot 45.
+  (first_free, uses_gap) = each((49, false), (50, true))
+  var fixed = FixedTable<Int>.new(128, 0)
+  earlier = keys_for(fixed, 10, 6)
+  later = one_key_each(fixed, 16, first_free)
+  insert_all(edit fixed, earlier + later)
+  _ = fixed.remove(earlier[0])
+
+  key = keys_for(fixed, 15, 1)[0]
+  expect insert(edit fixed, key) == Placement { moves: 1, overflowed: false }
+  expect (fixed.tags[10] != free_tag) == uses_gap
+  expect holds_exactly(fixed, earlier[1..] + later + [key])
+}
+
 // Whether keys with these homes can each have a slot of their own, at most 30 slots from home.
 fn can_all_fit(homes: [Int]) -> Bool {
   var slot = -1
