@@ -1,6 +1,8 @@
 // A hopscotch table that never changes size. It takes any number of keys, since those that don't
 // fit near their homes go in the overflow list.
 
+part walking
+
 import hint
 import masks
 import ./bitmap { Bitmap, neighborhood_size, whole_neighborhood }
@@ -24,12 +26,6 @@ pub data Entry<V: Plain> { key: Int, value: V }
 
 // How an insertion went: how many other entries it moved, and whether it used the overflow list.
 pub data Placement { moves: Int, overflowed: Bool }
-
-// How far a walk has got. It takes the slots in order, and then the overflow list. Its place there
-// is a rank and not an index, so that removals don't shift it.
-pub type Position { next_slot: Size, last_overflow: Rank }
-
-pub fn Position.start() -> Position { Position { next_slot: 0, last_overflow: before_first } }
 
 // Where an entry lies, and whose bitmap marks it.
 data Resident { home: Int, slot: Int }
@@ -276,23 +272,6 @@ fn FixedTable.remove_from_overflow(edit self, home: Size, key: Int) -> V? {
   value
 }
 
-// Returns the entry at or after a position, and steps past it.
-pub inline fn FixedTable.next(self, edit position: Position) -> Entry<V>? {
-  while position.next_slot < @tags.size {
-    slot = position.next_slot
-    position.next_slot += 1
-    if @tags[slot] != free_tag { return @entries[slot] }
-  }
-
-  @next_in_overflow(edit position)
-}
-
-fn FixedTable.next_in_overflow(self, edit position: Position) -> Entry<V>? {
-  (rank, value) = try @overflow.after(position.last_overflow)
-  position.last_overflow = rank
-  Entry { key: rank.1, value }
-}
-
 // Returns a table of another size with the same entries.
 pub fn FixedTable.resized(self, home_count: Size, seed: u64) -> FixedTable<V> {
   require home_count > 0
@@ -300,7 +279,8 @@ pub fn FixedTable.resized(self, home_count: Size, seed: u64) -> FixedTable<V> {
 
   var resized = FixedTable<V>.new(home_count, seed), position = Position.start()
   while @next(edit position) is some(entry) {
-    if @entries.get(position.next_slot + prefetch_distance) is some(later) {
+    if @entries.get(position.block_end - position.unvisited.count_ones() + prefetch_distance)
+        is some(later) {
       resized.prefetch(later.key)
     }
 

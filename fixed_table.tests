@@ -214,6 +214,35 @@ test "a steady turnover at 90% full keeps the overflow list short" {
   expect holds_exactly(fixed, keys) and fixed.overflow.size() < 30
 }
 
+test "a walk takes the slots in order and then the overflow list" (
+  homes: u8,
+  count: u8,
+  seed: u64,
+) {
+  var fixed = FixedTable<Int>.new(Int(homes) + 1, seed)
+  insert_all(edit fixed, List.filled_by(count, key => key))
+
+  var plain = List<Int>()
+  for slot, tag in fixed.tags {
+    if tag != free_tag { plain.push(fixed.entries[slot].key) }
+  }
+
+  plain.append(listed(fixed.overflow).map(((rank, _)) => rank.1))
+
+  var walked = List<Int>(), position = Position.start()
+  while fixed.next(edit position) is some(entry) { walked.push(entry.key) }
+
+  var offered = List<Int>(), size: Size = count
+  fixed.retain(edit size, (key, edit _) => {
+    offered.push(key)
+    key % 3 != 0
+  })
+
+  kept = plain.filter(key => key % 3 != 0)
+  expect walked == plain and offered == plain
+  expect holds_exactly(fixed, kept) and size == kept.size
+}
+
 test "crowding agrees with a count of the keys where they lie" (homes: u8, count: u8, seed: u64) {
   var fixed = FixedTable<Int>.new(Int(homes) + 1, seed)
   insert_all(edit fixed, List.filled_by(count, key => key))

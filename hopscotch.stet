@@ -141,11 +141,7 @@ pub fn HopscotchMap.entries(self) -> Entries<V> {
 // Lets `keep` change each value, and removes the entries for which it returns false. It stops at
 // the first call that fails.
 pub fn HopscotchMap.retain<V: Plain, E>(edit self, keep: fn(Int, edit V) -> Bool fails E) fails E {
-  var position = Position.start()
-  while @slots.next(edit position) is some(entry) {
-    edit value = @get(entry.key) else panic("a stored key can't be found")
-    if not keep(entry.key, edit value) { @remove(entry.key) }
-  }
+  @slots.retain(edit @size, keep)
 }
 
 // A place in a walk over one map. It doesn't borrow the map, so between steps you may remove any
@@ -162,7 +158,7 @@ pub fn HopscotchMap.can_resume(self, cursor: Cursor) -> Bool {
 }
 
 // Returns the cursor's next entry, or none when the walk is over.
-pub fn HopscotchMap.next(self, edit cursor: Cursor) -> Entry<V>? {
+pub inline fn HopscotchMap.next(self, edit cursor: Cursor) -> Entry<V>? {
   require @can_resume(cursor)
 
   @slots.next(edit cursor.position)

@@ -157,6 +157,19 @@ test "retain leaves a sound map if its closure fails" {
   expect map.size == model.size - 10 and audit(map.slots).size == map.size
 }
 
+test "retain makes the removals that came before a failure, wherever in the walk that is" {
+  var (map, model) = crowded_map(0)
+  var calls_left = each(0, 1, 63, 64, 65, 200, model.size - 1)
+  expect map.retain((key, edit _) => {
+    if calls_left == 0 { fail Stop {} }
+    calls_left -= 1
+    if key % 2 == 0 { _ = model.swap_remove(key) }
+    key % 2 != 0
+  }) fails Stop {}
+
+  expect audit(map.slots) == model and map.size == model.size
+}
+
 test "a cursor meets each entry once, whichever keys are removed on the way" (seed: u64) {
   var (map, model) = crowded_map(seed)
   var rng = random.new(seed), cursor = map.cursor(), unvisited = Set.of(model.keys())

@@ -1,0 +1,102 @@
+// Walks over a table's entries. They take the slots in order, and then the overflow list.
+//
+// A test of each slot's tag would be mispredicted at every free slot. So a walk gets a mask of the
+// occupied slots in a block, and visits its bits.
+
+part of fixed_table
+
+const block_size = 64
+
+// How many slots ahead a walk prefetches.
+const read_ahead = 128
+
+// How far a walk has got. Its place in the overflow list is a rank and not an index, so that
+// removals don't shift it.
+pub type Position { block_end: Size, unvisited: u64, last_overflow: Rank }
+
+pub fn Position.start() -> Position {
+  Position { block_end: 0, unvisited: 0, last_overflow: before_first }
+}
+
+// Bit n is set if slot `start + n` exists and holds an entry.
+inline fn FixedTable.occupied_from(self, start: Size) -> u64 {
+  if start + block_size > @tags.size { return @occupied_at_end(start) }
+  block = @tags[start..start + block_size]
+  ~masks.bitmask_x64(n => block[n] == free_tag)
+}
+
+fn FixedTable.occupied_at_end(self, start: Size) -> u64 {
+  hint.no_inline()
+  masks.bitmask_x64(n => start + n < @tags.size and @tags[start + n] != free_tag)
+}
+
+// Returns the entry at or after a position, and steps past it.
+pub inline fn FixedTable.next(self, edit position: Position) -> Entry<V>? {
+  loop {
+    if position.unvisited != 0 {
+      slot = position.block_end - block_size + position.unvisited.trailing_zeros()
+      position.unvisited &= position.unvisited - 1
+
+      @entries.prefetch(slot + read_ahead)
+
+      // It may have been removed since the mask was made.
+      if @tags[slot] != free_tag { return @entries[slot] }
+    } else if position.block_end < @tags.size {
+      position.unvisited = @occupied_from(position.block_end)
+      position.block_end += block_size
+    } else {
+      (rank, value) = try @overflow.after(position.last_overflow)
+      position.last_overflow = rank
+      return Entry { key: rank.1, value }
+    }
+  }
+}
+
+// Removes the entries for which `keep` returns false, and takes one off `size` for each.
+pub fn FixedTable.retain<V: Plain, E>(
+  edit self,
+  edit size: Size,
+  keep: fn(Int, edit V) -> Bool fails E,
+) fails E {
+  for start in 0..@tags.size by block_size {
+    // The removals wait for the end of the block, so that nothing branches on what `keep` says.
+    var unvisited = @occupied_from(start), rejected: u64 = 0
+    while unvisited != 0 {
+      offset = unvisited.trailing_zeros()
+      @entries.prefetch(start + offset + read_ahead)
+      edit entry = @entries[start + offset]
+      is_kept = keep(entry.key, edit entry.value) catch e {
+        @vacate_all(start, rejected, edit size)
+        fail e
+      }
+
+      rejected |= u64(Int(not is_kept)) << offset
+      unvisited &= unvisited - 1
+    }
+
+    @vacate_all(start, rejected, edit size)
+  }
+
+  var last = before_first
+  while @overflow.after(last) is some((rank, _)) {
+    (home, key) = rank
+    index = @overflow.find(key) else panic("a key in the overflow list can't be found")
+    if not keep(key, edit @overflow.value_at(index)) {
+      _ = @remove_from_overflow(home, key)
+      size -= 1
+    }
+
+    last = rank
+  }
+}
+
+// Frees slot `start + n` for each bit n that's set.
+inline fn FixedTable.vacate_all(edit self, start: Size, slots: u64, edit size: Size) {
+  var remaining = slots
+  while remaining != 0 {
+    slot = start + remaining.trailing_zeros()
+    @vacate(@address(@entries[slot].key).home, slot)
+    size -= 1
+    remaining &= remaining - 1
+  }
+}
