@@ -10,7 +10,8 @@ pub const whole_neighborhood: u32 = overflow_flag - 1
 // How far a slot is from the home of a neighborhood that it's in.
 pub type Distance = Int where 0 <= it < neighborhood_size
 
-pub type Bitmap { bits: u32 }
+// The low 31 bits are the neighbors, and the top one is the overflow flag.
+pub type Bitmap { pub readonly bits: u32 }
 
 pub fn Bitmap.empty() -> Bitmap {
   claim result.neighbors() == 0 and not result.has_overflow()

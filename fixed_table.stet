@@ -1,7 +1,7 @@
 // A hopscotch table that never changes size. It takes any number of keys, since those that don't
 // fit near their homes go in the overflow list.
 
-part walking
+part counting, walking
 
 import hint
 import masks
@@ -295,22 +295,6 @@ inline fn FixedTable.prefetch(self, key: Int) {
   @bitmaps.prefetch(home)
   @tags.prefetch(home)
   @entries.prefetch(home)
-}
-
-pub fn FixedTable.crowding(self) -> Crowding {
-  var crowding = Crowding { overflow_size: @overflow.size() }
-  for home, bitmap in @bitmaps[..@home_count] {
-    var neighbors = bitmap.neighbors()
-    crowding.homes_by_key_count[neighbors.count_ones()] += 1
-    crowding.flagged_homes += Int(bitmap.has_overflow())
-    crowding.full_neighborhoods += Int(@free_neighbors(home) == 0)
-    while neighbors != 0 {
-      crowding.keys_by_distance[neighbors.trailing_zeros()] += 1
-      neighbors &= neighbors - 1
-    }
-  }
-
-  crowding
 }
 
 // The bytes in the slots, free or not, and in the overflow list's entries.

@@ -264,3 +264,35 @@ test "crowding agrees with a count of the keys where they lie" (homes: u8, count
   expected.flagged_homes = Set.of(listed(fixed.overflow).map(((rank, _)) => rank.0)).size
   expect fixed.crowding() == expected
 }
+
+// The plain version, which takes one home at a time.
+fn plain_crowding(fixed: FixedTable<Int>) -> Crowding {
+  var crowding = Crowding { overflow_size: fixed.overflow.size() }
+  for home, bitmap in fixed.bitmaps[..fixed.home_count] {
+    var neighbors = bitmap.neighbors()
+    crowding.homes_by_key_count[neighbors.count_ones()] += 1
+    crowding.flagged_homes += Int(bitmap.has_overflow())
+    crowding.full_neighborhoods += Int(fixed.free_neighbors(home) == 0)
+    while neighbors != 0 {
+      crowding.keys_by_distance[neighbors.trailing_zeros()] += 1
+      neighbors &= neighbors - 1
+    }
+  }
+
+  crowding
+}
+
+test "crowding agrees with the plain version" (homes: u8, percent: u8, seed: u64) {
+  var fixed = FixedTable<Int>.new(3 * Int(homes) + 1, seed)
+  count = fixed.home_count * Int(percent) / 200
+  insert_all(edit fixed, List.filled_by(count, key => key))
+  for key in 0..count by 20 { _ = fixed.remove(key) }
+  expect fixed.crowding() == plain_crowding(fixed)
+}
+
+test "crowding counts a long run of homes that all mark the same neighbor" {
+  var fixed = FixedTable<Int>.new(each(223, 224, 225, 600), 0)
+  insert_all(edit fixed, one_key_each(fixed, 0, fixed.home_count))
+  expect fixed.crowding() == plain_crowding(fixed)
+  expect fixed.crowding().keys_by_distance[0] == fixed.home_count
+}
