@@ -47,7 +47,7 @@ inline fn FixedTable.count_full_neighborhoods(self) -> Int {
   var count = 0
   for start in 0..@home_count by 32 {
     // Bit n stays set if slot `start + n` begins a run of 2, 4, 8, 16 and then 31 entries.
-    var runs = @occupied_from(start)
+    var runs = occupied(@tags, start)
     for step in [1, 2, 4, 8, 15] { runs &= runs >> step }
     homes = (u64(1) << min(32, @home_count - start)) - 1
     count += (runs & homes).count_ones()

@@ -1,7 +1,7 @@
-// A hopscotch table that never changes size. It takes any number of keys, since those that don't
-// fit near their homes go in the overflow list.
+// A hopscotch table whose size is fixed until its owner doubles it. It takes any number of keys,
+// since those that don't fit near their homes go in the overflow list.
 
-part counting, walking
+part counting, growing, walking
 
 import hint
 import masks
@@ -16,9 +16,6 @@ const window_size = 32
 // How many slots an insertion searches each way for a free one. This bounds its work in a packed
 // table, where a slot that's farther away could seldom be brought all the way home.
 const search_limit = 2048
-
-// How many slots ahead a resize looks, to have each key's new home in the cache when it gets there.
-const prefetch_distance = 16
 
 const free_tag: u8 = 0
 
@@ -39,6 +36,7 @@ type Location = slot(Size) | overflow(Int) | nowhere
 pub type FixedTable<V: Plain> {
   pub readonly home_count: Size,
   hasher: Hasher,
+  has_doubled: Bool = false,
   bitmaps: List<Bitmap>,
   tags: List<u8>,
   // A free slot's entry means nothing. There's no V to fill this list with until the first
@@ -270,31 +268,6 @@ fn FixedTable.remove_from_overflow(edit self, home: Size, key: Int) -> V? {
   value = try @overflow.remove(home, key)
   @bitmaps[home].set_overflow(@overflow.has_home(home))
   value
-}
-
-// Returns a table of another size with the same entries.
-pub fn FixedTable.resized(self, home_count: Size, seed: u64) -> FixedTable<V> {
-  require home_count > 0
-  tested claim result.home_count == home_count
-
-  var resized = FixedTable<V>.new(home_count, seed), position = Position.start()
-  while @next(edit position) is some(entry) {
-    if @entries.get(position.block_end - position.unvisited.count_ones() + prefetch_distance)
-        is some(later) {
-      resized.prefetch(later.key)
-    }
-
-    _ = resized.insert(resized.address(entry.key), entry.key, entry.value)
-  }
-
-  resized
-}
-
-inline fn FixedTable.prefetch(self, key: Int) {
-  home = @hasher.address(key).home
-  @bitmaps.prefetch(home)
-  @tags.prefetch(home)
-  @entries.prefetch(home)
 }
 
 // The bytes in the slots, free or not, and in the overflow list's entries.

@@ -214,6 +214,42 @@ test "a steady turnover at 90% full keeps the overflow list short" {
   expect holds_exactly(fixed, keys) and fixed.overflow.size() < 30
 }
 
+test "a doubling keeps every entry, under either kind of hash" (homes: u8, count: u8, seed: u64) {
+  var fixed = FixedTable<Int>.new(Int(homes) + 1, seed)
+  keys = List.filled_by(count, key => key)
+  insert_all(edit fixed, keys)
+  for key in 0..count by 5 { _ = fixed.remove(key) }
+
+  fixed.rehash(each(fixed.hasher.split(), fixed.hasher.reseeded(count)))
+  expect fixed.home_count == 2 * (Int(homes) + 1)
+  expect holds_exactly(fixed, keys.filter(key => key % 5 != 0))
+}
+
+test "a doubling keeps keys that still fill their neighborhood after it" {
+  var fixed = FixedTable<Int>.new(128, 0)
+  larger = FixedTable<Int> { ..FixedTable<Int>.new(256, 0), hasher: fixed.hasher.split() }
+  home = each(0, 100, 251)
+  keys = keys_for(larger, home, 40) + keys_for(larger, home + 4, 20)
+  insert_all(edit fixed, keys)
+
+  fixed.rehash(larger.hasher)
+  expect holds_exactly(fixed, keys) and fixed.overflow.size() == 25
+}
+
+test "only a large table that has doubled before keeps its hash, and not if keys have piled up" {
+  var fixed = FixedTable<Int>.new(large_home_count / 4, 0)
+  fixed.double(0)
+  expect not fixed.keeps_its_hash()
+    and not FixedTable<Int>.new(large_home_count, 0).keeps_its_hash()
+
+  fixed.double(0)
+  for key in 0..4096 { fixed.overflow.add(0, key, 0) }
+  expect fixed.keeps_its_hash()
+
+  fixed.overflow.add(0, 4096, 0)
+  expect not fixed.keeps_its_hash()
+}
+
 test "a walk takes the slots in order and then the overflow list" (
   homes: u8,
   count: u8,

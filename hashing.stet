@@ -8,18 +8,33 @@ pub type Tag = u8 where it != 0
 // A key's home slot, and a few more bits of its hash that tell it from most of its neighbors.
 pub data Address { home: Size, tag: Tag }
 
-pub type Hasher { salt: u64, home_count: u64 }
+pub type Hasher { salt: u64, pub readonly home_count: Size }
 
-// Each size of table hashes differently. So keys that collided are scattered when a table grows,
-// and keys that are copied in one table's order don't pile up at the front of a smaller one.
+// Each size of table starts with a different hash.
 pub fn Hasher.new(home_count: Size, seed: u64) -> Hasher {
-  Hasher { salt: mix(mix(seed) +% u64(home_count)), home_count: u64(home_count) }
+  tested claim result.home_count == home_count
+
+  Hasher { salt: mix(mix(seed) +% u64(home_count)), home_count }
+}
+
+// Returns the same hash for twice the homes, which sends home n's keys to 2n or 2n + 1.
+pub fn Hasher.split(self) -> Hasher {
+  tested claim result.home_count == 2 * @home_count
+
+  Hasher { salt: @salt, home_count: 2 * @home_count }
+}
+
+// Returns an unrelated hash for twice the homes, and a different one for each key.
+pub fn Hasher.reseeded(self, key: Int) -> Hasher {
+  tested claim result.home_count == 2 * @home_count
+
+  Hasher(2 * @home_count, @salt ^ u64.wrap(key))
 }
 
 // The home is the hash scaled to the table, so a table's size needn't be a power of two.
 pub inline fn Hasher.address(self, key: Int) -> Address {
   hash = mix(u64.wrap(key) ^ @salt)
-  Address { home: Int(hash.mul_high(@home_count)), tag: u8.wrap(hash) | 1 }
+  Address { home: Int(hash.mul_high(u64(@home_count))), tag: u8.wrap(hash) | 1 }
 }
 
 // Less than this isn't enough. With one multiplication, or without the high half of the first

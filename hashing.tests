@@ -15,11 +15,16 @@ test "keys at a regular stride spread as random ones do" {
 
 test "keys that share a home are scattered by another size or seed" {
   crowded = Hasher(64, 0)
-  other = each(Hasher(128, 0), Hasher(64, 1))
+  other = each(Hasher(128, 0), Hasher(64, 1), crowded.reseeded(0))
   var homes = Set<Int>()
   for key in 0..64 * 64 {
     if crowded.address(key).home == 7 { homes.add(other.address(key).home) }
   }
 
   expect homes.size > 30
+}
+
+test "a split sends a home's keys to the two homes that replace it" (key: Int, home_count: u32) {
+  hasher = Hasher(Int(home_count) + 1, 0)
+  expect hasher.split().address(key).home / 2 == hasher.address(key).home
 }

@@ -119,7 +119,7 @@ fn HopscotchMap.grow_and_insert(edit self, key: Int, value: V) -> Placement {
   tested claim @capacity() == 2 * (old self).capacity()
 
   hint.no_inline()
-  @slots = @slots.resized(@capacity() * 2, @options.seed)
+  @slots.double(key)
   @slots.insert(@slots.address(key), key, value)
 }
 

@@ -44,5 +44,8 @@ pub fn Overflow.after(self, rank: Rank) -> (Rank, V)? {
   (next, @values[next.1])
 }
 
+// Takes the entries in an order that depends only on the calls that were made.
+pub fn Overflow.map<V: Plain, R>(self, f: fn(Int, V) -> R) -> List<R> { @values.map(f) }
+
 // The bytes in its entries and their ranks, without any spare room or the Map's index.
 pub fn Overflow.memory_size(self, entry_size: Int) -> Int { @size() * (entry_size + 16) }

@@ -19,15 +19,15 @@ pub fn Position.start() -> Position {
 }
 
 // Bit n is set if slot `start + n` exists and holds an entry.
-inline fn FixedTable.occupied_from(self, start: Size) -> u64 {
-  if start + block_size > @tags.size { return @occupied_at_end(start) }
-  block = @tags[start..start + block_size]
+inline fn occupied(tags: [u8], start: Size) -> u64 {
+  if start + block_size > tags.size { return occupied_at_end(tags, start) }
+  block = tags[start..start + block_size]
   ~masks.bitmask_x64(n => block[n] == free_tag)
 }
 
-fn FixedTable.occupied_at_end(self, start: Size) -> u64 {
+fn occupied_at_end(tags: [u8], start: Size) -> u64 {
   hint.no_inline()
-  masks.bitmask_x64(n => start + n < @tags.size and @tags[start + n] != free_tag)
+  masks.bitmask_x64(n => start + n < tags.size and tags[start + n] != free_tag)
 }
 
 // Returns the entry at or after a position, and steps past it.
@@ -42,7 +42,7 @@ pub inline fn FixedTable.next(self, edit position: Position) -> Entry<V>? {
       // It may have been removed since the mask was made.
       if @tags[slot] != free_tag { return @entries[slot] }
     } else if position.block_end < @tags.size {
-      position.unvisited = @occupied_from(position.block_end)
+      position.unvisited = occupied(@tags, position.block_end)
       position.block_end += block_size
     } else {
       (rank, value) = try @overflow.after(position.last_overflow)
@@ -60,7 +60,7 @@ pub fn FixedTable.retain<V: Plain, E>(
 ) fails E {
   for start in 0..@tags.size by block_size {
     // The removals wait for the end of the block, so that nothing branches on what `keep` says.
-    var unvisited = @occupied_from(start), rejected: u64 = 0
+    var unvisited = occupied(@tags, start), rejected: u64 = 0
     while unvisited != 0 {
       offset = unvisited.trailing_zeros()
       @entries.prefetch(start + offset + read_ahead)

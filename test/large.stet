@@ -50,6 +50,25 @@ fn copy_in_walk_order() {
   check(copied.insertions.failed_shuffles < size / 1000, "a copy's keys don't pile up")
 }
 
+// The two maps start with the same options, and the copy is large from its first key.
+fn copy_into_sized_map() {
+  options = Options { expected_size: size / 16 }
+  var copied = HopscotchMap<Int>.new(options)
+  for entry in filled(0, size, options).entries() { copied.put(entry.key, entry.value) }
+  check(holds_range(copied, 0, size), "a sized copy has every key")
+  check(copied.insertions.failed_shuffles < size / 1000, "a sized copy's keys don't pile up")
+}
+
+// Maps that began with the same keys share a hash, so new keys pile up until the next doubling.
+fn merge_into_own_beginning() {
+  var merged = filled(0, size / 16, Options {})
+  room = merged.capacity() - merged.size
+  for entry in filled(0, size, Options {}).entries() { merged.put(entry.key, entry.value) }
+  check(holds_range(merged, 0, size), "a merge into its own beginning has every key")
+  check(merged.insertions.failed_shuffles < room, "one doubling ends a pile-up")
+  check(merged.crowding().overflow_size < size / 1000, "a doubling clears a pile-up away")
+}
+
 // Here the two tables do share a hash, so the front of one is overfull until it grows.
 fn merge_equal_tables() {
   options = Options { expected_size: size / 2 + size / 8 }
@@ -82,6 +101,8 @@ fn main() {
   turn_over(90, size / 500)
   turn_over(100, size / 25)
   copy_in_walk_order()
+  copy_into_sized_map()
+  merge_into_own_beginning()
   merge_equal_tables()
   flood()
 }
