@@ -165,6 +165,10 @@ inline fn FixedTable.fill(edit self, free_slot: Int, address: Address, key: Int,
 // It starts from the side where a free slot has less far to come. Under turnover that takes a
 // quarter fewer moves than always starting forward, and it leaves keys nearer their homes.
 fn FixedTable.make_room(edit self, home: Size, edit moves: Int) -> Int? {
+  // Each hop needs the last one's answer, so their cache misses would come one after another.
+  for offset in [-48, -32, -16, 16, 32, 48, 64] { @bitmaps.prefetch(home + offset) }
+  for offset in [-64, 64, 128] { @tags.prefetch(home + offset) }
+
   after = @free_after(home)
   gap = if after is some(slot) { slot - home - (neighborhood_size - 1) } else { search_limit }
   if gap <= 0 { return after }
