@@ -8,8 +8,8 @@ const chunk_size = 224
 pub simd fn FixedTable.crowding(self) -> Crowding {
   var crowding = Crowding { overflow_size: @overflow.size() }
   var homes_by_bit = [0; 32]
-  for start in 0..@home_count by chunk_size {
-    chunk = @bitmaps[start..min(start + chunk_size, @home_count)]
+  for start in 0..@home_count() by chunk_size {
+    chunk = @bitmaps[start..min(start + chunk_size, @home_count())]
     for bitmap in chunk {
       crowding.homes_by_key_count[bitmap.neighbors().count_ones()] += 1
     }
@@ -45,11 +45,11 @@ inline fn count_each_bit(chunk: [Bitmap], edit counts: [Int; 32]) {
 
 inline fn FixedTable.count_full_neighborhoods(self) -> Int {
   var count = 0
-  for start in 0..@home_count by 32 {
+  for start in 0..@home_count() by 32 {
     // Bit n stays set if slot `start + n` begins a run of 2, 4, 8, 16 and then 31 entries.
     var runs = occupied(@tags, start)
     for step in [1, 2, 4, 8, 15] { runs &= runs >> step }
-    homes = (u64(1) << min(32, @home_count - start)) - 1
+    homes = (u64(1) << min(32, @home_count() - start)) - 1
     count += (runs & homes).count_ones()
   }
 

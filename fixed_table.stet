@@ -34,7 +34,6 @@ type Location = slot(Size) | overflow(Int) | nowhere
 //
 // Neighborhoods don't wrap around. Instead the last home is followed by slots that are nobody's.
 pub type FixedTable<V: Plain> {
-  pub readonly home_count: Size,
   hasher: Hasher,
   has_doubled: Bool = false,
   bitmaps: List<Bitmap>,
@@ -47,15 +46,17 @@ pub type FixedTable<V: Plain> {
 
 pub fn FixedTable.new(home_count: Size, seed: u64) -> FixedTable<V> {
   require home_count > 0
+  claim result.home_count() == home_count
 
   slot_count = home_count + window_size - 1
   FixedTable {
-    home_count,
     hasher: Hasher(home_count, seed),
     bitmaps: List.filled(slot_count, Bitmap.empty()),
     tags: List.filled(slot_count, free_tag),
   }
 }
+
+pub fn FixedTable.home_count(self) -> Size { @hasher.home_count }
 
 pub inline fn FixedTable.address(self, key: Int) -> Address { @hasher.address(key) }
 

@@ -221,7 +221,7 @@ test "a doubling keeps every entry, under either kind of hash" (homes: u8, count
   for key in 0..count by 5 { _ = fixed.remove(key) }
 
   fixed.rehash(each(fixed.hasher.split(), fixed.hasher.reseeded(count)))
-  expect fixed.home_count == 2 * (Int(homes) + 1)
+  expect fixed.home_count() == 2 * (Int(homes) + 1)
   expect holds_exactly(fixed, keys.filter(key => key % 5 != 0))
 }
 
@@ -283,7 +283,7 @@ test "crowding agrees with a count of the keys where they lie" (homes: u8, count
   var fixed = FixedTable<Int>.new(Int(homes) + 1, seed)
   insert_all(edit fixed, List.filled_by(count, key => key))
 
-  var expected = Crowding {}, key_counts = List.filled(fixed.home_count, 0)
+  var expected = Crowding {}, key_counts = List.filled(fixed.home_count(), 0)
   for slot, entry in fixed.entries {
     if fixed.tags[slot] == free_tag { continue }
     home = fixed.hasher.address(entry.key).home
@@ -304,7 +304,7 @@ test "crowding agrees with a count of the keys where they lie" (homes: u8, count
 // The plain version, which takes one home at a time.
 fn plain_crowding(fixed: FixedTable<Int>) -> Crowding {
   var crowding = Crowding { overflow_size: fixed.overflow.size() }
-  for home, bitmap in fixed.bitmaps[..fixed.home_count] {
+  for home, bitmap in fixed.bitmaps[..fixed.home_count()] {
     var neighbors = bitmap.neighbors()
     crowding.homes_by_key_count[neighbors.count_ones()] += 1
     crowding.flagged_homes += Int(bitmap.has_overflow())
@@ -320,7 +320,7 @@ fn plain_crowding(fixed: FixedTable<Int>) -> Crowding {
 
 test "crowding agrees with the plain version" (homes: u8, percent: u8, seed: u64) {
   var fixed = FixedTable<Int>.new(3 * Int(homes) + 1, seed)
-  count = fixed.home_count * Int(percent) / 200
+  count = fixed.home_count() * Int(percent) / 200
   insert_all(edit fixed, List.filled_by(count, key => key))
   for key in 0..count by 20 { _ = fixed.remove(key) }
   expect fixed.crowding() == plain_crowding(fixed)
@@ -328,7 +328,7 @@ test "crowding agrees with the plain version" (homes: u8, percent: u8, seed: u64
 
 test "crowding counts a long run of homes that all mark the same neighbor" {
   var fixed = FixedTable<Int>.new(each(223, 224, 225, 600), 0)
-  insert_all(edit fixed, one_key_each(fixed, 0, fixed.home_count))
+  insert_all(edit fixed, one_key_each(fixed, 0, fixed.home_count()))
   expect fixed.crowding() == plain_crowding(fixed)
-  expect fixed.crowding().keys_by_distance[0] == fixed.home_count
+  expect fixed.crowding().keys_by_distance[0] == fixed.home_count()
 }

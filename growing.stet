@@ -10,7 +10,7 @@ const large_home_count = 65_536
 
 // Doubles the table for a new key.
 pub fn FixedTable.double(edit self, new_key: Int) {
-  tested claim @home_count == 2 * old @home_count
+  claim @home_count() == 2 * (old self).home_count()
 
   @rehash(if @keeps_its_hash() { @hasher.split() } else { @hasher.reseeded(new_key) })
   @has_doubled = true
@@ -21,7 +21,7 @@ pub fn FixedTable.double(edit self, new_key: Int) {
 // smaller. So a table first gets a hash that depends on its own keys. It takes a new one if its
 // keys have piled up anyway, or were aimed to collide. Even a full table overflows less than this.
 fn FixedTable.keeps_its_hash(self) -> Bool {
-  @has_doubled and @home_count >= large_home_count and @overflow.size() <= @home_count / 16
+  @has_doubled and @home_count() >= large_home_count and @overflow.size() <= @home_count() / 16
 }
 
 // Moves every entry to where the hasher of a larger table sends it.
@@ -30,8 +30,8 @@ fn FixedTable.keeps_its_hash(self) -> Bool {
 // unless that's among the slots that are still to be emptied, or is full. Then it waits until the
 // end. Under a split hash hardly any wait, and under a new one a quarter do.
 simd fn FixedTable.rehash(edit self, hasher: Hasher) {
-  require hasher.home_count >= @home_count
-  tested claim @home_count == hasher.home_count
+  require hasher.home_count >= @home_count()
+  claim @home_count() == hasher.home_count
 
   var waiting = @overflow.map((key, value) => Entry { key, value })
   old_tags = @enlarge(hasher)
@@ -63,13 +63,12 @@ simd fn FixedTable.rehash(edit self, hasher: Hasher) {
 // Adds the new homes and marks every slot as free, but leaves the entries where they lie. Returns
 // the old tags.
 fn FixedTable.enlarge(edit self, hasher: Hasher) -> List<u8> {
-  require hasher.home_count >= @home_count
-  tested claim @home_count == hasher.home_count
+  require hasher.home_count >= @home_count()
+  claim @home_count() == hasher.home_count
 
-  @home_count = hasher.home_count
   @hasher = hasher
   @overflow = Overflow.new()
-  slot_count = @home_count + window_size - 1
+  slot_count = @home_count() + window_size - 1
   @bitmaps = []  // This frees the old list before the new one is made.
   @bitmaps = List.filled(slot_count, Bitmap.empty())
   if @entries.first() is some(filler) {

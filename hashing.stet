@@ -8,25 +8,26 @@ pub type Tag = u8 where it != 0
 // A key's home slot, and a few more bits of its hash that tell it from most of its neighbors.
 pub data Address { home: Size, tag: Tag }
 
-pub type Hasher { salt: u64, pub readonly home_count: Size }
+pub type Hasher { salt: u64, pub readonly home_count: Size } where home_count > 0
 
 // Each size of table starts with a different hash.
 pub fn Hasher.new(home_count: Size, seed: u64) -> Hasher {
-  tested claim result.home_count == home_count
+  require home_count > 0
+  claim result.home_count == home_count
 
   Hasher { salt: mix(mix(seed) +% u64(home_count)), home_count }
 }
 
 // Returns the same hash for twice the homes, which sends home n's keys to 2n or 2n + 1.
 pub fn Hasher.split(self) -> Hasher {
-  tested claim result.home_count == 2 * @home_count
+  claim result.home_count == 2 * @home_count
 
   Hasher { salt: @salt, home_count: 2 * @home_count }
 }
 
 // Returns an unrelated hash for twice the homes, and a different one for each key.
 pub fn Hasher.reseeded(self, key: Int) -> Hasher {
-  tested claim result.home_count == 2 * @home_count
+  claim result.home_count == 2 * @home_count
 
   Hasher(2 * @home_count, @salt ^ u64.wrap(key))
 }

@@ -46,15 +46,15 @@ pub spec fn grew_sparingly<V: Plain>(before: HopscotchMap<V>, after: HopscotchMa
 }
 
 pub fn HopscotchMap.new(options: Options = Options {}) -> HopscotchMap<V> {
-  tested claim result.size == 0
-  tested claim result.capacity() * options.grow_at_percent >= options.expected_size * 100
+  claim result.size == 0
+  claim result.capacity() * options.grow_at_percent >= options.expected_size * 100
 
   capacity = max(min_capacity, (options.expected_size * 100).ceil_div(options.grow_at_percent))
   HopscotchMap { options, slots: FixedTable.new(capacity, options.seed) }
 }
 
 // The number of home slots. The map is `size / capacity()` full.
-pub fn HopscotchMap.capacity(self) -> Size { @slots.home_count }
+pub fn HopscotchMap.capacity(self) -> Size { @slots.home_count() }
 
 // Returns the value itself and not a copy, so "if edit map.get(key) is some(value)" can change it
 // in place.
@@ -64,8 +64,8 @@ pub inline fn HopscotchMap.has(self, key: Int) -> Bool { @get(key) is not none }
 
 // Stores a value, and returns the one that it replaces, or none if the key is new.
 pub inline fn HopscotchMap.put(edit self, key: Int, value: V) -> ignorable V? {
-  tested claim @size == old @size + if result is none { 1 } else { 0 }
-  tested claim (@capacity() != (old self).capacity())
+  claim @size == old @size + if result is none { 1 } else { 0 }
+  claim (@capacity() != (old self).capacity())
     == (result is none and old @size * 100 >= (old self).capacity() * @options.grow_at_percent)
 
   address = @slots.address(key)
@@ -82,8 +82,8 @@ pub fn HopscotchMap.get_or_insert(edit self, key: Int, value: V) -> edit V {
 
 // Removes a key and returns its value, or returns none if it wasn't there. The table never shrinks.
 pub inline fn HopscotchMap.remove(edit self, key: Int) -> ignorable V? {
-  tested claim @size == old @size - if result is none { 0 } else { 1 }
-  tested claim @capacity() == (old self).capacity()
+  claim @size == old @size - if result is none { 0 } else { 1 }
+  claim @capacity() == (old self).capacity()
 
   value = try @slots.remove(key)
   @size -= 1
@@ -92,8 +92,8 @@ pub inline fn HopscotchMap.remove(edit self, key: Int) -> ignorable V? {
 
 // Every new key comes through here, and this is the only place where the table grows.
 inline fn HopscotchMap.add(edit self, address: Address, key: Int, value: V) {
-  tested claim @size == old @size + 1
-  tested claim if old @size * 100 >= (old self).capacity() * @options.grow_at_percent {
+  claim @size == old @size + 1
+  claim if old @size * 100 >= (old self).capacity() * @options.grow_at_percent {
     @capacity() == 2 * (old self).capacity()
   } else {
     @capacity() == (old self).capacity()
@@ -116,7 +116,7 @@ inline fn HopscotchMap.add(edit self, address: Address, key: Int, value: V) {
 }
 
 fn HopscotchMap.grow_and_insert(edit self, key: Int, value: V) -> Placement {
-  tested claim @capacity() == 2 * (old self).capacity()
+  claim @capacity() == 2 * (old self).capacity()
 
   hint.no_inline()
   @slots.double(key)

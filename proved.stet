@@ -3,7 +3,7 @@ import ./hopscotch { HopscotchMap, grew_sparingly }
 
 // get_or_insert lends a place, so it can't have a claim of its own.
 pub fn overwrite(edit map: HopscotchMap<Int>, key: Int, value: Int) {
-  tested claim grew_sparingly(old map, map)
+  claim grew_sparingly(old map, map)
 
   map.get_or_insert(key, 0) = value
 }
