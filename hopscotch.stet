@@ -76,7 +76,9 @@ pub inline fn HopscotchMap.put(edit self, key: Int, value: V) -> ignorable V? {
 
 // Returns a key's value, to read or change in place. If the key is new, it's given `value` first.
 pub fn HopscotchMap.get_or_insert(edit self, key: Int, value: V) -> edit V {
-  if not @has(key) { @add(@slots.address(key), key, value) }
+  address = @slots.address(key)
+  if edit @slots.get(address, key) is some(stored) { return stored }
+  @add(address, key, value)
   @get(key) else panic("a key that was just stored is missing")
 }
 
