@@ -260,3 +260,12 @@ test "bytes per entry agrees with the runtime, for values of several sizes" {
   expect agrees_with_runtime(i128(1), 16)
   expect agrees_with_runtime([1; 8], 64)
 }
+
+test "a table that has doubled in place holds no memory that bytes per entry leaves out" {
+  var map = HopscotchMap<Int>.new()
+  for key in 0..40_000 { map.put(key, key) }
+  measured = bytes.memory_size(map) else 0
+  expect 0.0
+    <= F64(measured) - (map.bytes_per_entry(8) else 0.0) * 40_000.0
+    <= 3.0 * 4096.0 + 1024.0
+}
