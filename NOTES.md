@@ -17,11 +17,17 @@
 
 ## Other rules that a user would notice
 - A table has at least 32 home slots, and 31 more slots after the last home.
-- An insertion looks for a free slot up to 2,048 slots each way. If there's none, the key overflows.
+- An insertion looks for a free slot up to 2,048 slots each way, and starts its shuffle from the
+  nearer side. If neither side gives it one, the key overflows.
 - A removal moves nothing. So a key leaves the overflow list only when it's removed, or when the
   table grows.
 - The order of entries depends only on the options and the calls that were made, so it's the same
   on every run.
+- Copying or merging a map by walking it doesn't crowd the target, unless the two share a hash.
+  They do if they have the same size and seed and haven't doubled, or if they reached 65,536 homes
+  by the same calls. Then many keys may overflow, until the target next doubles.
+- Bytes per entry counts an overflowed entry with 16 bytes for its place in the list's order. It
+  leaves out that list's index and spare room.
 - Moves are counted for new keys, including those of a shuffle that fails. Growth isn't counted.
 - `crowding()` leaves keys in the overflow list out of its keys per home and its distances.
 - An average of nothing is none: bytes per entry in an empty map, and moves before any insertion.

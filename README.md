@@ -4,7 +4,7 @@ short even when the table is nearly full.
 
 Each key lies within 30 slots of its home slot, and the home has a bitmap of the neighbors that
 hold its keys. An insertion shuffles other entries along to bring a free slot that close. If it
-can't, the key goes in a sorted overflow list and its home is flagged. Only the number of keys makes
+can't, the key goes in an overflow list and its home is flagged. Only the number of keys makes
 the table grow, so collisions never do.
 
 ## Using it
@@ -47,8 +47,9 @@ A value can be of any `Plain` type, such as a number, or an array or a record of
 | `grow_at_percent` | 90 | How full the table gets before it doubles, from 50 to 100. |
 | `seed` | 0 | The hash function. Pass a random number if strangers pick the keys. |
 
-The hash isn't cryptographic. But keys that are made to collide cost only a binary search of the
-overflow list, and don't enlarge the table.
+The hash isn't cryptographic. But keys that are made to collide don't enlarge the table. They go in
+the overflow list, where a lookup uses a standard `Map`, and adding or removing one also takes a
+binary search.
 
 demo/main.stet is a longer example, with a cursor and the reports. To try it:
 
@@ -56,19 +57,32 @@ demo/main.stet is a longer example, with a cursor and the reports. To try it:
 
 ## Speed and memory
 These are nanoseconds for each call, with random keys and `Int` values in a table that's 90% full,
-on one core of a Xeon server. The standard `Map`'s times are in parentheses.
+on one core of a busy, shared Xeon server. The standard `Map`'s times are in parentheses.
 
 | Keys | `get`, present | `get`, absent | `put`, with `expected_size` | `put`, growing | `remove` |
 |-:|-:|-:|-:|-:|-:|
-| 10,000 | 4.5 (5.1) | 3.4 (3.8) | 16 | 33 (55) | 8 (10) |
-| 1,000,000 | 13 (20) | 11 (16) | 25 | 60 (28) | 23 (34) |
-| 10,000,000 | 30 (46) | 19 (24) | 57 | 89 (46) | 38 (51) |
+| 10,000 | 7 (10) | 6 (8) | 28 | 62 (78) | 15 (24) |
+| 1,000,000 | 19 (44) | 16 (24) | 45 | 78 (47) | 35 (61) |
+| 10,000,000 | 43 (74) | 31 (41) | 92 | 119 (85) | 72 (90) |
 
-Growing a large table is slow, so give `expected_size` if you know it. Such a table takes 23.4 bytes
-for each entry, and an insertion makes 0.08 moves. About 1 key in 8,000 overflows, or 1 in 700 after
-a long run of removals and insertions. To time your own machine:
+Give `expected_size` if you know it. Such a table takes 23.4 bytes for each entry, and an insertion
+makes 0.08 moves. About 1 key in 8,000 overflows, or 1 in 700 after a long run of removals and
+insertions. A table doubles in place, so growing needs little memory beyond its new size. To remove
+many entries in one walk, `retain` is about twice as fast as a cursor. To time your own machine:
 
     stet build bench/main.stet -o tmp/bench && tmp/bench 10000 1000000 10000000
+
+bench/load.stet is the load that the map was tuned on: an index of ids that takes 90% lookups, with
+a steady turnover, walks and reports. Each time covers two builds and 50 million calls.
+
+| Map | Before tuning | Now | Peak memory before | Now |
+|-|-:|-:|-:|-:|
+| 10,000 keys | 1.1 s | 0.9 s | | |
+| 1 million | 2.9 s | 2.1 s | 73 MB | 55 MB |
+| 10 million | 9.9 s | 5.8 s | 584 MB | 434 MB |
+| 1 million, with 32-byte values, 99% full | 4.4 s | 3.3 s | 77 MB | 59 MB |
+
+    stet build bench/load.stet -o tmp/load && tmp/load
 
 ## What's proved, and what's tested
 Proved, for maps of `Int` values and calls that return:
@@ -82,6 +96,7 @@ Only tested:
 - Every key is stored once, in its marked neighborhood or the flagged overflow list.
 - A shuffle loses nothing, even if it fails partway. In small tables, it fails only when no
   arrangement of the keys has room.
+- A doubling keeps every entry.
 - A walk meets each entry once, whichever keys are removed on the way.
 - The reports agree with direct counts, and with the runtime's measure of memory.
 - Two million keys survive turnover, copying and merging, and so do 200,000 that collide.
