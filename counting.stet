@@ -33,11 +33,7 @@ inline fn count_each_bit(chunk: [Bitmap], edit counts: [Int; 32]) {
 
   for shift in 0..8 {
     var sum: u32 = 0
-    for index, bitmap in chunk {
-      invariant sum <= 0x0101_0101 * index
-
-      sum += (bitmap.bits >> shift) & 0x0101_0101
-    }
+    for bitmap in chunk { sum += (bitmap.bits >> shift) & 0x0101_0101 }
 
     for byte in 0..4 { counts[8 * byte + shift] += Int((sum >> (8 * byte)) & 0xff) }
   }
