@@ -3,7 +3,6 @@
 
 part counting, growing, walking
 
-import hint
 import masks
 import ./bitmap { Bitmap, neighborhood_size, whole_neighborhood }
 import ./hashing { Address, Hasher }
@@ -71,8 +70,8 @@ pub inline fn FixedTable.get(self, address: Address, key: Int) -> edit V? {
 // The bitmap says which neighbors to examine, and the tags rule out nearly all of those that hold
 // another key. So the first slot that's read is almost always the right one.
 //
-// Only that case and a plain miss are inlined. The fewer instructions a lookup has, the more
-// lookups the processor can have waiting for memory at once.
+// Only that case and a plain miss are dealt with here. The fewer instructions a lookup has, the
+// more lookups the processor can have waiting for memory at once.
 inline fn FixedTable.locate(self, address: Address, key: Int) -> Location {
   home = address.home
 
@@ -88,12 +87,10 @@ inline fn FixedTable.locate(self, address: Address, key: Int) -> Location {
     return :nowhere
   }
 
-  hint.cold_path()
   @search(key)
 }
 
 fn FixedTable.search(self, key: Int) -> Location {
-  hint.no_inline()
   address = @address(key)
   var candidates = @candidates(address)
   while candidates != 0 {
@@ -126,17 +123,13 @@ inline fn FixedTable.window_tagged(self, start: Size, tag: u8) -> u32 {
 // then copied whole has to wait for every earlier store, and those are cache misses.
 pub inline fn FixedTable.insert(edit self, address: Address, key: Int, value: V) -> Placement {
   free = @free_neighbors(address.home)
-  if free == 0 or @entries.is_empty() {
-    hint.cold_path()
-    return @insert_slowly(key, value)
-  }
+  if free == 0 or @entries.is_empty() { return @insert_slowly(key, value) }
 
   @fill(address.home + free.trailing_zeros(), address, key, value)
   Placement { moves: 0, overflowed: false }
 }
 
 fn FixedTable.insert_slowly(edit self, key: Int, value: V) -> Placement {
-  hint.no_inline()
   if @entries.is_empty() { @entries = List.filled(@tags.size, Entry { key, value }) }
 
   address = @address(key)
@@ -269,7 +262,6 @@ inline fn FixedTable.vacate(edit self, home: Size, slot: Size) {
 }
 
 fn FixedTable.remove_from_overflow(edit self, home: Size, key: Int) -> V? {
-  hint.no_inline()
   value = try @overflow.remove(home, key)
   @bitmaps[home].set_overflow(@overflow.has_home(home))
   value

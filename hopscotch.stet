@@ -6,7 +6,6 @@
 
 pub module
 
-import hint
 import ./fixed_table { FixedTable, Placement, Position }
 import ./hashing { Address }
 import ./reports
@@ -102,7 +101,6 @@ inline fn HopscotchMap.add(edit self, address: Address, key: Int, value: V) {
   }
 
   placement = if @is_full() {
-    hint.cold_path()
     @grow_and_insert(key, value)
   } else {
     @slots.insert(address, key, value)
@@ -120,7 +118,6 @@ inline fn HopscotchMap.add(edit self, address: Address, key: Int, value: V) {
 fn HopscotchMap.grow_and_insert(edit self, key: Int, value: V) -> Placement {
   claim @capacity() == 2 * (old self).capacity()
 
-  hint.no_inline()
   @slots.double(key)
   @slots.insert(@slots.address(key), key, value)
 }

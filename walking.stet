@@ -26,7 +26,6 @@ inline fn occupied(tags: [u8], start: Size) -> u64 {
 }
 
 fn occupied_at_end(tags: [u8], start: Size) -> u64 {
-  hint.no_inline()
   masks.bitmask_x64(n => start + n < tags.size and tags[start + n] != free_tag)
 }
 

@@ -4,7 +4,6 @@
 // The calls are drawn beforehand, so the times are the map's alone. They go to standard error, and
 // standard output has only answers, so that two builds can be compared. To run just some of the
 // maps, name them: 10k, 1m, 10m or wide.
-import hint
 import io
 import random
 import ../hopscotch { GrowthPercent, HopscotchMap, Options }
@@ -69,7 +68,6 @@ fn built<n>(keys: [Int], options: Options) -> HopscotchMap<[Int; n]> {
 
 // Returns a checksum of the answers.
 fn make_calls<n>(edit map: HopscotchMap<[Int; n]>, calls: [Call]) -> Int {
-  hint.no_inline()  // So that a profile names it.
   var checksum = 0
   for call in calls {
     key = call.key
