@@ -1,5 +1,3 @@
-import sorted { SortedMap }
-
 // Returns the entries in order, having checked that lookups and the order know the same keys.
 pub fn listed<V: Plain>(list: Overflow<V>) -> List<(Rank, V)> {
   expect list.order.keys().map(rank => rank.1).sorted() == list.values.keys().sorted()
