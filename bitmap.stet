@@ -15,6 +15,7 @@ pub type Bitmap { pub readonly bits: u32 }
 
 pub fn Bitmap.empty() -> Bitmap {
   claim result.neighbors() == 0 and not result.has_overflow()
+  claim every distance: Int { not result.has(distance) }
 
   Bitmap { bits: 0 }
 }
@@ -25,14 +26,14 @@ pub fn Bitmap.neighbors(self) -> u32 { @bits & whole_neighborhood }
 pub fn Bitmap.has_overflow(self) -> Bool { @bits & overflow_flag != 0 }
 
 pub fn Bitmap.mark(edit self, distance: Distance) {
-  claim every other: Distance { @has(other) == (other == distance or (old self).has(other)) }
+  claim every other: Int { @has(other) == (other == distance or (old self).has(other)) }
   claim @has_overflow() == (old self).has_overflow()
 
   @bits |= u32(1) << distance
 }
 
 pub fn Bitmap.unmark(edit self, distance: Distance) {
-  claim every other: Distance { @has(other) == (other != distance and (old self).has(other)) }
+  claim every other: Int { @has(other) == (other != distance and (old self).has(other)) }
   claim @has_overflow() == (old self).has_overflow()
 
   @bits &= ~(u32(1) << distance)
@@ -40,8 +41,11 @@ pub fn Bitmap.unmark(edit self, distance: Distance) {
 
 pub fn Bitmap.set_overflow(edit self, has_overflow: Bool) {
   claim @has_overflow() == has_overflow and @neighbors() == (old self).neighbors()
+  claim every distance: Int { @has(distance) == (old self).has(distance) }
 
   @bits = @neighbors() | if has_overflow { overflow_flag } else { 0 }
 }
 
-pub spec fn Bitmap.has(self, distance: Distance) -> Bool { (@neighbors() >> distance) & 1 == 1 }
+pub spec fn Bitmap.has(self, distance: Int) -> Bool {
+  0 <= distance < neighborhood_size and has_bit(@neighbors(), distance)
+}

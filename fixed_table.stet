@@ -1,7 +1,7 @@
 // A hopscotch table whose size is fixed until its owner doubles it. It takes any number of keys,
 // since those that don't fit near their homes go in the overflow list.
 
-part counting, growing, walking
+part counting, growing, soundness, walking
 
 import masks
 import ./bitmap { Bitmap, neighborhood_size, whole_neighborhood }
@@ -41,11 +41,14 @@ pub type FixedTable<V: Plain> {
   // insertion, so it's empty until then.
   entries: List<Entry<V>> = [],
   overflow: Overflow<V> = Overflow.new(),
+  slots_by_key: ProofOnly<SpecMap<Int, Int>> = proof_only(SpecMap<Int, Int>()),
 } where bitmaps.size == tags.size
 
 pub fn FixedTable.new(home_count: Size, seed: u64) -> FixedTable<V> {
   require home_count > 0
   claim result.home_count() == home_count
+  claim result.is_sound() and result.key_count() == 0
+  claim every key: Int { result.value_of(key) is none }
 
   slot_count = home_count + window_size - 1
   FixedTable {
@@ -73,6 +76,8 @@ pub inline fn FixedTable.get(self, address: Address, key: Int) -> edit V? {
 // Only that case and a plain miss are dealt with here. The fewer instructions a lookup has, the
 // more lookups the processor can have waiting for memory at once.
 inline fn FixedTable.locate(self, address: Address, key: Int) -> Location {
+  claim if @is_sound() and @hasher.is_address_of(key, address) { @is_location_of(key, result) }
+
   home = address.home
 
   // In a large table, a hit gains more from these than a miss loses. With 8-byte values they fetch
@@ -91,9 +96,19 @@ inline fn FixedTable.locate(self, address: Address, key: Int) -> Location {
 }
 
 fn FixedTable.search(self, key: Int) -> Location {
+  claim if @is_sound() { @is_location_of(key, result) }
+
   address = @address(key)
   var candidates = @candidates(address)
   while candidates != 0 {
+    invariant every distance in 0..32 {
+      if has_bit(candidates, distance) { @marks(address.home, address.home + distance) }
+    }
+
+    invariant if @is_sound() and @slots_by_key.get(key) is some(slot) {
+      has_bit(candidates, slot - address.home)
+    }
+
     slot = address.home + candidates.trailing_zeros()
     if @entries[slot].key == key { return :slot(slot) }
     candidates &= candidates - 1
@@ -105,6 +120,12 @@ fn FixedTable.search(self, key: Int) -> Location {
 
 // Returns a bitmap of the neighbors that hold a key with this home and tag.
 inline fn FixedTable.candidates(self, address: Address) -> u32 {
+  claim every distance in 0..32 {
+    has_bit(result, distance)
+      == (@marks(address.home, address.home + distance)
+        and @tags[address.home + distance] == address.tag)
+  }
+
   @window_tagged(address.home, address.tag) & @bitmaps[address.home].neighbors()
 }
 
@@ -115,6 +136,11 @@ inline fn FixedTable.free_neighbors(self, home: Size) -> u32 {
 
 // Bit n is set if slot `start + n` has this tag.
 inline fn FixedTable.window_tagged(self, start: Size, tag: u8) -> u32 {
+  claim start + window_size <= @tags.size
+  claim every distance in 0..32 {
+    has_bit(result, distance) == (@tags[start + distance] == tag)
+  }
+
   window = @tags[start..start + window_size]
   masks.bitmask_x32(distance => window[distance] == tag)
 }

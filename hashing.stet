@@ -34,8 +34,31 @@ pub fn Hasher.reseeded(self, key: Int) -> Hasher {
 
 // The home is the hash scaled to the table, so a table's size needn't be a power of two.
 pub inline fn Hasher.address(self, key: Int) -> Address {
+  claim @is_address_of(key, result)
+
   hash = mix(u64.wrap(key) ^ @salt)
   Address { home: Int(hash.mul_high(u64(@home_count))), tag: u8.wrap(hash) | 1 }
+}
+
+pub spec fn Hasher.is_address_of(self, key: Int, address: Address) -> Bool {
+  address.home == @home_of(key) and address.tag == @tag_of(key)
+}
+
+// A table's proofs need to know nothing else about the hash, so they hold however keys collide.
+pub spec fn Hasher.home_of(self, key: Int) -> Int {
+  opaque
+
+  claim 0 <= result < @home_count
+
+  Int(mix(u64.wrap(key) ^ @salt).mul_high(u64(@home_count)))
+}
+
+pub spec fn Hasher.tag_of(self, key: Int) -> u8 {
+  opaque
+
+  claim result != 0
+
+  u8.wrap(mix(u64.wrap(key) ^ @salt)) | 1
 }
 
 // Less than this isn't enough. With one multiplication, or without the high half of the first

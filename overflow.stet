@@ -18,6 +18,11 @@ pub type Overflow<V: Plain> {
 // The two structures have the same keys, and each key has one rank.
 pub spec fn Overflow.is_sound(self) -> Bool {
   opaque
+
+  claim if result {
+    every key: Int { (@value_of(key) is none) == (@home_of(key) is none) }
+  }
+
   @order.is_valid()
     and (every key: Int { @values.has(key) == @homes.has(key) })
     and (every key, home in @homes { @order.has((home, key)) })

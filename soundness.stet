@@ -1,0 +1,98 @@
+// What a table holds, and the rules of its layout. The table's claims are written in these terms,
+// which are never compiled.
+
+part of fixed_table
+
+// Every key is stored once: in a slot that its home's bitmap marks, or else in the overflow list
+// with its home flagged. Nothing else is marked or flagged.
+pub spec fn FixedTable.is_sound(self) -> Bool {
+  opaque
+  @has_every_slot()
+    and @knows_each_slot()
+    and @marks_each_key()
+    and @marks_only_keys()
+    and @flags_overflow()
+}
+
+spec fn FixedTable.has_every_slot(self) -> Bool {
+  @tags.size == @home_count() + window_size - 1
+    and (@entries.size == 0 or @entries.size == @tags.size)
+}
+
+// `slots_by_key` lists just the occupied slots, so no key is in two of them.
+spec fn FixedTable.knows_each_slot(self) -> Bool {
+  (every slot: Int {
+    if @key_in(slot) is some(key) { @slots_by_key.get(key) == slot }
+  })
+    and every key: Int {
+      if @slots_by_key.get(key) is some(slot) { @key_in(slot) == key }
+    }
+}
+
+spec fn FixedTable.marks_each_key(self) -> Bool {
+  every slot in 0..@tags.size {
+    if @tags[slot] != free_tag {
+      @key_in(slot) is some(key)
+        and @marks(@hasher.home_of(key), slot)
+        and @tags[slot] == @hasher.tag_of(key)
+    }
+  }
+}
+
+spec fn FixedTable.marks_only_keys(self) -> Bool {
+  every home: Int {
+    every slot: Int {
+      if @marks(home, slot) { @key_in(slot) is some(key) and @hasher.home_of(key) == home }
+    }
+  }
+}
+
+spec fn FixedTable.flags_overflow(self) -> Bool {
+  @overflow.is_sound()
+    and (every key: Int {
+      if @overflow.home_of(key) is some(home) {
+        home == @hasher.home_of(key) and @is_flagged(home) and not @slots_by_key.has(key)
+      }
+    })
+    and every home: Int {
+      if @is_flagged(home) {
+        any key: Int { @overflow.home_of(key) == home }
+      }
+    }
+}
+
+spec fn FixedTable.key_in(self, slot: Int) -> Int? {
+  if 0 <= slot < @tags.size and slot < @entries.size and @tags[slot] != free_tag {
+    @entries[slot].key
+  } else {
+    none
+  }
+}
+
+// Whether a slot is in a home's neighborhood, and marked in its bitmap.
+spec fn FixedTable.marks(self, home: Int, slot: Int) -> Bool {
+  0 <= home < @bitmaps.size and @bitmaps[home].has(slot - home)
+}
+
+spec fn FixedTable.is_flagged(self, home: Int) -> Bool {
+  0 <= home < @bitmaps.size and @bitmaps[home].has_overflow()
+}
+
+// The value that's stored with a key, wherever it lies. This doesn't use the hash or the bitmaps.
+pub spec fn FixedTable.value_of(self, key: Int) -> V? {
+  if @slots_by_key.get(key) is some(slot) and 0 <= slot < @entries.size {
+    @entries[slot].value
+  } else {
+    @overflow.value_of(key)
+  }
+}
+
+pub spec fn FixedTable.key_count(self) -> Int { @slots_by_key.size() + @overflow.size() }
+
+spec fn FixedTable.is_location_of(self, key: Int, location: Location) -> Bool {
+  match location {
+    :slot(slot) => @slots_by_key.get(key) == slot and @key_in(slot) == key
+    :overflow(index) => not @slots_by_key.has(key) and @overflow.find(key) == index
+    :nowhere => not @slots_by_key.has(key) and @overflow.value_of(key) is none
+  }
+}
