@@ -185,6 +185,12 @@ inline fn FixedTable.fill(edit self, free_slot: Int, address: Address, key: Int,
 // It starts from the side where a free slot has less far to come. Under turnover that takes a
 // quarter fewer moves than always starting forward, and it leaves keys nearer their homes.
 fn FixedTable.make_room(edit self, home: Size, edit moves: Int) -> Int? {
+  // It loses nothing, whether or not it frees a slot.
+  claim if (old self).is_sound() { @has_kept(old self) }
+  claim if (old self).is_sound() and result is some(slot) {
+    @is_free(slot) and is_neighbor(home, slot)
+  }
+
   // Each hop needs the last one's answer, so their cache misses would come one after another.
   for offset in [-48, -32, -16, 16, 32, 48, 64] { @bitmaps.prefetch(home + offset) }
   for offset in [-64, 64, 128] { @tags.prefetch(home + offset) }
@@ -203,19 +209,33 @@ fn FixedTable.make_room(edit self, home: Size, edit moves: Int) -> Int? {
 
 // Returns the first free slot at or after a home.
 inline fn FixedTable.free_after(self, home: Size) -> Int? {
+  claim if result is some(slot) { @is_free(slot) and slot >= home }
+
   home + try @tags[home..].first_items(search_limit).find(free_tag)
 }
 
 // Returns the last free slot before a home, if it's no farther than `reach`.
 inline fn FixedTable.free_before(self, home: Size, reach: Int) -> Int? {
+  claim if result is some(slot) { @is_free(slot) and slot < home }
+
   start = max(0, home - reach)
   start + try @tags[start..home].find_last(free_tag)
 }
 
 // Hops a free slot back into a home's neighborhood, and returns where it ends up.
 fn FixedTable.hop_back(edit self, from: Int, home: Size, edit moves: Int) -> Int? {
+  spec can_hop = (old self).is_sound() and (old self).is_free(from)
+
+  claim if can_hop { @has_kept(old self) }
+  claim if can_hop and from >= home and result is some(slot) {
+    @is_free(slot) and is_neighbor(home, slot)
+  }
+
   var free_slot = from
   while free_slot - home >= neighborhood_size {
+    invariant if can_hop { @has_kept(old self) and @is_free(free_slot) }
+    invariant if can_hop and from >= home { free_slot >= home }
+
     free_slot = @move_into(free_slot, try @earlier_entry_for(free_slot))
     moves += 1
   }
@@ -226,8 +246,28 @@ fn FixedTable.hop_back(edit self, from: Int, home: Size, edit moves: Int) -> Int
 // Does the same with a free slot before the home. Removals leave such gaps behind, and without
 // this a steady turnover at 90% full sends over 1% of the keys to the overflow list.
 fn FixedTable.hop_forward(edit self, from: Int, home: Size, edit moves: Int) -> Int? {
+  spec can_hop = (old self).is_sound() and (old self).is_free(from)
+
+  claim if can_hop { @has_kept(old self) }
+  claim every slot: Int {
+    if can_hop and slot != from and (old self).is_free(slot) { @is_free(slot) }
+  }
+
+  claim if can_hop and from <= home and result is some(slot) {
+    @is_free(slot) and is_neighbor(home, slot)
+  }
+
   var free_slot = from
   while free_slot < home {
+    invariant if can_hop { @has_kept(old self) and @is_free(free_slot) }
+    invariant every slot: Int {
+      if can_hop and slot != from and (old self).is_free(slot) {
+        @is_free(slot) and slot != free_slot
+      }
+    }
+
+    invariant if can_hop and from <= home { free_slot - home < neighborhood_size }
+
     free_slot = @move_into(free_slot, try @later_entry_for(free_slot))
     moves += 1
   }
@@ -238,6 +278,10 @@ fn FixedTable.hop_forward(edit self, from: Int, home: Size, edit moves: Int) -> 
 // Finds an entry before a free slot that may move there. The farthest home is tried first, for a
 // long hop.
 fn FixedTable.earlier_entry_for(self, free_slot: Int) -> Resident? {
+  claim if result is some(found) {
+    @marks(found.home, found.slot) and is_neighbor(found.home, free_slot)
+  }
+
   for home in first_home_reaching(free_slot)..free_slot {
     slot = home + @bitmaps[home].neighbors().trailing_zeros()  // Past free_slot, if it has no keys.
     if slot < free_slot { return Resident { home, slot } }
@@ -249,6 +293,10 @@ fn FixedTable.earlier_entry_for(self, free_slot: Int) -> Resident? {
 // Finds an entry after a free slot that may move there. The nearest home is tried first, since its
 // keys can lie the farthest ahead.
 fn FixedTable.later_entry_for(self, free_slot: Int) -> Resident? {
+  claim if result is some(found) {
+    @marks(found.home, found.slot) and is_neighbor(found.home, free_slot)
+  }
+
   for home in reverse first_home_reaching(free_slot)..free_slot + 1 {
     slot = home + @bitmaps[home].neighbors().bit_width() - 1  // Before home, if it has no keys.
     if slot > free_slot { return Resident { home, slot } }
@@ -261,11 +309,19 @@ fn first_home_reaching(slot: Int) -> Int { max(0, slot - (neighborhood_size - 1)
 
 // Moves an entry to a free slot in its own neighborhood, and returns the slot that it left.
 fn FixedTable.move_into(edit self, free_slot: Int, resident: Resident) -> Int {
+  claim result == resident.slot
+  claim if (old self).is_sound()
+      and (old self).is_free(free_slot)
+      and (old self).marks(resident.home, resident.slot) {
+    @has_kept(old self) and @is_free(result)
+  }
+
   Resident { home, slot } = resident
   @entries[free_slot] = @entries[slot]
   @tags[free_slot] = replace(edit @tags[slot], free_tag)
   @bitmaps[home].unmark(slot - home)
   @bitmaps[home].mark(free_slot - home)
+  @slots_by_key = proof_only(@slots_by_key.with_entry(@entries[slot].key, free_slot))
   slot
 }
 

@@ -89,6 +89,19 @@ pub spec fn FixedTable.value_of(self, key: Int) -> V? {
 
 pub spec fn FixedTable.key_count(self) -> Int { @slots_by_key.size() + @overflow.size() }
 
+// The table is sound and holds the same entries as before, though they may have moved.
+spec fn FixedTable.has_kept(self, before: FixedTable<V>) -> Bool {
+  @is_sound()
+    and @key_count() == before.key_count()
+    and every key: Int { identical(@value_of(key), before.value_of(key)) }
+}
+
+spec fn FixedTable.is_free(self, slot: Int) -> Bool {
+  0 <= slot < @tags.size and @tags[slot] == free_tag
+}
+
+spec fn is_neighbor(home: Int, slot: Int) -> Bool { 0 <= slot - home < neighborhood_size }
+
 spec fn FixedTable.is_location_of(self, key: Int, location: Location) -> Bool {
   match location {
     :slot(slot) => @slots_by_key.get(key) == slot and @key_in(slot) == key
