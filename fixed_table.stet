@@ -131,6 +131,9 @@ inline fn FixedTable.candidates(self, address: Address) -> u32 {
 
 // Returns a bitmap of the free slots in a home's neighborhood.
 inline fn FixedTable.free_neighbors(self, home: Size) -> u32 {
+  claim result == 0
+    or (@is_free(home + result.trailing_zeros()) and result.trailing_zeros() < neighborhood_size)
+
   @window_tagged(home, free_tag) & whole_neighborhood
 }
 
@@ -148,6 +151,10 @@ inline fn FixedTable.window_tagged(self, start: Size, tag: u8) -> u32 {
 // Stores a key that isn't in the table. It takes no Entry, since one that's built on the stack and
 // then copied whole has to wait for every earlier store, and those are cache misses.
 pub inline fn FixedTable.insert(edit self, address: Address, key: Int, value: V) -> Placement {
+  claim if (old self).can_add(key) and @hasher.is_address_of(key, address) {
+    @has_gained(old self, key, value)
+  }
+
   free = @free_neighbors(address.home)
   if free == 0 or @entries.is_empty() { return @insert_slowly(key, value) }
 
@@ -156,7 +163,10 @@ pub inline fn FixedTable.insert(edit self, address: Address, key: Int, value: V)
 }
 
 fn FixedTable.insert_slowly(edit self, key: Int, value: V) -> Placement {
+  claim if (old self).can_add(key) { @has_gained(old self, key, value) }
+
   if @entries.is_empty() { @entries = List.filled(@tags.size, Entry { key, value }) }
+  prove if (old self).is_sound() { @has_kept(old self) }
 
   address = @address(key)
   home = address.home
@@ -165,18 +175,33 @@ fn FixedTable.insert_slowly(edit self, key: Int, value: V) -> Placement {
   if free_slot is some(slot) {
     @fill(slot, address, key, value)
   } else {
-    @overflow.add(home, key, value)
-    @bitmaps[home].set_overflow(true)
+    @add_to_overflow(home, key, value)
   }
 
   Placement { moves, overflowed: free_slot is none }
 }
 
 inline fn FixedTable.fill(edit self, free_slot: Int, address: Address, key: Int, value: V) {
+  claim if (old self).can_add(key)
+      and @hasher.is_address_of(key, address)
+      and (old self).is_free(free_slot) {
+    @has_gained(old self, key, value)
+  }
+
   @entries[free_slot].key = key
   @entries[free_slot].value = value
   @tags[free_slot] = address.tag
   @bitmaps[address.home].mark(free_slot - address.home)
+  @slots_by_key = proof_only(@slots_by_key.with_entry(key, free_slot))
+}
+
+inline fn FixedTable.add_to_overflow(edit self, home: Size, key: Int, value: V) {
+  claim if (old self).can_add(key) and home == @hasher.home_of(key) {
+    @has_gained(old self, key, value)
+  }
+
+  @overflow.add(home, key, value)
+  @bitmaps[home].set_overflow(true)
 }
 
 // Frees a slot in a home's neighborhood, or returns none if that can't be done. Each move leaves a

@@ -96,6 +96,18 @@ spec fn FixedTable.has_kept(self, before: FixedTable<V>) -> Bool {
     and every key: Int { identical(@value_of(key), before.value_of(key)) }
 }
 
+// The table is sound, and holds one entry more than before.
+pub spec fn FixedTable.has_gained(self, before: FixedTable<V>, key: Int, value: V) -> Bool {
+  @is_sound()
+    and @key_count() == before.key_count() + 1
+    and identical(@value_of(key), some(value))
+    and every other: Int {
+      other == key or identical(@value_of(other), before.value_of(other))
+    }
+}
+
+pub spec fn FixedTable.can_add(self, key: Int) -> Bool { @is_sound() and @value_of(key) is none }
+
 spec fn FixedTable.is_free(self, slot: Int) -> Bool {
   0 <= slot < @tags.size and @tags[slot] == free_tag
 }
