@@ -352,6 +352,10 @@ fn FixedTable.move_into(edit self, free_slot: Int, resident: Resident) -> Int {
 
 // Removes a key and returns its value. No other entry may move, or a walk could miss it.
 pub inline fn FixedTable.remove(edit self, key: Int) -> V? {
+  claim if (old self).is_sound() {
+    @has_lost(old self, key) and identical(result, (old self).value_of(key))
+  }
+
   address = @address(key)
   match @locate(address, key) {
     :slot(slot) => {
@@ -364,11 +368,24 @@ pub inline fn FixedTable.remove(edit self, key: Int) -> V? {
 }
 
 inline fn FixedTable.vacate(edit self, home: Size, slot: Size) {
+  claim if (old self).is_sound()
+      and (old self).key_in(slot) is some(key)
+      and home == @hasher.home_of(key) {
+    @has_lost(old self, key)
+  }
+
   @tags[slot] = free_tag
   @bitmaps[home].unmark(slot - home)
+  @slots_by_key = proof_only(
+    if (old self).key_in(slot) is some(key) { @slots_by_key.without(key) } else { @slots_by_key }
+  )
 }
 
 fn FixedTable.remove_from_overflow(edit self, home: Size, key: Int) -> V? {
+  claim if (old self).is_sound() and (old @overflow).home_of(key) == home {
+    @has_lost(old self, key) and identical(result, (old self).value_of(key))
+  }
+
   value = try @overflow.remove(home, key)
   @bitmaps[home].set_overflow(@overflow.has_home(home))
   value

@@ -106,6 +106,19 @@ pub spec fn FixedTable.has_gained(self, before: FixedTable<V>, key: Int, value: 
     }
 }
 
+// The table is sound and doesn't hold this key. Every other entry is as it was, and hasn't moved.
+pub spec fn FixedTable.has_lost(self, before: FixedTable<V>, key: Int) -> Bool {
+  @is_sound()
+    and @key_count() == before.key_count() - Int(before.value_of(key) is not none)
+    and @value_of(key) is none
+    and every other: Int {
+      if other != key {
+        identical(@value_of(other), before.value_of(other))
+          and @slots_by_key.get(other) == before.slots_by_key.get(other)
+      }
+    }
+}
+
 pub spec fn FixedTable.can_add(self, key: Int) -> Bool { @is_sound() and @value_of(key) is none }
 
 spec fn FixedTable.is_free(self, slot: Int) -> Bool {
