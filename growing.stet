@@ -11,6 +11,7 @@ const large_home_count = 65_536
 // Doubles the table for a new key.
 pub fn FixedTable.double(edit self, new_key: Int) {
   claim @home_count() == 2 * (old self).home_count()
+  claim if (old self).is_sound() { @has_kept(old self) }
 
   @rehash(if @keeps_its_hash() { @hasher.split() } else { @hasher.reseeded(new_key) })
   @has_doubled = true
@@ -32,29 +33,87 @@ fn FixedTable.keeps_its_hash(self) -> Bool {
 simd fn FixedTable.rehash(edit self, hasher: Hasher) {
   require hasher.home_count >= @home_count()
   claim @home_count() == hasher.home_count
+  claim if (old self).is_sound() { @has_kept(old self) }
 
-  var waiting = @overflow.map((key, value) => Entry { key, value })
+  spec before = self
+  spec var unmoved = @slots_by_key
+  var waiting = @overflow_entries()
   old_tags = @enlarge(hasher)
-  for start in reverse 0..old_tags.size by block_size {
+  for block in reverse 0..old_tags.size.ceil_div(block_size) {
+    invariant if before.is_sound() { @shares_out(before, unmoved, waiting) }
+    invariant if before.is_sound() { @has_spared(before, unmoved, block * block_size) }
+
+    start = block * block_size
     var unvisited = occupied(old_tags, start)
+    spec var end = start + block_size
     while unvisited != 0 {
-      offset = unvisited.bit_width() - 1
-      unvisited ^= u64(1) << offset
-      slot = start + offset
+      invariant start <= end <= start + block_size
+      invariant every n in 0..64 {
+        has_bit(unvisited, n) == (start + n < end and is_occupied(old_tags, start + n))
+      }
+
+      invariant if before.is_sound() { @shares_out(before, unmoved, waiting) }
+      invariant if before.is_sound() { @has_spared(before, unmoved, end) }
+
+      slot = start + take_highest_bit(edit unvisited)
       if @entries.get(slot - prefetch_distance) is some(later) { @prefetch(later.key) }
 
-      Entry { key, value } = @entries[slot]
-      address = @address(key)
-      free = @free_neighbors(address.home)
-      if address.home >= slot and free != 0 {
-        @fill(address.home + free.trailing_zeros(), address, key, value)
-      } else {
-        waiting.push(Entry { key, value })
-      }
+      prove if before.is_sound() { @has_spared(before, unmoved, slot + 1) }
+      @move_or_defer(slot, edit waiting, proof_only(before), proof_only(unmoved))
+      spec unmoved = if before.key_in(slot) is some(key) { unmoved.without(key) } else { unmoved }
+      spec end = slot
     }
   }
 
+  prove unmoved.size() == 0 or unmoved.has(unmoved.entry_list()[0].key)
+  prove if before.is_sound() { unmoved.size() == 0 }
+  @insert_waiting(waiting)
+}
+
+fn FixedTable.overflow_entries(self) -> List<Entry<V>> {
+  claim result.size == @overflow.size() and has_distinct_keys(result)
+  claim every entry in result { identical(@overflow.value_of(entry.key), some(entry.value)) }
+  claim every key: Int { @overflow.value_of(key) is none or lists(result, key) }
+
+  @overflow.map((key, value) => Entry { key, value })
+}
+
+// Takes the entry from the last old slot that hasn't been emptied.
+inline fn FixedTable.move_or_defer(
+  edit self,
+  slot: Int,
+  edit waiting: List<Entry<V>>,
+  before: ProofOnly<FixedTable<V>>,
+  unmoved: ProofOnly<SpecMap<Int, Int>>,
+) {
+  claim if before.is_sound()
+      and before.key_in(slot) is some(key)
+      and (old self).shares_out(before, unmoved, old waiting)
+      and (old self).has_spared(before, unmoved, slot + 1) {
+    @shares_out(before, unmoved.without(key), waiting)
+      and @has_spared(before, unmoved.without(key), slot)
+  }
+
+  Entry { key, value } = @entries[slot]
+  address = @address(key)
+  free = @free_neighbors(address.home)
+  if address.home >= slot and free != 0 {
+    @fill(address.home + free.trailing_zeros(), address, key, value)
+  } else {
+    waiting.push(Entry { key, value })
+  }
+}
+
+inline fn FixedTable.insert_waiting(edit self, waiting: [Entry<V>]) {
+  spec are_new = (old self).is_sound()
+    and has_distinct_keys(waiting)
+    and every entry in waiting { (old self).value_of(entry.key) is none }
+
+  claim if are_new { @has_gained_all(old self, waiting) }
+
   for index, entry in waiting {
+    invariant if are_new { @has_gained_all(old self, waiting[..index]) }
+
     if waiting.get(index + prefetch_distance) is some(later) { @prefetch(later.key) }
     _ = @insert(@address(entry.key), entry.key, entry.value)
   }
@@ -64,9 +123,14 @@ simd fn FixedTable.rehash(edit self, hasher: Hasher) {
 // the old tags.
 fn FixedTable.enlarge(edit self, hasher: Hasher) -> List<u8> {
   require hasher.home_count >= @home_count()
-  claim @home_count() == hasher.home_count
+  claim @home_count() == hasher.home_count and result == old @tags
+  claim if (old self).is_sound() { @is_sound() }
+  claim @key_count() == 0 and every key: Int { @value_of(key) is none }
+  claim @entries.size >= old @entries.size
+    and every slot, entry in old @entries { identical(@entries[slot], entry) }
 
   @hasher = hasher
+  @slots_by_key = proof_only(SpecMap<Int, Int>())
   @overflow = Overflow.new()
   slot_count = @home_count() + window_size - 1
   @bitmaps = []  // This frees the old list before the new one is made.
@@ -84,4 +148,62 @@ inline fn FixedTable.prefetch(self, key: Int) {
   @bitmaps.prefetch(home)
   @tags.prefetch(home)
   @entries.prefetch(home)
+}
+
+// Partway through a doubling, each of the old entries is in just one of three places: the new
+// table, its old slot or the waiting list.
+spec fn FixedTable.shares_out(
+  self,
+  before: FixedTable<V>,
+  unmoved: SpecMap<Int, Int>,
+  waiting: [Entry<V>],
+) -> Bool {
+  @is_sound()
+    and @key_count() + unmoved.size() + waiting.size == before.key_count()
+    and has_distinct_keys(waiting)
+    and (every entry in waiting {
+      identical(before.value_of(entry.key), some(entry.value))
+        and @value_of(entry.key) is none
+        and not unmoved.has(entry.key)
+    })
+    and every key: Int {
+      if @value_of(key) is none {
+        before.value_of(key) is none or unmoved.has(key) or lists(waiting, key)
+      } else {
+        identical(@value_of(key), before.value_of(key)) and not unmoved.has(key)
+      }
+    }
+}
+
+// The unmoved keys are those in the old slots before `end`, and nothing has been written over them.
+spec fn FixedTable.has_spared(
+  self,
+  before: FixedTable<V>,
+  unmoved: SpecMap<Int, Int>,
+  end: Int,
+) -> Bool {
+  @entries.size >= before.entries.size
+    and (every slot, entry in before.entries { slot >= end or identical(@entries[slot], entry) })
+    and every key: Int {
+      unmoved.has(key) == (before.slots_by_key.get(key) is some(slot) and slot < end)
+    }
+}
+
+spec fn FixedTable.has_gained_all(self, before: FixedTable<V>, added: [Entry<V>]) -> Bool {
+  @is_sound()
+    and @key_count() == before.key_count() + added.size
+    and (every entry in added { identical(@value_of(entry.key), some(entry.value)) })
+    and every key: Int {
+      lists(added, key) or identical(@value_of(key), before.value_of(key))
+    }
+}
+
+spec fn lists<V: Plain>(entries: [Entry<V>], key: Int) -> Bool {
+  any entry in entries { entry.key == key }
+}
+
+spec fn has_distinct_keys<V: Plain>(entries: [Entry<V>]) -> Bool {
+  every j in 0..entries.size {
+    every i in 0..j { entries[i].key != entries[j].key }
+  }
 }

@@ -90,7 +90,7 @@ pub spec fn FixedTable.value_of(self, key: Int) -> V? {
 pub spec fn FixedTable.key_count(self) -> Int { @slots_by_key.size() + @overflow.size() }
 
 // The table is sound and holds the same entries as before, though they may have moved.
-spec fn FixedTable.has_kept(self, before: FixedTable<V>) -> Bool {
+pub spec fn FixedTable.has_kept(self, before: FixedTable<V>) -> Bool {
   @is_sound()
     and @key_count() == before.key_count()
     and every key: Int { identical(@value_of(key), before.value_of(key)) }

@@ -20,13 +20,32 @@ pub fn Position.start() -> Position {
 
 // Bit n is set if slot `start + n` exists and holds an entry.
 inline fn occupied(tags: [u8], start: Size) -> u64 {
+  claim every n in 0..64 { has_bit(result, n) == is_occupied(tags, start + n) }
+
   if start + block_size > tags.size { return occupied_at_end(tags, start) }
   block = tags[start..start + block_size]
   ~masks.bitmask_x64(n => block[n] == free_tag)
 }
 
 fn occupied_at_end(tags: [u8], start: Size) -> u64 {
+  claim every n in 0..64 { has_bit(result, n) == is_occupied(tags, start + n) }
+
   masks.bitmask_x64(n => start + n < tags.size and tags[start + n] != free_tag)
+}
+
+spec fn is_occupied(tags: [u8], slot: Int) -> Bool {
+  0 <= slot < tags.size and tags[slot] != free_tag
+}
+
+// Clears a mask's highest bit, and returns its position.
+inline fn take_highest_bit(edit mask: u64) -> Int {
+  require mask != 0
+  claim has_bit(old mask, result) and every n in result..64 { not has_bit(mask, n) }
+  claim every n in 0..64 { has_bit(mask, n) == (has_bit(old mask, n) and n != result) }
+
+  position = mask.bit_width() - 1
+  mask ^= u64(1) << position
+  position
 }
 
 // Returns the entry at or after a position, and steps past it.
