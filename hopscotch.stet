@@ -37,6 +37,29 @@ pub type HopscotchMap<V: Plain> {
   pub readonly insertions: Insertions = Insertions {},
 }
   claim every pub method except [get, get_or_insert] { grew_sparingly(old self, self) }
+  claim every pub method except [get, get_or_insert, retain] {
+    if (old self).is_valid() { @is_valid() }
+  }
+
+// Every key is stored once, in its home's marked neighborhood or else in the overflow list with its
+// home flagged, and `size` counts them. A new map is valid, and every call leaves it so.
+pub spec fn HopscotchMap.is_valid(self) -> Bool {
+  @slots.is_sound() and @size == @slots.key_count()
+}
+
+// The value that's stored with a key. In a valid map, it's what `get` returns.
+pub spec fn HopscotchMap.value_of(self, key: Int) -> V? { @slots.value_of(key) }
+
+pub spec fn HopscotchMap.differs_only_at(self, key: Int, before: HopscotchMap<V>) -> Bool {
+  every other: Int {
+    other == key or identical(@value_of(other), before.value_of(other))
+  }
+}
+
+// No key has been added, removed or moved.
+pub spec fn HopscotchMap.has_same_layout(self, before: HopscotchMap<V>) -> Bool {
+  @slots.has_same_layout(before.slots)
+}
 
 // Whatever the keys are, one call doubles the table at most once, and only if it was half full.
 pub spec fn grew_sparingly<V: Plain>(before: HopscotchMap<V>, after: HopscotchMap<V>) -> Bool {
@@ -45,7 +68,8 @@ pub spec fn grew_sparingly<V: Plain>(before: HopscotchMap<V>, after: HopscotchMa
 }
 
 pub fn HopscotchMap.new(options: Options = Options {}) -> HopscotchMap<V> {
-  claim result.size == 0
+  claim result.size == 0 and result.is_valid()
+  claim every key: Int { result.value_of(key) is none }
   claim result.capacity() * options.grow_at_percent >= options.expected_size * 100
 
   capacity = max(min_capacity, (options.expected_size * 100).ceil_div(options.grow_at_percent))
@@ -59,10 +83,20 @@ pub fn HopscotchMap.capacity(self) -> Size { @slots.home_count() }
 // in place.
 pub inline fn HopscotchMap.get(self, key: Int) -> edit V? { @slots.get(@slots.address(key), key) }
 
-pub inline fn HopscotchMap.has(self, key: Int) -> Bool { @get(key) is not none }
+pub inline fn HopscotchMap.has(self, key: Int) -> Bool {
+  claim if @is_valid() { result == (@value_of(key) is not none) }
+
+  @get(key) is not none
+}
 
 // Stores a value, and returns the one that it replaces, or none if the key is new.
 pub inline fn HopscotchMap.put(edit self, key: Int, value: V) -> ignorable V? {
+  claim if (old self).is_valid() {
+    identical(result, (old self).value_of(key))
+      and identical(@value_of(key), some(value))
+      and @differs_only_at(key, old self)
+  }
+
   claim @size == old @size + if result is none { 1 } else { 0 }
   claim (@capacity() != (old self).capacity())
     == (result is none and old @size * 100 >= (old self).capacity() * @options.grow_at_percent)
@@ -83,6 +117,12 @@ pub fn HopscotchMap.get_or_insert(edit self, key: Int, value: V) -> edit V {
 
 // Removes a key and returns its value, or returns none if it wasn't there. The table never shrinks.
 pub inline fn HopscotchMap.remove(edit self, key: Int) -> ignorable V? {
+  claim if (old self).is_valid() {
+    identical(result, (old self).value_of(key))
+      and @value_of(key) is none
+      and @differs_only_at(key, old self)
+  }
+
   claim @size == old @size - if result is none { 0 } else { 1 }
   claim @capacity() == (old self).capacity()
 
@@ -93,6 +133,10 @@ pub inline fn HopscotchMap.remove(edit self, key: Int) -> ignorable V? {
 
 // Every new key comes through here, and this is the only place where the table grows.
 inline fn HopscotchMap.add(edit self, address: Address, key: Int, value: V) {
+  claim if (old @slots).can_add(key) and (old @slots).is_address_of(key, address) {
+    @slots.has_gained(old @slots, key, value)
+  }
+
   claim @size == old @size + 1
   claim if old @size * 100 >= (old self).capacity() * @options.grow_at_percent {
     @capacity() == 2 * (old self).capacity()
@@ -116,6 +160,8 @@ inline fn HopscotchMap.add(edit self, address: Address, key: Int, value: V) {
 }
 
 fn HopscotchMap.grow_and_insert(edit self, key: Int, value: V) -> Placement {
+  claim if (old @slots).can_add(key) { @slots.has_gained(old @slots, key, value) }
+
   claim @capacity() == 2 * (old self).capacity()
 
   @slots.double(key)

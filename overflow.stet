@@ -84,6 +84,15 @@ pub spec fn Overflow.differs_only_at(self, key: Int, before: Overflow<V>) -> Boo
   }
 }
 
+pub spec fn Overflow.has_same_keys(self, other: Overflow<V>) -> Bool {
+  claim if result and other.is_sound() { @is_sound() }
+
+  identical(@order, other.order)
+    and identical(@homes, other.homes)
+    and @size() == other.size()
+    and every key: Int { @values.has(key) == other.values.has(key) }
+}
+
 pub fn Overflow.has_home(self, home: Int) -> Bool {
   claim if @is_sound() {
     result == any key: Int { @home_of(key) == home }

@@ -119,6 +119,16 @@ pub spec fn FixedTable.has_lost(self, before: FixedTable<V>, key: Int) -> Bool {
     }
 }
 
+// Only values have changed.
+pub spec fn FixedTable.has_same_layout(self, before: FixedTable<V>) -> Bool {
+  claim if result and before.is_sound() { @is_sound() and @key_count() == before.key_count() }
+
+  identical(self, FixedTable { ..before, entries: @entries, overflow: @overflow })
+    and @overflow.has_same_keys(before.overflow)
+    and @entries.size == before.entries.size
+    and every slot, entry in @entries { entry.key == before.entries[slot].key }
+}
+
 pub spec fn FixedTable.can_add(self, key: Int) -> Bool { @is_sound() and @value_of(key) is none }
 
 spec fn FixedTable.is_free(self, slot: Int) -> Bool {
@@ -126,6 +136,11 @@ spec fn FixedTable.is_free(self, slot: Int) -> Bool {
 }
 
 spec fn is_neighbor(home: Int, slot: Int) -> Bool { 0 <= slot - home < neighborhood_size }
+
+// An address is only good until the table doubles.
+pub spec fn FixedTable.is_address_of(self, key: Int, address: Address) -> Bool {
+  @hasher.is_address_of(key, address)
+}
 
 spec fn FixedTable.is_location_of(self, key: Int, location: Location) -> Bool {
   match location {
