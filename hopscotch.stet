@@ -97,6 +97,10 @@ pub inline fn HopscotchMap.put(edit self, key: Int, value: V) -> ignorable V? {
       and @differs_only_at(key, old self)
   }
 
+  claim if result is not none {
+    @has_same_layout(old self) and @insertions == old @insertions
+  }
+
   claim @size == old @size + if result is none { 1 } else { 0 }
   claim (@capacity() != (old self).capacity())
     == (result is none and old @size * 100 >= (old self).capacity() * @options.grow_at_percent)
@@ -124,7 +128,7 @@ pub inline fn HopscotchMap.remove(edit self, key: Int) -> ignorable V? {
   }
 
   claim @size == old @size - if result is none { 0 } else { 1 }
-  claim @capacity() == (old self).capacity()
+  claim @capacity() == (old self).capacity() and @insertions == old @insertions
 
   value = try @slots.remove(key)
   @size -= 1
@@ -174,12 +178,26 @@ fn HopscotchMap.is_full(self) -> Bool { @size * 100 >= @capacity() * @options.gr
 
 pub type Entries<V: Plain> { slots: read FixedTable<V>, position: Position }
 
+pub spec fn Entries.belongs_to(self, map: HopscotchMap<V>) -> Bool { identical(@slots, map.slots) }
+
+pub spec fn Entries.is_ahead(self, key: Int) -> Bool { @slots.is_ahead(@position, key) }
+
 pub Entries<V> is Iterator {
-  fn next(edit self) -> Entry<V>? { @slots.next(edit @position) }
+  fn next(edit self) -> Entry<V>? {
+    claim identical(@slots, old @slots)
+    claim if @slots.is_sound() { @slots.is_step(old @position, @position, result) }
+
+    @slots.next(edit @position)
+  }
 }
 
 // Returns every entry, in no particular order, for a loop that doesn't change the map.
 pub fn HopscotchMap.entries(self) -> Entries<V> {
+  claim result.belongs_to(self)
+  claim if @is_valid() {
+    every key: Int { result.is_ahead(key) == (@value_of(key) is not none) }
+  }
+
   Entries { slots: @slots, position: Position.start() }
 }
 
@@ -193,7 +211,17 @@ pub fn HopscotchMap.retain<V: Plain, E>(edit self, keep: fn(Int, edit V) -> Bool
 // keys and change any values. The walk still meets each entry once, unless that's removed first.
 pub type Cursor { position: Position, insertion_count: Int }
 
+// Whether the map has a key that the cursor has yet to reach.
+pub spec fn HopscotchMap.is_ahead(self, cursor: Cursor, key: Int) -> Bool {
+  @slots.is_ahead(cursor.position, key)
+}
+
 pub fn HopscotchMap.cursor(self) -> Cursor {
+  claim @can_resume(result)
+  claim if @is_valid() {
+    every key: Int { @is_ahead(result, key) == (@value_of(key) is not none) }
+  }
+
   Cursor { position: Position.start(), insertion_count: @insertions.count }
 }
 
@@ -205,6 +233,8 @@ pub fn HopscotchMap.can_resume(self, cursor: Cursor) -> Bool {
 // Returns the cursor's next entry, or none when the walk is over.
 pub inline fn HopscotchMap.next(self, edit cursor: Cursor) -> Entry<V>? {
   require @can_resume(cursor)
+  claim if @is_valid() { @slots.is_step(old cursor.position, cursor.position, result) }
+  claim @can_resume(cursor)
 
   @slots.next(edit cursor.position)
 }

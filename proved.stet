@@ -1,5 +1,5 @@
 // This file is only here for its proofs, and the package's users can't import it.
-import ./hopscotch { HopscotchMap, grew_sparingly }
+import ./hopscotch { Cursor, Entry, HopscotchMap, grew_sparingly }
 
 // `get` and `get_or_insert` lend places, so they can't have claims of their own.
 pub fn look_up<V: Plain>(map: HopscotchMap<V>, key: Int) -> V? {
@@ -40,3 +40,95 @@ pub fn overwrite<V: Plain>(edit map: HopscotchMap<V>, key: Int, initial: V, valu
 
 // A function that takes a closure is proved only if something calls it.
 pub fn keep_even(edit map: HopscotchMap<Int>) { map.retain((_, edit value) => value % 2 == 0) }
+
+// A loop over `entries()` meets a key once, with its value, or not at all if the map lacks it.
+pub fn values_met<V: Plain>(map: HopscotchMap<V>, key: Int) -> List<V> {
+  claim if map.is_valid() {
+    result.size <= 1 and identical(result.first(), map.value_of(key))
+  }
+
+  var values = List<V>()
+  for entry in map.entries() {
+    invariant _rest.belongs_to(map)
+    invariant if map.is_valid() {
+      if _rest.is_ahead(key) {
+        values.is_empty()
+      } else {
+        values.size <= 1 and identical(values.first(), map.value_of(key))
+      }
+    }
+
+    if entry.key == key { values.push(entry.value) }
+  }
+
+  values
+}
+
+pub type Interruption<V: Plain> = remove(Int) | change(Entry<V>)
+
+// Walks a map, with any removals and changes after each step. It returns the keys that it met.
+pub fn walk<V: Plain>(
+  edit map: HopscotchMap<V>,
+  interruptions: [List<Interruption<V>>],
+) -> List<Int> {
+  // It meets no key twice, no key that wasn't there, and every key that's still there.
+  claim if (old map).is_valid() {
+    every key: Int {
+      Int(map.value_of(key) is not none)
+        <= result.count_of(key)
+        <= Int((old map).value_of(key) is not none)
+    }
+  }
+
+  var met = List<Int>(), cursor = map.cursor()
+  while map.next(edit cursor) is some(entry) {
+    invariant map.can_resume(cursor) or not (old map).is_valid()
+    invariant if (old map).is_valid() { is_on_course(old map, map, cursor, met) }
+
+    step = met.size
+    met.push(entry.key)
+    if step >= interruptions.size { continue }
+    for interruption in interruptions[step] {
+      invariant map.can_resume(cursor) or not (old map).is_valid()
+      invariant if (old map).is_valid() { is_on_course(old map, map, cursor, met) }
+
+      interrupt(edit map, interruption)
+    }
+  }
+
+  met
+}
+
+spec fn is_on_course<V: Plain>(
+  start: HopscotchMap<V>,
+  map: HopscotchMap<V>,
+  cursor: Cursor,
+  met: [Int],
+) -> Bool {
+  map.is_valid() and every key: Int {
+    Int(map.value_of(key) is not none)
+      <= met.count_of(key) + Int(map.is_ahead(cursor, key))
+      <= Int(start.value_of(key) is not none)
+  }
+}
+
+fn interrupt<V: Plain>(edit map: HopscotchMap<V>, interruption: Interruption<V>) {
+  claim if (old map).is_valid() { map.is_valid() and map.insertions == old map.insertions }
+  claim every key: Int {
+    every cursor: Cursor {
+      if (old map).is_valid() {
+        map.is_ahead(cursor, key)
+          == ((old map).is_ahead(cursor, key) and map.value_of(key) is not none)
+      }
+    }
+  }
+
+  claim every key: Int {
+    if (old map).is_valid() and (old map).value_of(key) is none { map.value_of(key) is none }
+  }
+
+  match interruption {
+    :remove(key) => map.remove(key)
+    :change(entry) => if map.has(entry.key) { map.put(entry.key, entry.value) }
+  }
+}

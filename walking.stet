@@ -18,6 +18,33 @@ pub fn Position.start() -> Position {
   Position { block_end: 0, unvisited: 0, last_overflow: before_first }
 }
 
+spec fn Position.has_yet_to_visit(self, slot: Int) -> Bool {
+  slot >= @block_end or has_bit(@unvisited, slot - (@block_end - block_size))
+}
+
+// Whether the table holds a key that a walk has yet to reach.
+pub spec fn FixedTable.is_ahead(self, position: Position, key: Int) -> Bool {
+  if @slots_by_key.get(key) is some(slot) {
+    position.has_yet_to_visit(slot)
+  } else {
+    @overflow.home_of(key) is some(home) and position.last_overflow < (home, key)
+  }
+}
+
+// A step returns an entry that was ahead, and passes no other. It returns none only if there's
+// none.
+pub spec fn FixedTable.is_step(self, from: Position, to: Position, met: Entry<V>?) -> Bool {
+  if met is some(entry) {
+    @is_ahead(from, entry.key)
+      and identical(@value_of(entry.key), some(entry.value))
+      and every key: Int {
+        @is_ahead(to, key) == (@is_ahead(from, key) and key != entry.key)
+      }
+  } else {
+    every key: Int { not @is_ahead(from, key) and not @is_ahead(to, key) }
+  }
+}
+
 // Bit n is set if slot `start + n` exists and holds an entry.
 inline fn occupied(tags: [u8], start: Size) -> u64 {
   claim every n in 0..64 { has_bit(result, n) == is_occupied(tags, start + n) }
@@ -37,6 +64,17 @@ spec fn is_occupied(tags: [u8], slot: Int) -> Bool {
   0 <= slot < tags.size and tags[slot] != free_tag
 }
 
+// Clears a mask's lowest bit, and returns its position.
+inline fn take_lowest_bit(edit mask: u64) -> Int {
+  require mask != 0
+  claim has_bit(old mask, result)
+  claim every n: Int { has_bit(mask, n) == (has_bit(old mask, n) and n != result) }
+
+  position = mask.trailing_zeros()
+  mask &= mask - 1
+  position
+}
+
 // Clears a mask's highest bit, and returns its position.
 inline fn take_highest_bit(edit mask: u64) -> Int {
   require mask != 0
@@ -50,11 +88,18 @@ inline fn take_highest_bit(edit mask: u64) -> Int {
 
 // Returns the entry at or after a position, and steps past it.
 pub inline fn FixedTable.next(self, edit position: Position) -> Entry<V>? {
-  loop {
-    if position.unvisited != 0 {
-      slot = position.block_end - block_size + position.unvisited.trailing_zeros()
-      position.unvisited &= position.unvisited - 1
+  claim if @is_sound() { @is_step(old position, position, result) }
 
+  loop {
+    invariant position.last_overflow == old position.last_overflow
+    invariant every slot: Int {
+      if is_occupied(@tags, slot) {
+        position.has_yet_to_visit(slot) == (old position).has_yet_to_visit(slot)
+      }
+    }
+
+    if position.unvisited != 0 {
+      slot = position.block_end - block_size + take_lowest_bit(edit position.unvisited)
       @entries.prefetch(slot + read_ahead)
 
       // It may have been removed since the mask was made.
