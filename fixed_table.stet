@@ -1,7 +1,7 @@
 // A hopscotch table whose size is fixed until its owner doubles it. It takes any number of keys,
 // since those that don't fit near their homes go in the overflow list.
 
-part counting, growing, soundness, walking
+part counting, growing, retaining, soundness, walking
 
 import masks
 import ./bitmap { Bitmap, neighborhood_size, whole_neighborhood }

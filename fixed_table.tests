@@ -268,8 +268,8 @@ test "a walk takes the slots in order and then the overflow list" (
   var walked = List<Int>(), position = Position.start()
   while fixed.next(edit position) is some(entry) { walked.push(entry.key) }
 
-  var offered = List<Int>(), size: Size = count
-  fixed.retain(edit size, (key, edit _) => {
+  var offered = List<Int>(), size: Size = count, offers = no_offers<Int>()
+  fixed.retain(edit size, edit offers, (key, edit _) => {
     offered.push(key)
     key % 3 != 0
   })

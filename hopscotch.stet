@@ -37,7 +37,7 @@ pub type HopscotchMap<V: Plain> {
   pub readonly insertions: Insertions = Insertions {},
 }
   claim every pub method except [get, get_or_insert] { grew_sparingly(old self, self) }
-  claim every pub method except [get, get_or_insert, retain] {
+  claim every pub method except [get, get_or_insert] {
     if (old self).is_valid() { @is_valid() }
   }
 
@@ -204,7 +204,8 @@ pub fn HopscotchMap.entries(self) -> Entries<V> {
 // Lets `keep` change each value, and removes the entries for which it returns false. It stops at
 // the first call that fails.
 pub fn HopscotchMap.retain<V: Plain, E>(edit self, keep: fn(Int, edit V) -> Bool fails E) fails E {
-  @slots.retain(edit @size, keep)
+  var offers = fixed_table.no_offers<V>()
+  @slots.retain(edit @size, edit offers, keep)
 }
 
 // A place in a walk over one map. It doesn't borrow the map, so between steps you may remove any

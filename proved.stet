@@ -38,8 +38,25 @@ pub fn overwrite<V: Plain>(edit map: HopscotchMap<V>, key: Int, initial: V, valu
   found
 }
 
-// A function that takes a closure is proved only if something calls it.
-pub fn keep_even(edit map: HopscotchMap<Int>) { map.retain((_, edit value) => value % 2 == 0) }
+pub type Answer<V: Plain> = keep(V) | reject | stop(V)
+pub data Stopped {}
+
+// A function that takes a closure is proved for the closures that it's given. This one may give any
+// answers, store any values and fail at any call.
+pub fn retain_by_script<V: Plain>(edit map: HopscotchMap<V>, take answers: List<Answer<V>>)
+    fails Stopped {
+  map.retain((_, edit value) => match answers.pop() else :reject {
+    :keep(changed) => {
+      value = changed
+      true
+    }
+    :reject => false
+    :stop(changed) => {
+      value = changed
+      fail Stopped {}
+    }
+  })
+}
 
 // A loop over `entries()` meets a key once, with its value, or not at all if the map lacks it.
 pub fn values_met<V: Plain>(map: HopscotchMap<V>, key: Int) -> List<V> {

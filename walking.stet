@@ -114,52 +114,3 @@ pub inline fn FixedTable.next(self, edit position: Position) -> Entry<V>? {
     }
   }
 }
-
-// Removes the entries for which `keep` returns false, and takes one off `size` for each.
-pub fn FixedTable.retain<V: Plain, E>(
-  edit self,
-  edit size: Size,
-  keep: fn(Int, edit V) -> Bool fails E,
-) fails E {
-  for start in 0..@tags.size by block_size {
-    // The removals wait for the end of the block, so that nothing branches on what `keep` says.
-    var unvisited = occupied(@tags, start), rejected: u64 = 0
-    while unvisited != 0 {
-      offset = unvisited.trailing_zeros()
-      @entries.prefetch(start + offset + read_ahead)
-      edit entry = @entries[start + offset]
-      is_kept = keep(entry.key, edit entry.value) catch e {
-        @vacate_all(start, rejected, edit size)
-        fail e
-      }
-
-      rejected |= u64(Int(not is_kept)) << offset
-      unvisited &= unvisited - 1
-    }
-
-    @vacate_all(start, rejected, edit size)
-  }
-
-  var last = before_first
-  while @overflow.after(last) is some((rank, _)) {
-    (home, key) = rank
-    index = @overflow.find(key) else panic("a key in the overflow list can't be found")
-    if not keep(key, edit @overflow.value_at(index)) {
-      _ = @remove_from_overflow(home, key)
-      size -= 1
-    }
-
-    last = rank
-  }
-}
-
-// Frees slot `start + n` for each bit n that's set.
-inline fn FixedTable.vacate_all(edit self, start: Size, slots: u64, edit size: Size) {
-  var remaining = slots
-  while remaining != 0 {
-    slot = start + remaining.trailing_zeros()
-    @vacate(@address(@entries[slot].key).home, slot)
-    size -= 1
-    remaining &= remaining - 1
-  }
-}
