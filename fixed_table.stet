@@ -151,8 +151,10 @@ inline fn FixedTable.window_tagged(self, start: Size, tag: u8) -> u32 {
 // Stores a key that isn't in the table. It takes no Entry, since one that's built on the stack and
 // then copied whole has to wait for every earlier store, and those are cache misses.
 pub inline fn FixedTable.insert(edit self, address: Address, key: Int, value: V) -> Placement {
+  claim result.moves == FixedTable.move_into.calls.size
+
   claim if (old self).can_add(key) and @hasher.is_address_of(key, address) {
-    @has_gained(old self, key, value)
+    @has_gained(old self, key, value) and result.overflowed == @has_overflowed(key)
   }
 
   free = @free_neighbors(address.home)
@@ -163,7 +165,11 @@ pub inline fn FixedTable.insert(edit self, address: Address, key: Int, value: V)
 }
 
 fn FixedTable.insert_slowly(edit self, key: Int, value: V) -> Placement {
-  claim if (old self).can_add(key) { @has_gained(old self, key, value) }
+  claim result.moves == FixedTable.move_into.calls.size
+
+  claim if (old self).can_add(key) {
+    @has_gained(old self, key, value) and result.overflowed == @has_overflowed(key)
+  }
 
   if @entries.is_empty() { @entries = List.filled(@tags.size, Entry { key, value }) }
   prove if (old self).is_sound() { @has_kept(old self) }
@@ -210,6 +216,8 @@ inline fn FixedTable.add_to_overflow(edit self, home: Size, key: Int, value: V) 
 // It starts from the side where a free slot has less far to come. Under turnover that takes a
 // quarter fewer moves than always starting forward, and it leaves keys nearer their homes.
 fn FixedTable.make_room(edit self, home: Size, edit moves: Int) -> Int? {
+  claim moves == old moves + FixedTable.move_into.calls.size
+
   // It loses nothing, whether or not it frees a slot.
   claim if (old self).is_sound() { @has_kept(old self) }
   claim if (old self).is_sound() and result is some(slot) {
@@ -251,6 +259,7 @@ inline fn FixedTable.free_before(self, home: Size, reach: Int) -> Int? {
 fn FixedTable.hop_back(edit self, from: Int, home: Size, edit moves: Int) -> Int? {
   spec can_hop = (old self).is_sound() and (old self).is_free(from)
 
+  claim moves == old moves + FixedTable.move_into.calls.size
   claim if can_hop { @has_kept(old self) }
   claim if can_hop and from >= home and result is some(slot) {
     @is_free(slot) and is_neighbor(home, slot)
@@ -258,6 +267,7 @@ fn FixedTable.hop_back(edit self, from: Int, home: Size, edit moves: Int) -> Int
 
   var free_slot = from
   while free_slot - home >= neighborhood_size {
+    invariant moves == old moves + FixedTable.move_into.calls.size
     invariant if can_hop { @has_kept(old self) and @is_free(free_slot) }
     invariant if can_hop and from >= home { free_slot >= home }
 
@@ -273,6 +283,7 @@ fn FixedTable.hop_back(edit self, from: Int, home: Size, edit moves: Int) -> Int
 fn FixedTable.hop_forward(edit self, from: Int, home: Size, edit moves: Int) -> Int? {
   spec can_hop = (old self).is_sound() and (old self).is_free(from)
 
+  claim moves == old moves + FixedTable.move_into.calls.size
   claim if can_hop { @has_kept(old self) }
   claim every slot: Int {
     if can_hop and slot != from and (old self).is_free(slot) { @is_free(slot) }
@@ -284,6 +295,7 @@ fn FixedTable.hop_forward(edit self, from: Int, home: Size, edit moves: Int) -> 
 
   var free_slot = from
   while free_slot < home {
+    invariant moves == old moves + FixedTable.move_into.calls.size
     invariant if can_hop { @has_kept(old self) and @is_free(free_slot) }
     invariant every slot: Int {
       if can_hop and slot != from and (old self).is_free(slot) {

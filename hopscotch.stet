@@ -139,9 +139,17 @@ pub inline fn HopscotchMap.remove(edit self, key: Int) -> ignorable V? {
 inline fn HopscotchMap.add(edit self, address: Address, key: Int, value: V) {
   claim if (old @slots).can_add(key) and (old @slots).is_address_of(key, address) {
     @slots.has_gained(old @slots, key, value)
+      and @insertions.failed_shuffles
+        == old @insertions.failed_shuffles + Int(@slots.has_overflowed(key))
   }
 
-  claim @size == old @size + 1
+  claim @size == old @size + 1 and @insertions.count == old @insertions.count + 1
+  claim if not (old self).is_full() {
+    moves = FixedTable.move_into.calls.size
+    @insertions.moves == old @insertions.moves + moves
+      and max(@insertions.most_moves, 0) == max(old @insertions.most_moves, moves)
+  }
+
   claim if old @size * 100 >= (old self).capacity() * @options.grow_at_percent {
     @capacity() == 2 * (old self).capacity()
   } else {
@@ -164,7 +172,9 @@ inline fn HopscotchMap.add(edit self, address: Address, key: Int, value: V) {
 }
 
 fn HopscotchMap.grow_and_insert(edit self, key: Int, value: V) -> Placement {
-  claim if (old @slots).can_add(key) { @slots.has_gained(old @slots, key, value) }
+  claim if (old @slots).can_add(key) {
+    @slots.has_gained(old @slots, key, value) and result.overflowed == @slots.has_overflowed(key)
+  }
 
   claim @capacity() == 2 * (old self).capacity()
 

@@ -87,6 +87,10 @@ pub spec fn FixedTable.value_of(self, key: Int) -> V? {
   }
 }
 
+pub spec fn FixedTable.has_overflowed(self, key: Int) -> Bool {
+  @overflow.value_of(key) is not none
+}
+
 pub spec fn FixedTable.key_count(self) -> Int { @slots_by_key.size() + @overflow.size() }
 
 // The table is sound and holds the same entries as before, though they may have moved.
