@@ -69,6 +69,7 @@ pub spec fn grew_sparingly<V: Plain>(before: HopscotchMap<V>, after: HopscotchMa
 
 pub fn HopscotchMap.new(options: Options = Options {}) -> HopscotchMap<V> {
   claim result.size == 0 and result.is_valid()
+  claim result.options == options and result.insertions == Insertions {}
   claim every key: Int { result.value_of(key) is none }
   claim result.capacity() * options.grow_at_percent >= options.expected_size * 100
 
@@ -97,7 +98,9 @@ pub inline fn HopscotchMap.put(edit self, key: Int, value: V) -> ignorable V? {
       and @differs_only_at(key, old self)
   }
 
-  claim if result is not none {
+  claim if result is none {
+    @insertions.count == old @insertions.count + 1
+  } else {
     @has_same_layout(old self) and @insertions == old @insertions
   }
 
@@ -128,7 +131,8 @@ pub inline fn HopscotchMap.remove(edit self, key: Int) -> ignorable V? {
   }
 
   claim @size == old @size - if result is none { 0 } else { 1 }
-  claim @capacity() == (old self).capacity() and @insertions == old @insertions
+  claim @capacity() == (old self).capacity()
+  claim if (old self).is_valid() { @keeps_walks_of(old self) }
 
   value = try @slots.remove(key)
   @size -= 1
@@ -214,6 +218,9 @@ pub fn HopscotchMap.entries(self) -> Entries<V> {
 // Lets `keep` change each value, and removes the entries for which it returns false. It stops at
 // the first call that fails.
 pub fn HopscotchMap.retain<V: Plain, E>(edit self, keep: fn(Int, edit V) -> Bool fails E) fails E {
+  claim if (old self).is_valid() { @keeps_walks_of(old self) }
+
+  // The table's `retain` has the claims about what `keep` is offered, and what becomes of it.
   var offers = fixed_table.no_offers<V>()
   @slots.retain(edit @size, edit offers, keep)
 }
@@ -225,6 +232,17 @@ pub type Cursor { position: Position, insertion_count: Int }
 // Whether the map has a key that the cursor has yet to reach.
 pub spec fn HopscotchMap.is_ahead(self, cursor: Cursor, key: Int) -> Bool {
   @slots.is_ahead(cursor.position, key)
+}
+
+// No key is new, and every cursor has the same keys ahead of it, apart from those that are gone.
+pub spec fn HopscotchMap.keeps_walks_of(self, before: HopscotchMap<V>) -> Bool {
+  @insertions == before.insertions
+    and (every key: Int { @value_of(key) is none or before.value_of(key) is not none })
+    and every key: Int {
+      every cursor: Cursor {
+        @is_ahead(cursor, key) == (before.is_ahead(cursor, key) and @value_of(key) is not none)
+      }
+    }
 }
 
 pub fn HopscotchMap.cursor(self) -> Cursor {

@@ -9,7 +9,7 @@ pub fn look_up<V: Plain>(map: HopscotchMap<V>, key: Int) -> V? {
 }
 
 pub fn change_in_place<V: Plain>(edit map: HopscotchMap<V>, key: Int, value: V) {
-  claim map.capacity() == (old map).capacity()
+  claim map.has_same_layout(old map) and map.insertions == old map.insertions
   claim if (old map).is_valid() {
     map.is_valid()
       and map.differs_only_at(key, old map)
@@ -81,7 +81,11 @@ pub fn values_met<V: Plain>(map: HopscotchMap<V>, key: Int) -> List<V> {
   values
 }
 
-pub type Interruption<V: Plain> = remove(Int) | change(Entry<V>)
+pub type Interruption<V: Plain> =
+  | remove(Int)
+  | put(Entry<V>)
+  | change_in_place(Entry<V>)
+  | retain(List<Answer<V>>)
 
 // Walks a map, with any removals and changes after each step. It returns the keys that it met.
 pub fn walk<V: Plain>(
@@ -130,22 +134,12 @@ spec fn is_on_course<V: Plain>(
 }
 
 fn interrupt<V: Plain>(edit map: HopscotchMap<V>, interruption: Interruption<V>) {
-  claim if (old map).is_valid() { map.is_valid() and map.insertions == old map.insertions }
-  claim every key: Int {
-    every cursor: Cursor {
-      if (old map).is_valid() {
-        map.is_ahead(cursor, key)
-          == ((old map).is_ahead(cursor, key) and map.value_of(key) is not none)
-      }
-    }
-  }
-
-  claim every key: Int {
-    if (old map).is_valid() and (old map).value_of(key) is none { map.value_of(key) is none }
-  }
+  claim if (old map).is_valid() { map.is_valid() and map.keeps_walks_of(old map) }
 
   match interruption {
     :remove(key) => map.remove(key)
-    :change(entry) => if map.has(entry.key) { map.put(entry.key, entry.value) }
+    :put(entry) => if map.has(entry.key) { map.put(entry.key, entry.value) }
+    :change_in_place(entry) => change_in_place(edit map, entry.key, entry.value)
+    :retain(answers) => retain_by_script(edit map, answers) catch _ {}
   }
 }

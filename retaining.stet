@@ -29,6 +29,7 @@ pub fn FixedTable.retain<V: Plain, E>(
     }
   }
 
+  claim if is_ready { @has_moved_nothing(old self) }
   claim if is_ready and succeeds {
     every key: Int { offers.has(key) == ((old self).value_of(key) is not none) }
   }
@@ -104,18 +105,19 @@ spec fn FixedTable.follows(
   start: Int,
   rejected: u64,
 ) -> Bool {
-  @is_sound()
-    and identical(@hasher, before.hasher)
-    and (every key: Int {
-      is_outcome(
-        before.value_of(key),
-        offers.get(key),
-        if @is_among(key, start, rejected) { none } else { @value_of(key) },
-      )
-    })
-    and every key: Int {
-      @value_of(key) is none or @slots_by_key.get(key) == before.slots_by_key.get(key)
-    }
+  @is_sound() and @has_moved_nothing(before) and every key: Int {
+    is_outcome(
+      before.value_of(key),
+      offers.get(key),
+      if @is_among(key, start, rejected) { none } else { @value_of(key) },
+    )
+  }
+}
+
+spec fn FixedTable.has_moved_nothing(self, before: FixedTable<V>) -> Bool {
+  identical(@hasher, before.hasher) and every key: Int {
+    @value_of(key) is none or @slots_by_key.get(key) == before.slots_by_key.get(key)
+  }
 }
 
 // The keys that have been offered are those that a walk has passed, at a Position with these

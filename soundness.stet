@@ -153,3 +153,25 @@ spec fn FixedTable.is_location_of(self, key: Int, location: Location) -> Bool {
     :nowhere => not @slots_by_key.has(key) and @overflow.value_of(key) is none
   }
 }
+
+// The spec's rule, in terms of the memory itself and not of the definitions above.
+pub proof fn every_key_is_near_home_or_flagged<V: Plain>(fixed: FixedTable<V>, key: Int) {
+  spec home = fixed.hasher.address(key).home
+  spec is_overflowed = fixed.overflow.find(key) is not none
+
+  require fixed.is_sound()
+
+  claim every slot, tag in fixed.tags {
+    if tag != free_tag and fixed.entries[slot].key == key {
+      0 <= slot - home <= 30
+        and has_bit(fixed.bitmaps[home].bits, slot - home)
+        and identical(fixed.value_of(key), some(fixed.entries[slot].value))
+        and not is_overflowed
+        and every earlier in 0..slot {
+          fixed.tags[earlier] == free_tag or fixed.entries[earlier].key != key
+        }
+    }
+  }
+
+  claim if is_overflowed { fixed.bitmaps[home].has_overflow() }
+}
