@@ -3,7 +3,10 @@ import ./hopscotch { Cursor, Entry, HopscotchMap, grew_sparingly }
 
 // `get` and `get_or_insert` lend places, so they can't have claims of their own.
 pub fn look_up<V: Plain>(map: HopscotchMap<V>, key: Int) -> V? {
-  claim if map.is_valid() { identical(result, map.value_of(key)) }
+  proved require map.is_valid()
+  claim identical(result, map.value_of(key))
+  claim never panics
+  claim terminates
 
   map.get(key)
 }
@@ -23,6 +26,7 @@ pub fn change_in_place<V: Plain>(edit map: HopscotchMap<V>, key: Int, value: V) 
 }
 
 pub fn overwrite<V: Plain>(edit map: HopscotchMap<V>, key: Int, initial: V, value: V) -> V {
+  claim terminates  // No shuffle or doubling goes on forever.
   claim grew_sparingly(old map, map)
   claim if (old map).is_valid() {
     map.is_valid()
@@ -142,4 +146,22 @@ fn interrupt<V: Plain>(edit map: HopscotchMap<V>, interruption: Interruption<V>)
     :change_in_place(entry) => change_in_place(edit map, entry.key, entry.value)
     :retain(answers) => retain_by_script(edit map, answers) catch _ {}
   }
+}
+
+// Generic code is proved for the types that it's given. Unlike an Int, this one has padding, and
+// values that aren't equal to themselves.
+pub data Sample { level: F32, channels: [u8; 3] }
+
+pub fn prove_for_each_type() {
+  use_each_law(0)
+  use_each_law(Sample { level: 0.0, channels: [0; 3] })
+}
+
+fn use_each_law<V: Plain>(value: V) {
+  var map = HopscotchMap<V>.new()
+  _ = look_up(map, 0)
+  _ = overwrite(edit map, 0, value, value)
+  _ = values_met(map, 0)
+  _ = walk(edit map, [])
+  _ = map.crowding()
 }
