@@ -250,6 +250,23 @@ test "only a large table that has doubled before keeps its hash, and not if keys
   expect not fixed.keeps_its_hash()
 }
 
+// At 100% full, hundreds of keys wait in the overflow list. Home 0's wait too, since their new
+// neighborhood is the last to be emptied.
+test "a table that's large enough to keep its hash passes the audit after it doubles" {
+  set_time_limit(120s)
+  var fixed = FixedTable<Int>.new(large_home_count / 2, 0)
+  fixed.double(0)
+  count = large_home_count * each(50, 100) / 100
+  keys = keys_for(fixed, 0, 8) + List.filled_by(count, n => -1 - n)
+  insert_all(edit fixed, keys)
+  for key in keys.filter(key => key % 100 == 0) { _ = fixed.remove(key) }
+
+  split = fixed.hasher.split()
+  fixed.double(0)
+  expect fixed.hasher == split
+  expect holds_exactly(fixed, keys.filter(key => key % 100 != 0))
+}
+
 test "a walk takes the slots in order and then the overflow list" (
   homes: u8,
   count: u8,

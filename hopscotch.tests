@@ -75,15 +75,20 @@ test "a removed key is gone, and can be stored again" {
 }
 
 // Half of these keys share a few homes, so that most runs have shuffles that fail.
-fn crowded_keys(map: HopscotchMap<Int>) -> List<Int> {
+fn crowded_keys<V: Plain>(map: HopscotchMap<V>) -> List<Int> {
   [0, 20, 45, map.capacity() - 1].flat_map(home => keys_for(map.slots, home, 40))
     + List.filled_by(160, n => n - 80)
 }
 
 // Generated lists of steps are too short to fill a neighborhood, so a seed chooses the steps.
-test "it behaves like a Map" (seed: u64, percent: GrowthPercent) {
-  var rng = random.new(seed), model = Map<Int, Int>()
-  var map = HopscotchMap<Int>.new(Options { expected_size: 150, grow_at_percent: percent, seed })
+fn compare_with_map<V: Plain + Equal>(
+  seed: u64,
+  percent: GrowthPercent,
+  value_for: fn(Int) -> V,
+  change: fn(edit V),
+) {
+  var rng = random.new(seed), model = Map<Int, V>()
+  var map = HopscotchMap<V>.new(Options { expected_size: 150, grow_at_percent: percent, seed })
   keys = crowded_keys(map)
   for step in 0..800 {
     key = keys[rng.below(keys.size)]
@@ -91,12 +96,12 @@ test "it behaves like a Map" (seed: u64, percent: GrowthPercent) {
     match rng.below(4) {
       0 => expect map.remove(key) == model.swap_remove(key)
       1 => {
-        map.get_or_insert(key, step) += 1
-        model.get_or_insert(key, step) += 1
+        change(edit map.get_or_insert(key, value_for(step)))
+        change(edit model.get_or_insert(key, value_for(step)))
       }
       else => {
-        expect map.put(key, step) == model.get(key)
-        model[key] = step
+        expect map.put(key, value_for(step)) == model.get(key)
+        model[key] = value_for(step)
       }
     }
 
@@ -106,6 +111,35 @@ test "it behaves like a Map" (seed: u64, percent: GrowthPercent) {
   }
 
   expect keys.all(key => map.get(key) == model.get(key))
+
+  map.retain((key, edit value) => {
+    change(edit value)
+    key % 3 != 0
+  })
+
+  for key in model.keys() { change(edit model[key]) }
+  model.retain((key, _) => key % 3 != 0)
+  expect audit(map.slots) == model and map.size == model.size
+  expect Map.of_pairs(map.entries().map(entry => (entry.key, entry.value))) == model
+}
+
+test "it behaves like a Map" (seed: u64, percent: GrowthPercent) {
+  compare_with_map<Int>(seed, percent, step => step, (edit count) => count += 1)
+}
+
+test "it behaves like a Map of bytes" (seed: u64, percent: GrowthPercent) {
+  compare_with_map<u8>(seed, percent, step => u8.wrap(step), (edit byte) => byte = byte +% 1)
+}
+
+// This has padding, and its entry is wider than a cache line.
+data Track { is_live: Bool, position: Point, history: [Int; 7] }
+
+fn track_at(step: Int) -> Track {
+  Track { is_live: step % 2 == 0, position: Point { x: F32(step), y: 0.5 }, history: [~step; 7] }
+}
+
+test "it behaves like a Map of wide records" (seed: u64, percent: GrowthPercent) {
+  compare_with_map<Track>(seed, percent, track_at, (edit track) => track.history[6] += 1)
 }
 
 // A map with keys both in its slots and in its overflow list, and a Map with the same entries.
