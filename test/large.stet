@@ -77,17 +77,22 @@ fn merge_equal_tables() {
   check(holds_range(merged, 0, size), "a merge has every key")
 }
 
-// An attacker who knows the seed aims every key at a few homes.
-fn flood() {
-  var map = HopscotchMap<Int>.new(Options { expected_size: 200_000 })
-  capacity = map.capacity()
+// An attacker who knows the seed aims every key at the first few homes.
+fn aimed_keys(capacity: Size, home_count: Int, count: Int) -> List<Int> {
   hasher = Hasher(capacity, 0)
   var keys = List<Int>(), candidate = 0
-  while keys.size < 200_000 {
-    if hasher.address(candidate).home < 500 { keys.push(candidate) }
+  while keys.size < count {
+    if hasher.address(candidate).home < home_count { keys.push(candidate) }
     candidate += 1
   }
 
+  keys
+}
+
+fn flood() {
+  var map = HopscotchMap<Int>.new(Options { expected_size: 200_000 })
+  capacity = map.capacity()
+  keys = aimed_keys(capacity, 500, 200_000)
   for key in keys { map.put(key, ~key) }
   check(map.capacity() == capacity, "a flood doesn't grow the table")
   check(map.crowding().overflow_size == 200_000 - 530, "a flood fills just the slots in reach")
@@ -95,6 +100,27 @@ fn flood() {
 
   map.retain((_, edit _) => false)
   check(map.size == 0 and map.crowding().flagged_homes == 0, "a flood can be cleared away")
+}
+
+// A doubling reads the overflow list from a Map, whose hash has a new seed in each run of this
+// script. If you change where keys are placed, record the new checksum.
+fn repeat_order() {
+  var map = HopscotchMap<Int>.new(Options { expected_size: 20_000 })
+  keys = aimed_keys(map.capacity(), 500, 15_000)
+  for key in keys { map.put(key, 0) }
+  for index in 0..keys.size by 3 { map.remove(keys[index]) }
+  check(map.crowding().overflow_size > 9000, "the first doubling has a long overflow list to read")
+
+  // The first two doublings take a new hash, and the next two keep it.
+  var checksum = 0
+  for n in 1..200_000 {
+    capacity = map.capacity()
+    map.put(-n, 0)
+    if map.capacity() == capacity { continue }
+    for entry in map.entries() { checksum = checksum *% 1_000_003 +% entry.key }
+  }
+
+  check(checksum == -6_807_623_246_816_048_607, "the order is as recorded, and not {checksum}")
 }
 
 fn main() {
@@ -105,4 +131,5 @@ fn main() {
   merge_into_own_beginning()
   merge_equal_tables()
   flood()
+  repeat_order()
 }
