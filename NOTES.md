@@ -27,7 +27,9 @@
   They do if they have the same size and seed and haven't doubled, or if they reached 65,536 homes
   by the same calls. Then many keys may overflow, until the target next doubles.
 - Bytes per entry counts an overflowed entry with 16 bytes for its place in the list's order. It
-  leaves out that list's index and spare room.
+  leaves out that list's index and spare room. For each key that's now in the list, those take up to
+  72 bytes and two values, or 168 bytes and five values after removals. Rounding adds up to 32 KB.
+- The overflow list gives back its spare memory whenever removals have halved it, unless it's tiny.
 - Moves are counted for new keys, including those of a shuffle that fails. Growth isn't counted.
 - `crowding()` leaves keys in the overflow list out of its keys per home and its distances.
 - An average of nothing is none: bytes per entry in an empty map, and moves before any insertion.

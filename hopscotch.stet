@@ -272,8 +272,8 @@ pub inline fn HopscotchMap.next(self, edit cursor: Cursor) -> Entry<V>? {
 pub fn HopscotchMap.crowding(self) -> Crowding { @slots.crowding() }
 
 // The memory of all the slots and the overflow list, divided by the number of entries, or none if
-// there are none. It leaves out a few KB of fixed costs, and the overflow list's index and
-// spare room.
+// there are none. It leaves out a few KB of fixed costs, and the overflow list's index and spare
+// room. NOTES.md gives a limit for those.
 //
 // A package can't ask for the size of a type, so pass the bytes that one V takes, as 8 for an Int.
 pub fn HopscotchMap.bytes_per_entry(self, value_size: Size) -> F64? {

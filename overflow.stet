@@ -7,11 +7,15 @@ pub type Rank = (Int, Int)
 
 pub const before_first: Rank = (-1, 0)
 
+// The room for fewer keys than this isn't worth giving back.
+const min_peak_to_shrink = 64
+
 // In a packed table a few lookups in a hundred end here, and a search of `order` costs several
 // cache misses. So lookups use a Map, whose hash has a random seed that nobody can aim at.
 pub type Overflow<V: Plain> {
   values: Map<Int, V> = Map(),
   order: SortedMap<Rank, ()> = SortedMap.new(),  // A SortedSet has no claims for a proof to use.
+  peak_size: Size = 0,                           // Since the list last gave back its spare room.
   homes: ProofOnly<SpecMap<Int, Int>> = proof_only(SpecMap<Int, Int>()),
 }
 
@@ -58,6 +62,7 @@ pub fn Overflow.add(edit self, home: Int, key: Int, value: V) {
 
   @values.put(key, value)
   _ = @order.put((home, key), ())
+  @peak_size = max(@peak_size, @values.size)
   @homes = proof_only(@homes.with_entry(key, home))
 }
 
@@ -72,7 +77,37 @@ pub fn Overflow.remove(edit self, home: Int, key: Int) -> V? {
   value = try @values.swap_remove(key)
   _ = @order.remove((home, key))
   @homes = proof_only(@homes.without(key))
+
+  // Otherwise a flood that has been cleared away would go on holding memory that isn't reported.
+  if @peak_size >= min_peak_to_shrink and @values.size <= @peak_size / 2 {
+    @values.shrink_to_fit()
+    @order = rebuilt(@order)
+    @peak_size = @values.size
+  }
+
   value
+}
+
+// A SortedMap can't be shrunk, and keeps its blocks until they're nearly empty.
+fn rebuilt(order: SortedMap<Rank, ()>) -> SortedMap<Rank, ()> {
+  claim result.is_valid()
+  claim if order.is_valid() {
+    every rank: Rank { result.has(rank) == order.has(rank) }
+  }
+
+  var compact = SortedMap<Rank, ()>.new()
+  for entry in order.iter() {
+    invariant compact.is_valid()
+    invariant if order.is_valid() {
+      every rank: Rank {
+        order.has(rank) == (compact.has(rank) or any later in _rest.entries() { later.key == rank })
+      }
+    }
+
+    _ = compact.put(entry.key, ())
+  }
+
+  compact
 }
 
 pub spec fn Overflow.differs_only_at(self, key: Int, before: Overflow<V>) -> Bool {

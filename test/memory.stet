@@ -1,0 +1,71 @@
+// Compares bytes per entry with what the allocator has handed out, which includes spare room, when
+// many keys overflow.
+import runtime
+import tasks
+import ../hashing { Hasher }
+import ../hopscotch { HopscotchMap, Options }
+
+// The allocator rounds its blocks up, and its count lags by a few KB either way.
+const fixed_cost = 32 * 1024
+
+data Misreported { reported: Int, allocated: Int, limit: Int }
+
+fn memory_left() -> Int {
+  runtime.read(:memory_left) else panic("the task has no memory limit")
+}
+
+// The limits are those in NOTES.md. A list that has only grown may have room for twice its keys.
+// Removals may halve it before it gives any back, and the room that they free isn't reported.
+fn compare<n>(map: HopscotchMap<[Int; n]>, allocated: Int, after_removals: Bool = false) {
+  value_size = 8 * n
+  per_entry = map.bytes_per_entry(value_size) else panic("the map is empty")
+  reported = (per_entry * F64(map.size)).round().to_int() else panic("the figure isn't finite")
+  per_key = if after_removals { 168 + 5 * value_size } else { 72 + 2 * value_size }
+  limit = fixed_cost + map.crowding().overflow_size * per_key
+  if not (-fixed_cost <= allocated - reported <= limit) {
+    fail Misreported { reported, allocated, limit }
+  }
+}
+
+// Returns keys for the first 1,000 homes, which have 1,030 slots in reach.
+fn flood(options: Options, overflowed: Size) -> List<Int> {
+  hasher = Hasher(HopscotchMap<Int>.new(options).capacity(), options.seed)
+  var keys = List<Int>(), candidate = 0
+  while keys.size < 1030 + overflowed {
+    if hasher.address(candidate).home < 1000 { keys.push(candidate) }
+    candidate += 1
+  }
+
+  keys
+}
+
+// A value is n Ints. The keys are the caller's, so that only the map allocates or frees here.
+fn flood_and_recover<n>(options: Options, keys: [Int]) {
+  at_first = memory_left()
+  var map = HopscotchMap<[Int; n]>.new(options)
+  for key in keys { map.put(key, [key; n]) }
+  compare<n>(map, at_first - memory_left())
+
+  // The list gives its room back each time that it halves.
+  for batch in keys[1..].chunks(keys.size / 50) {
+    for key in batch { map.remove(key) }
+    compare<n>(map, at_first - memory_left(), after_removals: true)
+  }
+
+  // A doubling leaves nothing behind.
+  capacity = map.capacity()
+  while map.capacity() == capacity { map.put(-map.size, [0; n]) }
+  compare<n>(map, at_first - memory_left())
+}
+
+fn main() {
+  tasks.isolated(limits: tasks.Limits { memory: 1 << 30 }, () => {
+    // A Map has the most spare room just past a power of two.
+    for overflowed in [0, 1025, 4097, 10_000, 32_769, 65_537, 124_432, 131_073] {
+      options = Options { expected_size: 2 * overflowed + 10_000 }
+      keys = flood(options, overflowed)
+      flood_and_recover<1>(options, keys)
+      flood_and_recover<4>(options, keys)
+    }
+  })
+}
