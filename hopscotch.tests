@@ -261,6 +261,22 @@ test "moves are counted for new keys, even when a shuffle fails" {
   expect map.insertions.moves_per_insertion() == 3.0 / 78.0
 }
 
+// The keys are aimed at the doubled table, where 29 of them fail to shuffle their way in.
+test "a doubling's own shuffles aren't counted" {
+  var map = HopscotchMap<Int>.new(Options { expected_size: 180 })
+  var doubled = copy map.slots
+  doubled.double(-1)
+  first_home = if doubled.address(-1).home < 200 { 210 } else { 0 }
+  keys =
+    keys_for(doubled, first_home, 60) + one_key_each(doubled, first_home + 31, first_home + 151)
+  for key in keys { map.put(key, 0) }
+
+  before = map.insertions
+  map.put(-1, 0)
+  expect map.capacity() == 400 and map.crowding().overflow_size == 29
+  expect map.insertions == Insertions { ..before, count: 181 }
+}
+
 test "crowding shows keys that share a home" {
   var map = HopscotchMap<Int>.new(Options { expected_size: 90 })
   for key in keys_for(map.slots, 5, 40) { map.put(key, 0) }
