@@ -85,20 +85,42 @@ a steady turnover, walks and reports. Each time covers two builds and 50 million
     stet build bench/load.stet -o tmp/load && tmp/load
 
 ## What's proved, and what's tested
-Proved, for maps of `Int` values and calls that return:
-- Whatever the keys are, no call grows a table that's less than half full, or more than doubles it.
-- `put` doubles the table exactly when it reports a new key and the table was at least
-  `grow_at_percent` full. Both rules go by `size`. That `size` is the number of keys is only tested.
-- Marking or unmarking a neighbor changes no other bit of a bitmap, and nor does setting its flag.
+Proved, for any keys, seed and options, after any series of calls:
+- **Answers.** `get` and `has` find the value that was last stored for a key, until it's removed,
+  and find no other key. `put`, `get_or_insert`, `remove` and an edit in place change that key
+  alone, and the three calls return the value that it had, if any. `size` is the number of keys.
+- **Layout.** Every key is stored once: within 30 slots of its home and marked in that home's
+  bitmap, or else in the overflow list with its home flagged. Nothing else is marked or flagged. The
+  overflow list's index and its order have the same keys.
+- **Shuffles and doublings** come to an end and lose nothing, even if the shuffle fails partway.
+- **Growth.** No call grows a table that's less than half full, or more than doubles it. `put`
+  doubles it exactly when the key is new and the table was at least `grow_at_percent` full.
+- **Walks.** `entries()` meets each entry once. A cursor meets no key twice, and meets every key
+  that's still there at the end, whatever is removed or changed on the way.
+- **`retain`** offers each entry once, keeps the edits, and removes just those that are rejected. If
+  `keep` fails, the answers so far stand, and the entries that weren't offered are left alone. These
+  claims are on the inner table. That the map hands `keep` to it is only tested.
+- **Reports.** Each figure of `crowding()` is a true count of the bitmaps, the slots or the overflow
+  list. `insertions` counts each new key, each that overflowed, and the moves of each insertion that
+  didn't double the table.
+- `get` never panics, and always returns.
+
+Where the proofs stop:
+- The other claims are about calls that return. That those calls don't panic is only tested.
+- Generic code is proved for the types and closures that this project gives it. proved.stet gives it
+  `Int`, a record of a float and some bytes, and a `keep` that may answer, edit or fail in any way.
+- They know nothing of the hash but its range, and would hold if far too many keys overflowed.
+
+For claims of your own, use `is_valid()` and `value_of(key)`, as proved.stet does.
 
 Only tested:
-- The map gives the same answers as a plain `Map`, with keys that are chosen to collide.
-- Every key is stored once, in its marked neighborhood or the flagged overflow list.
-- A shuffle loses nothing, even if it fails partway. In small tables, it fails only when no
-  arrangement of the keys has room.
-- A doubling keeps every entry.
-- A walk meets each entry once, whichever keys are removed on the way.
-- The reports agree with direct counts, and with the runtime's measure of memory.
+- Keys spread well, and few overflow. In small tables, a shuffle fails only when no arrangement of
+  the keys has room.
+- Maps of bytes and of wide records give a plain `Map`'s answers too, with keys that collide.
+- The order of entries is the same on every run.
+- `bytes_per_entry` agrees with the allocator, within the limits in NOTES.md, as the overflow list
+  fills and empties. With few keys in that list, they differ by some KB.
+- `moves_per_insertion()`, and that a doubling's own moves aren't counted.
 - Two million keys survive turnover, copying and merging, and so do 200,000 that collide.
 
 Checked at run time: indexes and sums that the compiler can't prove safe, and that no key was added

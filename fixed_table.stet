@@ -41,6 +41,7 @@ pub type FixedTable<V: Plain> {
   // insertion, so it's empty until then.
   entries: List<Entry<V>> = [],
   overflow: Overflow<V> = Overflow.new(),
+  // This has no values, so a caller's edit in place can't put it out of date.
   slots_by_key: ProofOnly<SpecMap<Int, Int>> = proof_only(SpecMap<Int, Int>()),
 } where bitmaps.size == tags.size
 

@@ -148,6 +148,8 @@ inline fn HopscotchMap.add(edit self, address: Address, key: Int, value: V) {
   }
 
   claim @size == old @size + 1 and @insertions.count == old @insertions.count + 1
+
+  // A doubling makes moves too, which aren't counted.
   claim if not (old self).is_full() {
     moves = FixedTable.move_into.calls.size
     @insertions.moves == old @insertions.moves + moves

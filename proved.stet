@@ -25,6 +25,7 @@ pub fn change_in_place<V: Plain>(edit map: HopscotchMap<V>, key: Int, value: V) 
   if edit map.get(key) is some(stored) { stored = value }
 }
 
+// Returns the value that `get_or_insert` lent, having stored another there.
 pub fn overwrite<V: Plain>(edit map: HopscotchMap<V>, key: Int, initial: V, value: V) -> V {
   claim terminates  // No shuffle or doubling goes on forever.
   claim grew_sparingly(old map, map)
