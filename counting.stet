@@ -21,11 +21,6 @@ pub simd fn FixedTable.crowding(self) -> Crowding {
   var homes_by_bit = [0; 32], start: Size = 0
   while start < @home_count() {
     invariant start <= @home_count() and start <= @bitmaps.size
-    invariant every n in 0..32 {
-      crowding.homes_by_key_count[n] == count_with_keys(@bitmaps[..start], n)
-    }
-
-    invariant every n in 0..32 { homes_by_bit[n] == count_with_bit(@bitmaps[..start], n) }
 
     chunk = @bitmaps[start..min(start + chunk_size, @home_count())]
     count_keys(chunk, edit crowding.homes_by_key_count)
@@ -65,13 +60,7 @@ spec fn count_with_bit(bitmaps: [Bitmap], n: Int) -> Int {
 inline fn count_keys(chunk: [Bitmap], edit counts: [Int; 32]) {
   claim every n in 0..32 { counts[n] == (old counts)[n] + count_with_keys(chunk, n) }
 
-  for at, bitmap in chunk {
-    invariant every n in 0..32 {
-      counts[n] == (old counts)[n] + count_with_keys(chunk[..at], n)
-    }
-
-    counts[bitmap.neighbors().count_ones()] += 1
-  }
+  for bitmap in chunk { counts[bitmap.neighbors().count_ones()] += 1 }
 }
 
 // Adds to `counts[n]` the number of bitmaps that have bit n set.
@@ -80,10 +69,6 @@ inline fn count_each_bit(chunk: [Bitmap], edit counts: [Int; 32]) {
   claim every n in 0..32 { counts[n] == (old counts)[n] + count_with_bit(chunk, n) }
 
   for shift in 0..8 {
-    invariant every n in 0..32 {
-      counts[n] == (old counts)[n] + if n % 8 < shift { count_with_bit(chunk, n) } else { 0 }
-    }
-
     sum = count_four_bits(chunk, shift)
     for byte in 0..4 {
       invariant every n in 0..32 {
@@ -136,13 +121,8 @@ inline fn FixedTable.count_full_neighborhoods(self) -> Int {
 
   var count = 0, start: Size = 0
   while start < @home_count() {
-    invariant start <= @home_count() and count == count_full(@tags, 0, start)
-
     width = min(32, @home_count() - start)
     full = run_starts(occupied(@tags, start), width)
-    prove every n in 0..64 {
-      has_bit(full, n) == (n < width and is_full(@tags, start + n))
-    }
 
     proof ones_count_full(@tags, start, width, full)
     count += full.count_ones()
@@ -182,8 +162,6 @@ proof fn ones_count_full(tags: [u8], start: Int, width: Int, full: u64) {
   if width > 0 {
     shifts_down(full)
     ones_count_full(tags, start + 1, width - 1, full >> 1)
-  } else {
-    prove full == 0
   }
 }
 

@@ -268,9 +268,8 @@ fn FixedTable.hop_back(edit self, from: Int, home: Size, edit moves: Int) -> Int
 
   var free_slot = from
   while free_slot - home >= neighborhood_size {
-    invariant moves == old moves + FixedTable.move_into.calls.size
+    // This holds after every move, so the shuffle may give up at any point.
     invariant if can_hop { @has_kept(old self) and @is_free(free_slot) }
-    invariant if can_hop and from >= home { free_slot >= home }
 
     free_slot = @move_into(free_slot, try @earlier_entry_for(free_slot))
     moves += 1

@@ -112,8 +112,6 @@ inline fn FixedTable.insert_waiting(edit self, waiting: [Entry<V>]) {
   claim if are_new { @has_gained_all(old self, waiting) }
 
   for index, entry in waiting {
-    invariant if are_new { @has_gained_all(old self, waiting[..index]) }
-
     if waiting.get(index + prefetch_distance) is some(later) { @prefetch(later.key) }
     _ = @insert(@address(entry.key), entry.key, entry.value)
   }

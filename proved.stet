@@ -71,7 +71,6 @@ pub fn values_met<V: Plain>(map: HopscotchMap<V>, key: Int) -> List<V> {
 
   var values = List<V>()
   for entry in map.entries() {
-    invariant _rest.belongs_to(map)
     invariant if map.is_valid() {
       if _rest.is_ahead(key) {
         values.is_empty()
@@ -108,7 +107,6 @@ pub fn walk<V: Plain>(
 
   var met = List<Int>(), cursor = map.cursor()
   while map.next(edit cursor) is some(entry) {
-    invariant map.can_resume(cursor) or not (old map).is_valid()
     invariant if (old map).is_valid() { is_on_course(old map, map, cursor, met) }
 
     step = met.size

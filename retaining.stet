@@ -35,7 +35,6 @@ pub fn FixedTable.retain<V: Plain, E>(
   }
 
   for block in 0..@tags.size.ceil_div(block_size) {
-    invariant if is_ready { size - @key_count() == old size - (old self).key_count() }
     invariant if is_ready { @follows(old self, offers, 0, 0) }
     invariant if is_ready {
       (old self).has_offered(offers, block * block_size, 0, before_first)
@@ -71,7 +70,6 @@ pub fn FixedTable.retain<V: Plain, E>(
 
   var last = before_first
   while @overflow.after(last) is some((rank, _)) {
-    invariant if is_ready { size - @key_count() == old size - (old self).key_count() }
     invariant if is_ready { @follows(old self, offers, 0, 0) }
     invariant if is_ready { (old self).has_offered(offers, @tags.size, 0, last) }
 
@@ -228,7 +226,6 @@ inline fn FixedTable.vacate_all(edit self, start: Size, slots: u64, edit size: S
 
   var remaining = slots
   while remaining != 0 {
-    invariant if is_ready { size - @key_count() == old size - (old self).key_count() }
     invariant if is_ready { @has_vacated(old self, start, slots, remaining) }
     invariant every n in 0..64 {
       if is_ready and has_bit(remaining, n) { has_bit(slots, n) and is_occupied(@tags, start + n) }

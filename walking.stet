@@ -91,7 +91,6 @@ pub inline fn FixedTable.next(self, edit position: Position) -> Entry<V>? {
   claim if @is_sound() { @is_step(old position, position, result) }
 
   loop {
-    invariant position.last_overflow == old position.last_overflow
     invariant every slot: Int {
       if is_occupied(@tags, slot) {
         position.has_yet_to_visit(slot) == (old position).has_yet_to_visit(slot)
