@@ -1,5 +1,5 @@
-// Compares bytes per entry with what the allocator has handed out, which includes spare room, when
-// many keys overflow.
+// Compares bytes per entry with what the allocator has handed out, which includes spare room.
+// value_sizes.sh makes the same comparisons in an optimized build.
 import runtime
 import tasks
 import ../hashing { Hasher }
@@ -8,7 +8,7 @@ import ../hopscotch { HopscotchMap, Options }
 // The allocator rounds its blocks up, and its count lags by a few KB either way.
 const fixed_cost = 32 * 1024
 
-data Misreported { reported: Int, allocated: Int, limit: Int }
+data Misreported { value_size: Size, reported: Int, allocated: Int, limit: Int }
 
 fn memory_left() -> Int {
   runtime.read(:memory_left) else panic("the task has no memory limit")
@@ -16,14 +16,18 @@ fn memory_left() -> Int {
 
 // The limits are those in NOTES.md. A list that has only grown may have room for twice its keys.
 // Removals may halve it before it gives any back, and the room that they free isn't reported.
-fn compare<n>(map: HopscotchMap<[Int; n]>, allocated: Int, after_removals: Bool = false) {
-  value_size = 8 * n
+fn compare<V: Plain>(
+  map: HopscotchMap<V>,
+  value_size: Size,
+  allocated: Int,
+  after_removals: Bool = false,
+) {
   per_entry = map.bytes_per_entry(value_size) else panic("the map is empty")
   reported = (per_entry * F64(map.size)).round().to_int() else panic("the figure isn't finite")
   per_key = if after_removals { 168 + 5 * value_size } else { 72 + 2 * value_size }
   limit = fixed_cost + map.crowding().overflow_size * per_key
   if not (-fixed_cost <= allocated - reported <= limit) {
-    fail Misreported { reported, allocated, limit }
+    fail Misreported { value_size, reported, allocated, limit }
   }
 }
 
@@ -39,33 +43,47 @@ fn flood(options: Options, overflowed: Size) -> List<Int> {
   keys
 }
 
-// A value is n Ints. The keys are the caller's, so that only the map allocates or frees here.
-fn flood_and_recover<n>(options: Options, keys: [Int]) {
+// The keys are the caller's, so that only the map allocates or frees here.
+fn flood_and_recover<V: Plain>(value: V, value_size: Size, options: Options, keys: [Int]) {
   at_first = memory_left()
-  var map = HopscotchMap<[Int; n]>.new(options)
-  for key in keys { map.put(key, [key; n]) }
-  compare<n>(map, at_first - memory_left())
+  var map = HopscotchMap<V>.new(options)
+  for key in keys { map.put(key, value) }
+  compare(map, value_size, at_first - memory_left())
 
   // The list gives its room back each time that it halves.
   for batch in keys[1..].chunks(keys.size / 50) {
     for key in batch { map.remove(key) }
-    compare<n>(map, at_first - memory_left(), after_removals: true)
+    compare(map, value_size, at_first - memory_left(), after_removals: true)
   }
 
   // A doubling leaves nothing behind.
   capacity = map.capacity()
-  while map.capacity() == capacity { map.put(-map.size, [0; n]) }
-  compare<n>(map, at_first - memory_left())
+  while map.capacity() == capacity { map.put(-map.size, value) }
+  compare(map, value_size, at_first - memory_left())
 }
 
+pub fn compare_in_floods<V: Plain>(value: V, value_size: Size) {
+  // A Map has the most spare room just past a power of two.
+  for overflowed in [0, 1025, 4097, 10_000, 32_769, 65_537, 124_432, 131_073] {
+    options = Options { expected_size: 2 * overflowed + 10_000 }
+    flood_and_recover(value, value_size, options, flood(options, overflowed))
+  }
+}
+
+// With this many keys, an error of one byte in a slot is far more than the fixed cost.
+pub fn compare_when_full<V: Plain>(value: V, value_size: Size) {
+  at_first = memory_left()
+  var map = HopscotchMap<V>.new(Options { expected_size: 100_000 })
+  for key in 0..100_000 { map.put(key, value) }
+  compare(map, value_size, at_first - memory_left())
+}
+
+// The allocator only gives its count to a task that has a limit.
+pub const limits = tasks.Limits { memory: 1 << 30 }
+
 fn main() {
-  tasks.isolated(limits: tasks.Limits { memory: 1 << 30 }, () => {
-    // A Map has the most spare room just past a power of two.
-    for overflowed in [0, 1025, 4097, 10_000, 32_769, 65_537, 124_432, 131_073] {
-      options = Options { expected_size: 2 * overflowed + 10_000 }
-      keys = flood(options, overflowed)
-      flood_and_recover<1>(options, keys)
-      flood_and_recover<4>(options, keys)
-    }
+  tasks.isolated(limits: limits, () => {
+    compare_in_floods([0; 1], 8)
+    compare_in_floods([0; 4], 32)
   })
 }
