@@ -5,13 +5,24 @@
 set -e
 mkdir -p tmp
 
+# Each size adds a second to the build. The last that's packed is 17, and 25 would be the next.
+sizes="$(seq 0 18) 25"
+arrays=$(for size in $sizes; do echo "    compare_when_full([u8(1); $size], $size)"; done)
+
 cat > tmp/value_sizes.stet <<END
 import tasks
-import ../test/memory { compare_when_full, limits }
+import ../test/memory { compare_in_floods, compare_when_full, limits }
+
+data Reading { is_live: Bool, count: Int, channel: u8 }
 
 fn main() {
   tasks.isolated(limits: limits, () => {
-    compare_when_full(u8(1), 1)
+$arrays
+    compare_when_full(some(1), 9)
+    compare_when_full(Reading { is_live: true, count: 1, channel: 1 }, 10)
+    compare_in_floods(u8(1), 1)
+    compare_in_floods(u32(1), 4)
+    compare_in_floods([u8(1); 10], 10)
   })
 }
 END
