@@ -26,6 +26,8 @@
 - Copying or merging a map by walking it doesn't crowd the target, unless the two share a hash.
   They do if they have the same size and seed and haven't doubled, or if they reached 65,536 homes
   by the same calls. Then many keys may overflow, until the target next doubles.
+- Bytes per entry is for an optimized build, which packs an entry whose value takes 1 to 4, 9 to 11
+  or 17 bytes. Under `stet run` or in a test, those and empty values are padded, and take more.
 - Bytes per entry counts an overflowed entry with 16 bytes for its place in the list's order. It
   leaves out that list's index and spare room. For each key that's now in the list, those take up to
   72 bytes and two values, or 168 bytes and five values after removals. Rounding adds up to 32 KB.

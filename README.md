@@ -39,7 +39,7 @@ A value can be of any `Plain` type, such as a number, or an array or a record of
 | `size`, `capacity()` | The numbers of entries and of home slots. |
 | `crowding()` | Keys per home, distances from home, full neighborhoods and the overflow list's size. |
 | `insertions` | Totals of moves and failed shuffles, with `moves_per_insertion()`. |
-| `bytes_per_entry(value_size)` | Memory for each entry. Pass the bytes in one value, as 8 for an `Int`. |
+| `bytes_per_entry(value_size)` | Memory for each entry in an optimized build. Pass the bytes in one value, as 8 for an `Int`. |
 
 | Option | Default | What it sets |
 |-|-|-|
@@ -118,8 +118,8 @@ Only tested:
   the keys has room.
 - Maps of bytes and of wide records give a plain `Map`'s answers too, with keys that collide.
 - The order of entries is the same on every run.
-- `bytes_per_entry` agrees with the allocator, within the limits in NOTES.md, as the overflow list
-  fills and empties. With few keys in that list, they differ by some KB.
+- `bytes_per_entry` agrees with the allocator, within the limits in NOTES.md, for values of many
+  sizes and as the overflow list fills and empties. With few keys there, they differ by some KB.
 - `moves_per_insertion()`, and that a doubling's own moves aren't counted.
 - Two million keys survive turnover, copying and merging, and so do 200,000 that collide.
 

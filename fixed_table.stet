@@ -405,6 +405,14 @@ fn FixedTable.remove_from_overflow(edit self, home: Size, key: Int) -> V? {
 
 // The bytes in the slots, free or not, and in the overflow list's entries.
 pub fn FixedTable.memory_size(self, value_size: Size) -> Int {
-  entry_size = 8 + value_size.round_up(8)  // The key aligns an entry to 8 bytes.
+  entry_size = entry_size_for(value_size)
   @bitmaps.size * 4 + @tags.size + @entries.size * entry_size + @overflow.memory_size(entry_size)
+}
+
+// The key aligns an entry to 8 bytes, but an optimized build packs it if that saves a fifth. This
+// rule was found by measuring, and test/value_sizes.sh checks it.
+fn entry_size_for(value_size: Size) -> Int {
+  packed = 8 + value_size
+  padded = packed.round_up(8)
+  if 5 * packed <= 4 * padded { packed } else { padded }
 }

@@ -277,7 +277,8 @@ pub fn HopscotchMap.crowding(self) -> Crowding { @slots.crowding() }
 // there are none. It leaves out a few KB of fixed costs, and the overflow list's index and spare
 // room. NOTES.md gives a limit for those.
 //
-// A package can't ask for the size of a type, so pass the bytes that one V takes, as 8 for an Int.
+// A package can't ask for the size of a type, so pass the bytes that one V takes in a List, as 8
+// for an Int. The figure is for an optimized build, since `stet run` and tests pad small values.
 pub fn HopscotchMap.bytes_per_entry(self, value_size: Size) -> F64? {
   if @size == 0 { none } else { F64(@slots.memory_size(value_size)) / F64(@size) }
 }
