@@ -242,6 +242,17 @@ test "a new key ends a walk, even if the size is what it was" {
   }) fails tasks.StopReport { .. }
 }
 
+test "a cache that evicts the first entry of a walk keeps its keys near their homes" {
+  var map = HopscotchMap<Int>.new(Options { expected_size: 5000 })
+  for key in 0..25_000 {
+    if map.size == 5000 and map.entries().first() is some(entry) { map.remove(entry.key) }
+    map.put(key, key)
+  }
+
+  expect map.crowding().overflow_size < 500
+  expect map.size == 5000 and audit(map.slots).size == 5000
+}
+
 test "an empty map has no averages to report" {
   map = HopscotchMap<Int>.new()
   expect map.insertions.moves_per_insertion() is none and map.bytes_per_entry(8) is none
