@@ -253,6 +253,37 @@ test "a cache that evicts the first entry of a walk keeps its keys near their ho
   expect map.size == 5000 and audit(map.slots).size == 5000
 }
 
+type Twentieths = Int where 1 <= it <= 20
+
+// Each round removes one stretch of the walk, of any length and at any place, and then refills.
+test "few keys overflow, whichever part of a walk is evicted" (
+  place: u8,
+  twentieths: Twentieths,
+  percent: GrowthPercent,
+  seed: u64,
+) {
+  set_time_limit(120s)
+  size = 4000
+  batch = size * twentieths / 20
+  start = (size - batch) * Int(place) / 255
+  var map = HopscotchMap<Int>.new(Options { expected_size: size, grow_at_percent: percent, seed })
+  var model = Map<Int, Int>()
+  capacity = map.capacity()
+  for key in 0..3 * size {
+    if map.size == size {
+      for entry in map.entries().list()[start..start + batch] {
+        expect map.remove(entry.key) == model.swap_remove(entry.key)
+      }
+    }
+
+    map.put(key, ~key)
+    model[key] = ~key
+    if key % 500 == 499 { expect map.crowding().overflow_size <= capacity / 8 }
+  }
+
+  expect map.capacity() == capacity and audit(map.slots) == model
+}
+
 test "an empty map has no averages to report" {
   map = HopscotchMap<Int>.new()
   expect map.insertions.moves_per_insertion() is none and map.bytes_per_entry(8) is none

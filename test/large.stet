@@ -41,6 +41,25 @@ fn turn_over(percent: hopscotch.GrowthPercent, most_overflow: Int) {
   check(map.crowding().overflow_size <= most_overflow, "few keys overflow in a turnover")
 }
 
+// A cache makes room by dropping the first tenth of a walk, which is all at the table's front.
+fn evict_in_walk_order() {
+  cache_size = size / 8
+  var map = filled(0, cache_size, Options { expected_size: cache_size })
+  capacity = map.capacity()
+  for key in cache_size..3 * cache_size {
+    if map.size == cache_size {
+      check(map.crowding().overflow_size <= capacity / 10, "an eviction's survivors don't pile up")
+      for entry in map.entries().list()[..cache_size / 10] { map.remove(entry.key) }
+    }
+
+    map.put(key, ~key)
+  }
+
+  check(map.capacity() == capacity, "an eviction doesn't grow the table")
+  check(map.entries().count() == cache_size, "a cache is full again after an eviction")
+  check(map.entries().all(entry => map.get(entry.key) == ~entry.key), "a cache finds its keys")
+}
+
 // A walk meets the keys in the order of their hashes.
 fn copy_in_walk_order() {
   source = filled(0, size, Options {})
@@ -126,6 +145,7 @@ fn repeat_order() {
 fn main() {
   turn_over(90, size / 500)
   turn_over(100, size / 25)
+  evict_in_walk_order()
   copy_in_walk_order()
   copy_into_sized_map()
   merge_into_own_beginning()
