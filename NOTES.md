@@ -20,19 +20,23 @@
 - An insertion looks for a free slot up to 2,048 slots each way, and starts its shuffle from the
   nearer side. If neither side gives it one, the key overflows.
 - A removal moves nothing. So a key leaves the overflow list only when it's removed, or when the
-  table grows.
+  table grows or gets a new hash.
+- A new key gets the table a new hash, at the same size, if the overflow list is longer than both
+  256 and a sixteenth of the homes, and more keys than that were removed since this last happened.
+  That call takes about as long as a doubling, and may briefly need twice the table's memory.
 - The order of entries depends only on the options and the calls that were made, so it's the same
   on every run.
 - Copying or merging a map by walking it doesn't crowd the target, unless the two share a hash.
   They do if they have the same size and seed and haven't doubled, or if they reached 65,536 homes
-  by the same calls. Then many keys may overflow, until the target next doubles.
+  by the same calls. Then many keys may overflow, until the target doubles or gets a new hash.
 - Bytes per entry is for an optimized build, which packs an entry whose value takes 1 to 4, 9 to 11
   or 17 bytes. Under `stet run` or in a test, those and empty values are padded, and take more.
 - Bytes per entry counts an overflowed entry with 16 bytes for its place in the list's order. It
   leaves out that list's index and spare room. For each key that's now in the list, those take up to
   72 bytes and two values, or 168 bytes and five values after removals. Rounding adds up to 32 KB.
 - The overflow list gives back its spare memory whenever removals have halved it, unless it's tiny.
-- Moves are counted for new keys, including those of a shuffle that fails. Growth isn't counted.
+- Moves are counted for new keys, including those of a shuffle that fails. Those of a doubling or a
+  new hash aren't.
 - `crowding()` leaves keys in the overflow list out of its keys per home and its distances.
 - An average of nothing is none: bytes per entry in an empty map, and moves before any insertion.
 - A cursor belongs to the map that made it. Nothing detects its use with another.

@@ -5,7 +5,8 @@ short even when the table is nearly full.
 Each key lies within 30 slots of its home slot, and the home has a bitmap of the neighbors that
 hold its keys. An insertion shuffles other entries along to bring a free slot that close. If it
 can't, the key goes in an overflow list and its home is flagged. Only the number of keys makes
-the table grow, so collisions never do.
+the table grow, so collisions never do. If keys pile up while others are being removed, as in a
+cache that evicts the first entries of a walk, the table takes a new hash and stays the same size.
 
 ## Using it
 In your project, run `stet add PATH/TO/THIS/FOLDER local/hopscotch`. Then:
@@ -92,7 +93,7 @@ Proved, for any keys, seed and options, after any series of calls:
 - **Layout.** Every key is stored once: within 30 slots of its home and marked in that home's
   bitmap, or else in the overflow list with its home flagged. Nothing else is marked or flagged. The
   overflow list's index and its order have the same keys.
-- **Shuffles and doublings** come to an end and lose nothing, even if the shuffle fails partway.
+- **Shuffles, doublings and new hashes** come to an end and lose nothing, even if the shuffle fails partway.
 - **Growth.** No call grows a table that's less than half full, or more than doubles it. `put`
   doubles it exactly when the key is new and the table was at least `grow_at_percent` full.
 - **Walks.** `entries()` meets each entry once. A cursor meets no key twice, and meets every key
@@ -102,7 +103,7 @@ Proved, for any keys, seed and options, after any series of calls:
   claims are on the inner table. That the map hands `keep` to it is only tested.
 - **Reports.** Each figure of `crowding()` is a true count of the bitmaps, the slots or the overflow
   list. `insertions` counts each new key, each that overflowed, and the moves of each insertion that
-  didn't double the table.
+  didn't double the table or give it a new hash.
 - `get` never panics, and always returns.
 
 Where the proofs stop:
@@ -114,13 +115,14 @@ Where the proofs stop:
 For claims of your own, use `is_valid()` and `value_of(key)`, as proved.stet does.
 
 Only tested:
-- Keys spread well, and few overflow. In small tables, a shuffle fails only when no arrangement of
-  the keys has room.
+- Keys spread well, and few overflow. Evicting in a walk's order leaves at most one there for every
+  eight homes. In small tables, a shuffle fails only when no arrangement of the keys has room.
+- When the table takes a new hash.
 - Maps of bytes and of wide records give a plain `Map`'s answers too, with keys that collide.
 - The order of entries is the same on every run.
 - `bytes_per_entry` agrees with the allocator, within the limits in NOTES.md, for values of many
   sizes and as the overflow list fills and empties. With few keys there, they differ by some KB.
-- `moves_per_insertion()`, and that a doubling's own moves aren't counted.
+- `moves_per_insertion()`, and that the moves of a doubling or a new hash aren't counted.
 - Two million keys survive turnover, copying and merging, and so do 200,000 that collide.
 
 Checked at run time: indexes and sums that the compiler can't prove safe, and that no key was added

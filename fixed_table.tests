@@ -220,8 +220,19 @@ test "a doubling keeps every entry, under either kind of hash" (homes: u8, count
   insert_all(edit fixed, keys)
   for key in 0..count by 5 { _ = fixed.remove(key) }
 
-  fixed.rehash(each(fixed.hasher.split(), fixed.hasher.reseeded(count)))
+  fixed.rehash(each(fixed.hasher.split(), fixed.hasher.split().reseeded(count)))
   expect fixed.home_count() == 2 * (Int(homes) + 1)
+  expect holds_exactly(fixed, keys.filter(key => key % 5 != 0))
+}
+
+test "a new hash for the same homes keeps every entry" (homes: u8, count: u8, seed: u64) {
+  var fixed = FixedTable<Int>.new(Int(homes) + 1, seed)
+  keys = List.filled_by(count, key => key)
+  insert_all(edit fixed, keys)
+  for key in 0..count by 5 { _ = fixed.remove(key) }
+
+  fixed.reseed(count)
+  expect fixed.home_count() == Int(homes) + 1
   expect holds_exactly(fixed, keys.filter(key => key % 5 != 0))
 }
 

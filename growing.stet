@@ -1,4 +1,4 @@
-// Doubles a table in place, so that there are never two lists of entries.
+// Doubles a table or changes its hash in place, so that there are never two lists of entries.
 
 part of fixed_table
 
@@ -8,28 +8,45 @@ const prefetch_distance = 16
 // A table with fewer homes than this fits in the cache, where a new hash costs little.
 const large_home_count = 65_536
 
+// An overflow list that's no longer than this costs little, however small the table.
+const min_pile_up_size = 256
+
 // Doubles the table for a new key.
 pub fn FixedTable.double(edit self, new_key: Int) {
   claim @home_count() == 2 * (old self).home_count()
   claim if (old self).is_sound() { @has_kept(old self) }
 
-  @rehash(if @keeps_its_hash() { @hasher.split() } else { @hasher.reseeded(new_key) })
+  split = @hasher.split()
+  @rehash(if @keeps_its_hash() { split } else { split.reseeded(new_key) })
   @has_doubled = true
 }
+
+// Spreads the keys over the same homes again, by a hash that depends on a new key.
+pub fn FixedTable.reseed(edit self, new_key: Int) {
+  claim @home_count() == (old self).home_count()
+  claim if (old self).is_sound() { @has_kept(old self) }
+
+  @rehash(@hasher.reseeded(new_key))
+}
+
+// Even a full table overflows less than this, unless its keys have piled up in some part of it.
+pub fn FixedTable.pile_up_size(self) -> Int { max(min_pile_up_size, @home_count() / 16) }
+
+pub fn FixedTable.has_piled_up(self) -> Bool { @overflow.size() > @pile_up_size() }
 
 // With the same hash, a doubling reads and writes memory in order, which is far faster. But if two
 // tables share a hash, keys that are copied in the larger one's order pile up at the front of the
 // smaller. So a table first gets a hash that depends on its own keys. It takes a new one if its
-// keys have piled up anyway, or were aimed to collide. Even a full table overflows less than this.
+// keys have piled up anyway, or were aimed to collide.
 fn FixedTable.keeps_its_hash(self) -> Bool {
-  @has_doubled and @home_count() >= large_home_count and @overflow.size() <= @home_count() / 16
+  @has_doubled and @home_count() >= large_home_count and not @has_piled_up()
 }
 
-// Moves every entry to where the hasher of a larger table sends it.
+// Moves every entry to where another hasher sends it, whose table may be larger.
 //
 // The old slots are emptied from last to first. An entry can go straight to its new neighborhood,
 // unless that's among the slots that are still to be emptied, or is full. Then it waits until the
-// end. Under a split hash hardly any wait, and under a new one a quarter do.
+// end. Under a split hash hardly any wait. Under a new one a quarter do, or half at the same size.
 simd fn FixedTable.rehash(edit self, hasher: Hasher) {
   require hasher.home_count >= @home_count()
   claim @home_count() == hasher.home_count
@@ -117,7 +134,7 @@ inline fn FixedTable.insert_waiting(edit self, waiting: [Entry<V>]) {
   }
 }
 
-// Adds the new homes and marks every slot as free, but leaves the entries where they lie. Returns
+// Adds any new homes and marks every slot as free, but leaves the entries where they lie. Returns
 // the old tags.
 fn FixedTable.enlarge(edit self, hasher: Hasher) -> List<u8> {
   require hasher.home_count >= @home_count()

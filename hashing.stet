@@ -25,11 +25,11 @@ pub fn Hasher.split(self) -> Hasher {
   Hasher { salt: @salt, home_count: 2 * @home_count }
 }
 
-// Returns an unrelated hash for twice the homes, and a different one for each key.
+// Returns an unrelated hash for the same homes, and a different one for each key.
 pub fn Hasher.reseeded(self, key: Int) -> Hasher {
-  claim result.home_count == 2 * @home_count
+  claim result.home_count == @home_count
 
-  Hasher(2 * @home_count, @salt ^ u64.wrap(key))
+  Hasher(@home_count, @salt ^ u64.wrap(key))
 }
 
 // The home is the hash scaled to the table, so a table's size needn't be a power of two.

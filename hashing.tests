@@ -15,7 +15,7 @@ test "keys at a regular stride spread as random ones do" {
 
 test "keys that share a home are scattered by another size or seed" {
   crowded = Hasher(64, 0)
-  other = each(Hasher(128, 0), Hasher(64, 1), crowded.reseeded(0))
+  other = each(Hasher(128, 0), Hasher(64, 1), crowded.reseeded(0), crowded.split().reseeded(0))
   var homes = Set<Int>()
   for key in 0..64 * 64 {
     if crowded.address(key).home == 7 { homes.add(other.address(key).home) }

@@ -33,6 +33,7 @@ pub data Options {
 pub type HopscotchMap<V: Plain> {
   options: Options,
   slots: FixedTable<V>,
+  removals_at_reseed: Int = 0,
   pub readonly size: Size = 0,
   pub readonly insertions: Insertions = Insertions {},
 }
@@ -149,8 +150,8 @@ inline fn HopscotchMap.add(edit self, address: Address, key: Int, value: V) {
 
   claim @size == old @size + 1 and @insertions.count == old @insertions.count + 1
 
-  // A doubling makes moves too, which aren't counted.
-  claim if not (old self).is_full() {
+  // A doubling or a new hash makes moves too, which aren't counted.
+  claim if not (old self).is_full() and not (old self).needs_reseed() {
     moves = FixedTable.move_into.calls.size
     @insertions.moves == old @insertions.moves + moves
       and max(@insertions.most_moves, 0) == max(old @insertions.most_moves, moves)
@@ -164,6 +165,8 @@ inline fn HopscotchMap.add(edit self, address: Address, key: Int, value: V) {
 
   placement = if @is_full() {
     @grow_and_insert(key, value)
+  } else if @needs_reseed() {
+    @reseed_and_insert(key, value)
   } else {
     @slots.insert(address, key, value)
   }
@@ -188,9 +191,31 @@ fn HopscotchMap.grow_and_insert(edit self, key: Int, value: V) -> Placement {
   @slots.insert(@slots.address(key), key, value)
 }
 
+fn HopscotchMap.reseed_and_insert(edit self, key: Int, value: V) -> Placement {
+  claim if (old @slots).can_add(key) {
+    @slots.has_gained(old @slots, key, value) and result.overflowed == @slots.has_overflowed(key)
+  }
+
+  claim @capacity() == (old self).capacity()
+
+  @slots.reseed(key)
+  @removals_at_reseed = @removal_count()
+  @slots.insert(@slots.address(key), key, value)
+}
+
 // This goes by the number of keys alone. If a failed shuffle counted too, a few keys that collide
 // could double the table again and again.
 fn HopscotchMap.is_full(self) -> Bool { @size * 100 >= @capacity() * @options.grow_at_percent }
+
+// A walk goes in the order of the hash. So a cache that evicts the first keys that it meets empties
+// the front of the table and overfills the rest, and never gets a doubling to clear that up.
+//
+// Each new hash has to be earned by removals, so colliding keys can't bring on one after another.
+inline fn HopscotchMap.needs_reseed(self) -> Bool {
+  @slots.has_piled_up() and @removal_count() - @removals_at_reseed > @slots.pile_up_size()
+}
+
+fn HopscotchMap.removal_count(self) -> Int { @insertions.count - @size }
 
 pub type Entries<V: Plain> { slots: read FixedTable<V>, position: Position }
 

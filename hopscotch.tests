@@ -284,6 +284,31 @@ test "few keys overflow, whichever part of a walk is evicted" (
   expect map.capacity() == capacity and audit(map.slots) == model
 }
 
+// Keys that are aimed at each new hash in turn would otherwise keep the table rehashing.
+test "a pile-up gets a new hash only after enough removals, which count once" {
+  var map = HopscotchMap<Int>.new(Options { expected_size: 2000 }), model = Map<Int, Int>()
+  for round in 1..=2 {
+    for key in keys_for(map.slots, 0, 400) {
+      map.put(key, round)
+      model[key] = round
+    }
+
+    // Each of these keys is new, and is removed at once.
+    for key in -257..0 {
+      map.put(key, 0)
+      map.remove(key)
+    }
+
+    expect map.crowding().overflow_size > 360
+    before = map.insertions
+    map.put(-1000 * round, 0)
+    model[-1000 * round] = 0
+    expect map.crowding().overflow_size == 0 and map.capacity() == 2223
+    expect map.insertions == Insertions { ..before, count: before.count + 1 }
+    expect audit(map.slots) == model
+  }
+}
+
 test "an empty map has no averages to report" {
   map = HopscotchMap<Int>.new()
   expect map.insertions.moves_per_insertion() is none and map.bytes_per_entry(8) is none

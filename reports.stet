@@ -3,7 +3,7 @@
 import ./bitmap { neighborhood_size }
 
 // Running totals for every new key that a map has been given. A move is one entry that's shuffled
-// to another slot. Copying the entries into a larger table isn't counted.
+// to another slot. Rearranging the whole table for a doubling or a new hash isn't counted.
 pub data Insertions {
   count: Int = 0,
   moves: Int = 0,

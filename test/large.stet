@@ -121,14 +121,14 @@ fn flood() {
   check(map.size == 0 and map.crowding().flagged_homes == 0, "a flood can be cleared away")
 }
 
-// A doubling reads the overflow list from a Map, whose hash has a new seed in each run of this
-// script. If you change where keys are placed, record the new checksum.
-fn repeat_order() {
+// A rehash reads the overflow list from a Map, whose hash has a new seed in each run of this
+// script. If you change where keys are placed, record the new checksums.
+fn repeat_order(removal_stride: Int, recorded: Int) {
   var map = HopscotchMap<Int>.new(Options { expected_size: 20_000 })
   keys = aimed_keys(map.capacity(), 500, 15_000)
   for key in keys { map.put(key, 0) }
-  for index in 0..keys.size by 3 { map.remove(keys[index]) }
-  check(map.crowding().overflow_size > 9000, "the first doubling has a long overflow list to read")
+  for index in 0..keys.size by removal_stride { map.remove(keys[index]) }
+  check(map.crowding().overflow_size > 9000, "the first rehash has a long overflow list to read")
 
   // The first two doublings take a new hash, and the next two keep it.
   var checksum = 0
@@ -139,7 +139,7 @@ fn repeat_order() {
     for entry in map.entries() { checksum = checksum *% 1_000_003 +% entry.key }
   }
 
-  check(checksum == -6_807_623_246_816_048_607, "the order is as recorded, and not {checksum}")
+  check(checksum == recorded, "the order is as recorded, and not {checksum}")
 }
 
 fn main() {
@@ -151,5 +151,6 @@ fn main() {
   merge_into_own_beginning()
   merge_equal_tables()
   flood()
-  repeat_order()
+  repeat_order(15, -1_649_859_365_129_306_777)  // A doubling comes first.
+  repeat_order(3, 376_961_651_673_255_925)      // These removals earn a new hash before that.
 }
