@@ -62,10 +62,12 @@ pub spec fn HopscotchMap.has_same_layout(self, before: HopscotchMap<V>) -> Bool 
   @slots.has_same_layout(before.slots)
 }
 
-// Whatever the keys are, one call doubles the table at most once, and only if it was half full.
+// Whatever the keys are, one call doubles the table at most once, and only if it was half full. No
+// call changes the options that say when.
 pub spec fn grew_sparingly<V: Plain>(before: HopscotchMap<V>, after: HopscotchMap<V>) -> Bool {
-  after.capacity() == before.capacity()
-    or (after.capacity() == 2 * before.capacity() and 2 * before.size >= before.capacity())
+  after.options == before.options
+    and (after.capacity() == before.capacity()
+      or (after.capacity() == 2 * before.capacity() and 2 * before.size >= before.capacity()))
 }
 
 pub fn HopscotchMap.new(options: Options = Options {}) -> HopscotchMap<V> {

@@ -242,6 +242,17 @@ test "a new key ends a walk, even if the size is what it was" {
   }) fails tasks.StopReport { .. }
 }
 
+test "get_or_insert ends a walk only if its key is new" {
+  var map = HopscotchMap<Int>.new()
+  map.put(1, 1)
+  cursor = map.cursor()
+  map.get_or_insert(1, 0) += 1
+  expect map.can_resume(cursor) and map.insertions.count == 1
+
+  map.get_or_insert(2, 0) += 1
+  expect not map.can_resume(cursor) and map.insertions.count == 2
+}
+
 test "a cache that evicts the first entry of a walk keeps its keys near their homes" {
   var map = HopscotchMap<Int>.new(Options { expected_size: 5000 })
   for key in 0..25_000 {

@@ -36,6 +36,14 @@ pub fn overwrite<V: Plain>(edit map: HopscotchMap<V>, key: Int, initial: V, valu
       and identical(result, (old map).value_of(key) else initial)
   }
 
+  claim if (old map).is_valid() {
+    if (old map).value_of(key) is none {
+      map.insertions.count == old map.insertions.count + 1
+    } else {
+      map.has_same_layout(old map) and map.insertions == old map.insertions
+    }
+  }
+
   edit stored = map.get_or_insert(key, initial)
   spec lent = map
   found = replace(edit stored, value)
@@ -89,6 +97,7 @@ pub type Interruption<V: Plain> =
   | remove(Int)
   | put(Entry<V>)
   | change_in_place(Entry<V>)
+  | get_or_insert(Entry<V>)
   | retain(List<Answer<V>>)
 
 // Walks a map, with any removals and changes after each step. It returns the keys that it met.
@@ -143,8 +152,31 @@ fn interrupt<V: Plain>(edit map: HopscotchMap<V>, interruption: Interruption<V>)
     :remove(key) => map.remove(key)
     :put(entry) => if map.has(entry.key) { map.put(entry.key, entry.value) }
     :change_in_place(entry) => change_in_place(edit map, entry.key, entry.value)
+    :get_or_insert(entry) => if map.has(entry.key) {
+      _ = overwrite(edit map, entry.key, entry.value, entry.value)
+    }
     :retain(answers) => retain_by_script(edit map, answers) catch _ {}
   }
+}
+
+// A cursor that went on after a new key could miss entries, or meet them twice.
+pub fn resumes_after_storing<V: Plain>(
+  edit map: HopscotchMap<V>,
+  cursor: Cursor,
+  entry: Entry<V>,
+  uses_put: Bool,
+) -> Bool {
+  claim if (old map).is_valid() and (old map).can_resume(cursor) {
+    result == ((old map).value_of(entry.key) is not none)
+  }
+
+  if uses_put {
+    map.put(entry.key, entry.value)
+  } else {
+    _ = overwrite(edit map, entry.key, entry.value, entry.value)
+  }
+
+  map.can_resume(cursor)
 }
 
 // Generic code is proved for the types that it's given. Unlike an Int, this one has padding, and
@@ -162,5 +194,6 @@ fn use_each_law<V: Plain>(value: V) {
   _ = overwrite(edit map, 0, value, value)
   _ = values_met(map, 0)
   _ = walk(edit map, [])
+  _ = resumes_after_storing(edit map, map.cursor(), Entry { key: 0, value }, true)
   _ = map.crowding()
 }
