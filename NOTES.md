@@ -5,6 +5,14 @@
   to 100%. Keys in the overflow list count too, so memory follows the number of keys alone.
 - How many are "the next few slots"? We take 31, counting the home slot, so that the bitmap and the
   overflow flag share 32 bits.
+- Should taking any one entry be fast? Every walk starts at the first slot, so a work list that
+  starts a new walk for each removal takes time that grows with the square of its size. An index of
+  the occupied blocks would cure that, at some cost to every insertion and removal.
+- Should a cursor be refused by another map? Now it's accepted if the two have had as many new
+  keys, and may skip entries. A fingerprint of the map's history would catch most such mistakes.
+- Should every pile-up get a new hash? Now it takes removals, so a flood, or a merge of maps that
+  share a hash, stays in the overflow list until the table doubles. A new hash would clear it
+  sooner, but would pause a `put` in a table that was given its `expected_size`.
 
 ## Rules that must always hold
 1. A key gives back the value that I last stored for it, until I remove it. No other key is found.
@@ -39,4 +47,3 @@
   new hash aren't.
 - `crowding()` leaves keys in the overflow list out of its keys per home and its distances.
 - An average of nothing is none: bytes per entry in an empty map, and moves before any insertion.
-- A cursor belongs to the map that made it. Nothing detects its use with another.

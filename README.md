@@ -48,6 +48,9 @@ A value can be of any `Plain` type, such as a number, or an array or a record of
 | `grow_at_percent` | 90 | How full the table gets before it doubles, from 50 to 100. |
 | `seed` | 0 | The hash function. Pass a random number if strangers pick the keys. |
 
+Use a cursor only with the map that made it. With another, even a copy that has since changed, it
+may skip entries without warning.
+
 The hash isn't cryptographic. But keys that are made to collide don't enlarge the table. They go in
 the overflow list, where a lookup uses a standard `Map`, and adding or removing one also takes a
 binary search.
@@ -69,7 +72,11 @@ on one core of a busy, shared Xeon server. The standard `Map`'s times are in par
 Give `expected_size` if you know it. Such a table takes 23.4 bytes for each entry, and an insertion
 makes 0.08 moves. About 1 key in 8,000 overflows, or 1 in 700 after a long run of removals and
 insertions. A table doubles in place, so growing needs little memory beyond its new size. To remove
-many entries in one walk, `retain` is about twice as fast as a cursor. To time your own machine:
+many entries in one walk, `retain` is about twice as fast as a cursor.
+
+Don't start a new walk for each entry that you remove. Each one scans the empty slots at the front
+again, so emptying a map of 800,000 keys that way takes 10 seconds, and twice the keys take four
+times as long. To time your own machine:
 
     stet build bench/main.stet -o tmp/bench && tmp/bench 10000 1000000 10000000
 
@@ -93,21 +100,26 @@ Proved, for any keys, seed and options, after any series of calls:
 - **Layout.** Every key is stored once: within 30 slots of its home and marked in that home's
   bitmap, or else in the overflow list with its home flagged. Nothing else is marked or flagged. The
   overflow list's index and its order have the same keys.
-- **Shuffles, doublings and new hashes** come to an end and lose nothing, even if the shuffle fails partway.
+- **Shuffles, doublings and new hashes** come to an end and lose nothing, even if the shuffle fails
+  partway.
 - **Growth.** No call grows a table that's less than half full, or more than doubles it. `put`
   doubles it exactly when the key is new and the table was at least `grow_at_percent` full.
 - **Walks.** `entries()` meets each entry once. A cursor meets no key twice, and meets every key
-  that's still there at the end, whatever is removed or changed on the way.
+  that's still there at the end, whatever is removed or changed on the way. Storing a new key makes
+  `can_resume` false.
 - **`retain`** offers each entry once, keeps the edits, and removes just those that are rejected. If
-  `keep` fails, the answers so far stand, and the entries that weren't offered are left alone. These
-  claims are on the inner table. That the map hands `keep` to it is only tested.
+  `keep` fails, the answers so far stand, and the entries that weren't offered are left alone.
 - **Reports.** Each figure of `crowding()` is a true count of the bitmaps, the slots or the overflow
   list. `insertions` counts each new key, each that overflowed, and the moves of each insertion that
   didn't double the table or give it a new hash.
 - `get` never panics, and always returns.
 
 Where the proofs stop:
-- The other claims are about calls that return. That those calls don't panic is only tested.
+- The other claims are about calls that return. That those calls don't panic, and that a walk or
+  `retain` comes to an end, is only tested.
+- The claims on `retain`, `crowding()` and the counts of moves and overflows are on the inner code
+  that does the work. That the map's calls pass those on unchanged is only tested, and so is that
+  an offer calls `keep` just once.
 - Generic code is proved for the types and closures that this project gives it. proved.stet gives it
   `Int`, a record of a float and some bytes, and a `keep` that may answer, edit or fail in any way.
 - They know nothing of the hash but its range, and would hold if far too many keys overflowed.
@@ -115,9 +127,10 @@ Where the proofs stop:
 For claims of your own, use `is_valid()` and `value_of(key)`, as proved.stet does.
 
 Only tested:
-- Keys spread well, and few overflow. Evicting in a walk's order leaves at most one there for every
-  eight homes. In small tables, a shuffle fails only when no arrangement of the keys has room.
-- When the table takes a new hash.
+- Keys spread well, and few overflow. In small tables, a shuffle fails only when no arrangement of
+  the keys has room.
+- A cache of 4,000 keys or more that evicts in a walk's order takes a new hash in time, and has at
+  most one overflowed key for every eight homes.
 - Maps of bytes and of wide records give a plain `Map`'s answers too, with keys that collide.
 - The order of entries is the same on every run.
 - `bytes_per_entry` agrees with the allocator, within the limits in NOTES.md, for values of many
