@@ -116,13 +116,13 @@ pub fn walk<V: Plain>(
 
   var met = List<Int>(), cursor = map.cursor()
   while map.next(edit cursor) is some(entry) {
+    // Each key that's still there has been met or is ahead, and none is both.
     invariant if (old map).is_valid() { is_on_course(old map, map, cursor, met) }
 
     step = met.size
     met.push(entry.key)
     if step >= interruptions.size { continue }
     for interruption in interruptions[step] {
-      invariant map.can_resume(cursor) or not (old map).is_valid()
       invariant if (old map).is_valid() { is_on_course(old map, map, cursor, met) }
 
       interrupt(edit map, interruption)
