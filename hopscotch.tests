@@ -253,6 +253,50 @@ test "get_or_insert ends a walk only if its key is new" {
   expect not map.can_resume(cursor) and map.insertions.count == 2
 }
 
+fn map_of_range(start: Int, end: Int, options: Options = Options {}) -> HopscotchMap<Int> {
+  var map = HopscotchMap<Int>.new(options)
+  for key in start..end { map.put(key, key) }
+  map
+}
+
+// Takes up to `count` steps, and returns the keys that it meets.
+fn keys_met(map: HopscotchMap<Int>, edit cursor: Cursor, count: Int) -> List<Int> {
+  var keys = List<Int>()
+  while keys.size < count and map.next(edit cursor) is some(entry) { keys.push(entry.key) }
+  keys
+}
+
+test "a map with as many other keys refuses a cursor" {
+  (map, other) = (map_of_range(0, 1000), map_of_range(1000, 2000))
+  var cursor = map.cursor()
+  first_half = keys_met(map, edit cursor, 500)
+  expect map.can_resume(cursor) and not other.can_resume(cursor)
+  sim.allow_panics(1)
+  expect tasks.isolated(() => {
+    var stray = copy cursor
+    other.next(edit stray)
+  }) fails tasks.StopReport { .. }
+
+  expect (first_half + keys_met(map, edit cursor, 1000)).sorted() == List.filled_by(1000, n => n)
+}
+
+test "a copy accepts the original's cursors until either gets a new key" {
+  var map = map_of_range(0, 1000)
+  var copied = copy map, cursor = map.cursor()
+  first_half = keys_met(map, edit cursor, 500)
+  expect (first_half + keys_met(copied, edit cursor, 1000)).sorted() == List.filled_by(1000, n => n)
+
+  map.put(5000, 0)
+  copied.put(6000, 0)
+  expect not map.can_resume(copied.cursor()) and not copied.can_resume(map.cursor())
+}
+
+test "maps with different seeds refuse each other's cursors" {
+  one = map_of_range(0, 1000, Options { seed: 1 })
+  other = map_of_range(0, 1000, Options { seed: 2 })
+  expect not one.can_resume(other.cursor()) and not other.can_resume(one.cursor())
+}
+
 test "a cache that evicts the first entry of a walk keeps its keys near their homes" {
   var map = HopscotchMap<Int>.new(Options { expected_size: 5000 })
   for key in 0..25_000 {
