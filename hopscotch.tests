@@ -297,6 +297,56 @@ test "maps with different seeds refuse each other's cursors" {
   expect not one.can_resume(other.cursor()) and not other.can_resume(one.cursor())
 }
 
+type Call = put(Int) | get_or_insert(Int) | remove(Int)
+
+// Returns the map that these calls make, and the keys that were new to it, in order.
+fn map_after(options: Options, calls: [Call]) -> (HopscotchMap<Int>, List<Int>) {
+  var map = HopscotchMap<Int>.new(options), new_keys = List<Int>()
+  for value, call in calls {
+    if call is :put(key) | :get_or_insert(key) and not map.has(key) { new_keys.push(key) }
+    match call {
+      :put(key) => map.put(key, value)
+      :get_or_insert(key) => map.get_or_insert(key, value) += 1
+      :remove(key) => map.remove(key)
+    }
+  }
+
+  (map, new_keys)
+}
+
+type Difference =
+  | seed(u64)
+  | expected_size(u8)
+  | grow_at_percent(GrowthPercent)
+  | replace(u8, Call)
+  | insert(u8, Call)
+  | swap(u8, u8)
+
+// Two maps that were drawn separately would hardly ever be alike, so one is made from the other.
+test "a cursor is accepted just where the options and the new keys were the same" (
+  seed: u64,
+  calls: List<Call>,
+  differences: List<Difference>,
+) {
+  (map, new_keys) = map_after(Options { seed }, calls)
+  for difference in differences {
+    var options = Options { seed }, changed = copy calls
+    match difference {
+      :seed(other_seed) => options.seed = other_seed
+      :expected_size(size) => options.expected_size = size
+      :grow_at_percent(percent) => options.grow_at_percent = percent
+      :insert(at, call) => changed.insert(at % (calls.size + 1), call)
+      :replace(at, call) => if not calls.is_empty() { changed[at % calls.size] = call }
+      :swap(at, to) => if not calls.is_empty() { changed.swap(at % calls.size, to % calls.size) }
+    }
+
+    (other, other_keys) = map_after(options, changed)
+    are_alike = options == Options { seed } and other_keys == new_keys
+    expect other.can_resume(map.cursor()) == are_alike
+    expect map.can_resume(other.cursor()) == are_alike
+  }
+}
+
 test "a cache that evicts the first entry of a walk keeps its keys near their homes" {
   var map = HopscotchMap<Int>.new(Options { expected_size: 5000 })
   for key in 0..25_000 {
