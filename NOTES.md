@@ -8,8 +8,6 @@
 - Should taking any one entry be fast? Every walk starts at the first slot, so a work list that
   starts a new walk for each removal takes time that grows with the square of its size. An index of
   the occupied blocks would cure that, at some cost to every insertion and removal.
-- Should a cursor be refused by another map? Now it's accepted if the two have had as many new
-  keys, and may skip entries. A fingerprint of the map's history would catch most such mistakes.
 - Should every pile-up get a new hash? Now it takes removals, so a flood, or a merge of maps that
   share a hash, stays in the overflow list until the table doubles. A new hash would clear it
   sooner, but would pause a `put` in a table that was given its `expected_size`.
@@ -22,6 +20,8 @@
 4. The table grows only when it's reasonably full, however my keys collide.
 5. If I remove entries as I iterate, I still see every other entry exactly once.
 6. The figures that the map reports are true of it.
+7. A map refuses a cursor unless the map that made it had the same options and the same new keys, in
+   the same order, barring a very rare coincidence. Removals and changes of value never end a walk.
 
 ## Other rules that a user would notice
 - A table has at least 32 home slots, and 31 more slots after the last home.

@@ -36,7 +36,7 @@ A value can be of any `Plain` type, such as a number, or an array or a record of
 | `entries()` | Gives each `key` and `value` to a `for` loop, in no particular order. |
 | `retain(keep)` | Removes the entries for which `keep` returns false. It may also edit them. |
 | `cursor()`, `next(edit cursor)` | Walks the entries while you remove any keys or change any values. |
-| `can_resume(cursor)` | Is false once a new key has been added. `next` would then panic. |
+| `can_resume(cursor)` | Is false once a new key has been added, or for another map's cursor. `next` would then panic. |
 | `size`, `capacity()` | The numbers of entries and of home slots. |
 | `crowding()` | Keys per home, distances from home, full neighborhoods and the overflow list's size. |
 | `insertions` | Totals of moves and failed shuffles, with `moves_per_insertion()`. |
@@ -48,8 +48,11 @@ A value can be of any `Plain` type, such as a number, or an array or a record of
 | `grow_at_percent` | 90 | How full the table gets before it doubles, from 50 to 100. |
 | `seed` | 0 | The hash function. Pass a random number if strangers pick the keys. |
 
-Use a cursor only with the map that made it. With another, even a copy that has since changed, it
-may skip entries without warning.
+A map refuses a cursor unless the map that made it had the same options, and had been given the same
+new keys in the same order. So a copy accepts the original's cursors until either gets a new key.
+That can't catch every mix-up. Maps that differ only in their removals accept each other's cursors,
+and so may any two by a very rare coincidence of their 64-bit fingerprints. The walk may then skip
+entries without warning.
 
 The hash isn't cryptographic. But keys that are made to collide don't enlarge the table. They go in
 the overflow list, where a lookup uses a standard `Map`, and adding or removing one also takes a
@@ -106,7 +109,7 @@ Proved, for any keys, seed and options, after any series of calls:
   doubles it exactly when the key is new and the table was at least `grow_at_percent` full.
 - **Walks.** `entries()` meets each entry once. A cursor meets no key twice, and meets every key
   that's still there at the end, whatever is removed or changed on the way. Storing a new key makes
-  `can_resume` false.
+  `can_resume` false, and no removal or change of a value does.
 - **`retain`** offers each entry once, keeps the edits, and removes just those that are rejected. If
   `keep` fails, the answers so far stand, and the entries that weren't offered are left alone.
 - **Reports.** Each figure of `crowding()` is a true count of the bitmaps, the slots or the overflow
@@ -133,10 +136,11 @@ Only tested:
   most one overflowed key for every eight homes.
 - Maps of bytes and of wide records give a plain `Map`'s answers too, with keys that collide.
 - The order of entries is the same on every run.
+- A map refuses the cursors of one that had other options or other new keys.
 - `bytes_per_entry` agrees with the allocator, within the limits in NOTES.md, for values of many
   sizes and as the overflow list fills and empties. With few keys there, they differ by some KB.
 - `moves_per_insertion()`, and that the moves of a doubling or a new hash aren't counted.
 - Two million keys survive turnover, copying and merging, and so do 200,000 that collide.
 
-Checked at run time: indexes and sums that the compiler can't prove safe, and that no key was added
-during a cursor's walk.
+Checked at run time: indexes and sums that the compiler can't prove safe, and that a map accepts the
+cursor that's passed to `next`.

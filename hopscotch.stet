@@ -6,6 +6,7 @@
 
 pub module
 
+import splitmix
 import ./fixed_table { FixedTable, Placement, Position }
 import ./hashing { Address }
 import ./reports
@@ -34,6 +35,8 @@ pub type HopscotchMap<V: Plain> {
   options: Options,
   slots: FixedTable<V>,
   removals_at_reseed: Int = 0,
+  // A hash of the options and of each new key in turn, by which the map knows its own cursors.
+  fingerprint: u64,
   pub readonly size: Size = 0,
   pub readonly insertions: Insertions = Insertions {},
 }
@@ -62,6 +65,11 @@ pub spec fn HopscotchMap.has_same_layout(self, before: HopscotchMap<V>) -> Bool 
   @slots.has_same_layout(before.slots)
 }
 
+// There's been no new key, so the map accepts the same cursors.
+pub spec fn HopscotchMap.has_same_history(self, before: HopscotchMap<V>) -> Bool {
+  @insertions == before.insertions and @fingerprint == before.fingerprint
+}
+
 // Whatever the keys are, one call doubles the table at most once, and only if it was half full. No
 // call changes the options that say when.
 pub spec fn grew_sparingly<V: Plain>(before: HopscotchMap<V>, after: HopscotchMap<V>) -> Bool {
@@ -77,7 +85,15 @@ pub fn HopscotchMap.new(options: Options = Options {}) -> HopscotchMap<V> {
   claim result.capacity() * options.grow_at_percent >= options.expected_size * 100
 
   capacity = max(min_capacity, (options.expected_size * 100).ceil_div(options.grow_at_percent))
-  HopscotchMap { options, slots: FixedTable.new(capacity, options.seed) }
+  var fingerprint = splitmix.mix(options.seed)
+  add_to_fingerprint(edit fingerprint, options.expected_size)
+  add_to_fingerprint(edit fingerprint, options.grow_at_percent)
+  HopscotchMap { options, slots: FixedTable.new(capacity, options.seed), fingerprint }
+}
+
+// Unlike the table's hash, this mix loses nothing, so a difference in just one number always shows.
+inline fn add_to_fingerprint(edit fingerprint: u64, number: Int) {
+  fingerprint = splitmix.mix(fingerprint ^ u64.wrap(number))
 }
 
 // The number of home slots. The map is `size / capacity()` full.
@@ -104,7 +120,7 @@ pub inline fn HopscotchMap.put(edit self, key: Int, value: V) -> ignorable V? {
   claim if result is none {
     @insertions.count == old @insertions.count + 1
   } else {
-    @has_same_layout(old self) and @insertions == old @insertions
+    @has_same_layout(old self) and @has_same_history(old self)
   }
 
   claim @size == old @size + if result is none { 1 } else { 0 }
@@ -173,6 +189,7 @@ inline fn HopscotchMap.add(edit self, address: Address, key: Int, value: V) {
     @slots.insert(address, key, value)
   }
 
+  add_to_fingerprint(edit @fingerprint, key)
   @size += 1
   @insertions.count += 1
   if placement.moves != 0 or placement.overflowed {
@@ -256,7 +273,7 @@ pub fn HopscotchMap.retain<V: Plain, E>(edit self, keep: fn(Int, edit V) -> Bool
 
 // A place in a walk over one map. It doesn't borrow the map, so between steps you may remove any
 // keys and change any values. The walk still meets each entry once, unless that's removed first.
-pub type Cursor { position: Position, insertion_count: Int }
+pub type Cursor { position: Position, insertion_count: Int, fingerprint: u64 }
 
 // Whether the map has a key that the cursor has yet to reach.
 pub spec fn HopscotchMap.is_ahead(self, cursor: Cursor, key: Int) -> Bool {
@@ -265,7 +282,7 @@ pub spec fn HopscotchMap.is_ahead(self, cursor: Cursor, key: Int) -> Bool {
 
 // No key is new, and every cursor has the same keys ahead of it, apart from those that are gone.
 pub spec fn HopscotchMap.keeps_walks_of(self, before: HopscotchMap<V>) -> Bool {
-  @insertions == before.insertions
+  @has_same_history(before)
     and (every key: Int { @value_of(key) is none or before.value_of(key) is not none })
     and every key: Int {
       every cursor: Cursor {
@@ -280,12 +297,18 @@ pub fn HopscotchMap.cursor(self) -> Cursor {
     every key: Int { @is_ahead(result, key) == (@value_of(key) is not none) }
   }
 
-  Cursor { position: Position.start(), insertion_count: @insertions.count }
+  Cursor {
+    position: Position.start(),
+    insertion_count: @insertions.count,
+    fingerprint: @fingerprint,
+  }
 }
 
 // A new key ends every walk, since its shuffle may carry entries past a cursor in either direction.
+// A cursor from another map is refused too, unless that had the same options and the same new keys,
+// in the same order.
 pub fn HopscotchMap.can_resume(self, cursor: Cursor) -> Bool {
-  cursor.insertion_count == @insertions.count
+  cursor.insertion_count == @insertions.count and cursor.fingerprint == @fingerprint
 }
 
 // Returns the cursor's next entry, or none when the walk is over.

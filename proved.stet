@@ -12,7 +12,7 @@ pub fn look_up<V: Plain>(map: HopscotchMap<V>, key: Int) -> V? {
 }
 
 pub fn change_in_place<V: Plain>(edit map: HopscotchMap<V>, key: Int, value: V) {
-  claim map.has_same_layout(old map) and map.insertions == old map.insertions
+  claim map.has_same_layout(old map) and map.has_same_history(old map)
   claim if (old map).is_valid() {
     map.is_valid()
       and map.differs_only_at(key, old map)
@@ -40,7 +40,7 @@ pub fn overwrite<V: Plain>(edit map: HopscotchMap<V>, key: Int, initial: V, valu
     if (old map).value_of(key) is none {
       map.insertions.count == old map.insertions.count + 1
     } else {
-      map.has_same_layout(old map) and map.insertions == old map.insertions
+      map.has_same_layout(old map) and map.has_same_history(old map)
     }
   }
 
@@ -138,7 +138,7 @@ spec fn is_on_course<V: Plain>(
   cursor: Cursor,
   met: [Int],
 ) -> Bool {
-  map.is_valid() and every key: Int {
+  map.is_valid() and map.can_resume(cursor) and every key: Int {
     Int(map.value_of(key) is not none)
       <= met.count_of(key) + Int(map.is_ahead(cursor, key))
       <= Int(start.value_of(key) is not none)
