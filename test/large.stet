@@ -11,9 +11,9 @@ fn check(holds: Bool, expectation: Str) {
   if not holds { fail Unmet { expectation } }
 }
 
-fn filled(first_key: Int, count: Size, options: Options) -> HopscotchMap<Int> {
+fn filled(start: Int, count: Size, options: Options) -> HopscotchMap<Int> {
   var map = HopscotchMap<Int>.new(options)
-  for key in first_key..first_key + count { map.put(key, ~key) }
+  for key in start..start + count { map.put(key, ~key) }
   map
 }
 
@@ -58,6 +58,45 @@ fn evict_in_walk_order() {
   check(map.capacity() == capacity, "an eviction doesn't grow the table")
   check(map.entries().count() == cache_size, "a cache is full again after an eviction")
   check(map.entries().all(entry => map.get(entry.key) == ~entry.key), "a cache finds its keys")
+}
+
+fn time_of(work: fn()) -> Duration {
+  start = Clock.monotonic()
+  work()
+  Clock.monotonic() - start
+}
+
+fn first_key(map: HopscotchMap<Int>, uses_cursor: Bool) -> Int? {
+  if not uses_cursor { return map.entries().first()?.key }
+  var cursor = map.cursor()
+  map.next(edit cursor)?.key
+}
+
+// Takes a new walk's first entry until there's none, and adds a key after every second removal. The
+// time limit goes by how long the map took to fill, so that it suits any machine and any build.
+fn empty_work_list(added: Size) {
+  count = 800_000
+  var map = HopscotchMap<Int>.new()
+  filling = time_of(() => map = filled(0, count, Options {}))
+  walk = map.entries().map(entry => entry.key)
+
+  deadline = Clock.monotonic() + filling * 20
+  var taken = List<Int>(), new_key = count
+  while first_key(map, uses_cursor: taken.size % 3 == 0) is some(key) {
+    map.remove(key)
+    taken.push(key)
+    if taken.size % 2 == 0 and new_key < count + added {
+      map.put(new_key, 0)
+      new_key += 1
+    }
+
+    if taken.size % 1000 == 0 {
+      check(Clock.monotonic() < deadline, "a work list empties in time")
+    }
+  }
+
+  check(added > 0 or taken == walk, "a work list gives its keys in the order of one walk")
+  check(taken.sorted() == List.filled_by(count + added, key => key), "each key is taken once")
 }
 
 // A walk meets the keys in the order of their hashes.
@@ -146,6 +185,8 @@ fn main() {
   turn_over(90, size / 500)
   turn_over(100, size / 25)
   evict_in_walk_order()
+  empty_work_list(added: 0)
+  empty_work_list(added: 400_000)
   copy_in_walk_order()
   copy_into_sized_map()
   merge_into_own_beginning()
