@@ -1,5 +1,6 @@
 // Runs large maps through the loads that hurt hash tables. Work that grew with the square of the
 // size would take hours here.
+import random
 import ../hashing { Hasher }
 import ../hopscotch { HopscotchMap, Options }
 
@@ -60,7 +61,7 @@ fn evict_in_walk_order() {
   check(map.entries().all(entry => map.get(entry.key) == ~entry.key), "a cache finds its keys")
 }
 
-fn time_of(work: fn()) -> Duration {
+fn time_of<E>(work: fn() fails E) -> Duration fails E {
   start = Clock.monotonic()
   work()
   Clock.monotonic() - start
@@ -97,6 +98,40 @@ fn empty_work_list(added: Size) {
 
   check(added > 0 or taken == walk, "a work list gives its keys in the order of one walk")
   check(taken.sorted() == List.filled_by(count + added, key => key), "each key is taken once")
+}
+
+// The best of several tries leaves out the machine's other work.
+fn time_to_start(map: HopscotchMap<Int>, expected: Int?) -> Duration {
+  var best = 1h
+  for _ in 0..5 {
+    best = min(best, time_of(() => {
+      for n in 0..200 {
+        check(first_key(map, n % 2 == 0) == expected, "a walk starts in order")
+      }
+    }))
+  }
+
+  best
+}
+
+// Each round clears a drawn part of a walk, in one of the two ways that entries can go, and then
+// adds a few keys. The last rounds leave a table that's wholly or nearly empty.
+fn start_walks_anywhere(expected_size: Size, count: Size) {
+  var rng = random.new(count), map = filled(0, count, Options { expected_size })
+  limit = time_to_start(filled(0, 1, Options {}), 0) * 20
+  for round in 1..=12 {
+    walk = map.entries().map(entry => entry.key)
+    kept = if round % 6 == 0 { 0 } else { rng.below(walk.size / 2 + 1) }
+    cleared = Set.of(walk[..walk.size - kept])
+    if rng.chance(0.5) {
+      map.retain((key, edit _) => not cleared.has(key))
+    } else {
+      for key in cleared { map.remove(key) }
+    }
+
+    check(time_to_start(map, walk.get(walk.size - kept)) < limit, "a walk starts quickly")
+    for n in 0..rng.below(20) { map.put(-20 * round - n, 0) }
+  }
 }
 
 // A walk meets the keys in the order of their hashes.
@@ -185,6 +220,9 @@ fn main() {
   turn_over(90, size / 500)
   turn_over(100, size / 25)
   evict_in_walk_order()
+  start_walks_anywhere(expected_size: 0, count: size / 8)
+  start_walks_anywhere(expected_size: size, count: size / 8)
+  start_walks_anywhere(expected_size: 2 * size, count: 10)
   empty_work_list(added: 0)
   empty_work_list(added: 400_000)
   copy_in_walk_order()
