@@ -5,9 +5,6 @@
   to 100%. Keys in the overflow list count too, so memory follows the number of keys alone.
 - How many are "the next few slots"? We take 31, counting the home slot, so that the bitmap and the
   overflow flag share 32 bits.
-- Should taking any one entry be fast? Every walk starts at the first slot, so a work list that
-  starts a new walk for each removal takes time that grows with the square of its size. An index of
-  the occupied blocks would cure that, at some cost to every insertion and removal.
 - Should every pile-up get a new hash? Now it takes removals, so a flood, or a merge of maps that
   share a hash, stays in the overflow list until the table doubles. A new hash would clear it
   sooner, but would pause a `put` in a table that was given its `expected_size`.
@@ -22,6 +19,7 @@
 6. The figures that the map reports are true of it.
 7. A map refuses a cursor unless the map that made it had the same options and the same new keys, in
    the same order, barring a very rare coincidence. Removals and changes of value never end a walk.
+8. Finding a walk's first entry is quick, however much of the table is empty.
 
 ## Other rules that a user would notice
 - A table has at least 32 home slots, and 31 more slots after the last home.
@@ -29,6 +27,8 @@
   nearer side. If neither side gives it one, the key overflows.
 - A removal moves nothing. So a key leaves the overflow list only when it's removed, or when the
   table grows or gets a new hash.
+- Only a walk's first entry is sure to be found quickly. Later steps may have to cross slots that
+  were emptied behind it. A removal at the front crosses them instead, and later walks don't.
 - A new key gets the table a new hash, at the same size, if the overflow list is longer than both
   256 and a sixteenth of the homes, and more keys than that were removed since this last happened.
   That call takes about as long as a doubling, and may briefly need twice the table's memory.

@@ -77,9 +77,9 @@ makes 0.08 moves. About 1 key in 8,000 overflows, or 1 in 700 after a long run o
 insertions. A table doubles in place, so growing needs little memory beyond its new size. To remove
 many entries in one walk, `retain` is about twice as fast as a cursor.
 
-Don't start a new walk for each entry that you remove. Each one scans the empty slots at the front
-again, so emptying a map of 800,000 keys that way takes 10 seconds, and twice the keys take four
-times as long. To time your own machine:
+A walk finds its first entry quickly, however much of the table is empty, so a map can serve as a
+work list. Emptying one of 800,000 keys, with a new walk for each removal, takes about 0.05 seconds.
+To time your own machine:
 
     stet build bench/main.stet -o tmp/bench && tmp/bench 10000 1000000 10000000
 
@@ -136,6 +136,7 @@ Only tested:
   most one overflowed key for every eight homes.
 - Maps of bytes and of wide records give a plain `Map`'s answers too, with keys that collide.
 - The order of entries is the same on every run.
+- A walk starts quickly, whichever entries have been removed or added.
 - A map refuses the cursors of one that had other options or other new keys.
 - `bytes_per_entry` agrees with the allocator, within the limits in NOTES.md, for values of many
   sizes and as the overflow list fills and empties. With few keys there, they differ by some KB.

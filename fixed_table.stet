@@ -6,6 +6,7 @@ part counting, growing, retaining, soundness, walking
 import masks
 import ./bitmap { Bitmap, neighborhood_size, whole_neighborhood }
 import ./hashing { Address, Hasher }
+import ./occupancy { BlockIndex, block_size, free_tag, is_occupied, occupied }
 import ./overflow { Overflow, Rank, before_first }
 import ./reports { Crowding }
 
@@ -15,8 +16,6 @@ const window_size = 32
 // How many slots an insertion searches each way for a free one. This bounds its work in a packed
 // table, where a slot that's farther away could seldom be brought all the way home.
 const search_limit = 2048
-
-const free_tag: u8 = 0
 
 pub data Entry<V: Plain> { key: Int, value: V }
 
@@ -37,6 +36,7 @@ pub type FixedTable<V: Plain> {
   has_doubled: Bool = false,
   bitmaps: List<Bitmap>,
   tags: List<u8>,
+  blocks: BlockIndex,
   // A free slot's entry means nothing. There's no V to fill this list with until the first
   // insertion, so it's empty until then.
   entries: List<Entry<V>> = [],
@@ -56,6 +56,7 @@ pub fn FixedTable.new(home_count: Size, seed: u64) -> FixedTable<V> {
     hasher: Hasher(home_count, seed),
     bitmaps: List.filled(slot_count, Bitmap.empty()),
     tags: List.filled(slot_count, free_tag),
+    blocks: BlockIndex.new(slot_count),
   }
 }
 
@@ -159,9 +160,12 @@ pub inline fn FixedTable.insert(edit self, address: Address, key: Int, value: V)
   }
 
   free = @free_neighbors(address.home)
-  if free == 0 or @entries.is_empty() { return @insert_slowly(key, value) }
+  slot = address.home + free.trailing_zeros()
 
-  @fill(address.home + free.trailing_zeros(), address, key, value)
+  // No block is listed before the first insertion, so that one takes the slow way too.
+  if free == 0 or not @blocks.lists(slot) { return @insert_slowly(key, value) }
+
+  @fill(slot, address, key, value)
   Placement { moves: 0, overflowed: false }
 }
 
@@ -180,6 +184,8 @@ fn FixedTable.insert_slowly(edit self, key: Int, value: V) -> Placement {
   var moves = 0
   free_slot = @make_room(home, edit moves)
   if free_slot is some(slot) {
+    @blocks.list(slot)
+    prove if (old self).is_sound() { @has_kept(old self) }
     @fill(slot, address, key, value)
   } else {
     @add_to_overflow(home, key, value)
@@ -191,7 +197,8 @@ fn FixedTable.insert_slowly(edit self, key: Int, value: V) -> Placement {
 inline fn FixedTable.fill(edit self, free_slot: Int, address: Address, key: Int, value: V) {
   claim if (old self).can_add(key)
       and @hasher.is_address_of(key, address)
-      and (old self).is_free(free_slot) {
+      and (old self).is_free(free_slot)
+      and @blocks.has_slot(free_slot) {
     @has_gained(old self, key, value)
   }
 
@@ -345,6 +352,7 @@ fn FixedTable.later_entry_for(self, free_slot: Int) -> Resident? {
 fn first_home_reaching(slot: Int) -> Int { max(0, slot - (neighborhood_size - 1)) }
 
 // Moves an entry to a free slot in its own neighborhood, and returns the slot that it left.
+// That one lies between two other entries, so its block is never left empty.
 fn FixedTable.move_into(edit self, free_slot: Int, resident: Resident) -> Int {
   claim result == resident.slot
   claim if (old self).is_sound()
@@ -358,6 +366,7 @@ fn FixedTable.move_into(edit self, free_slot: Int, resident: Resident) -> Int {
   @tags[free_slot] = replace(edit @tags[slot], free_tag)
   @bitmaps[home].unmark(slot - home)
   @bitmaps[home].mark(free_slot - home)
+  @blocks.list(free_slot)
   @slots_by_key = proof_only(@slots_by_key.with_entry(@entries[slot].key, free_slot))
   slot
 }
@@ -372,6 +381,7 @@ pub inline fn FixedTable.remove(edit self, key: Int) -> V? {
   match @locate(address, key) {
     :slot(slot) => {
       @vacate(address.home, slot)
+      @blocks.tidy(slot, @tags)
       @entries[slot].value
     }
     :overflow(_) => @remove_from_overflow(address.home, key)
@@ -406,7 +416,8 @@ fn FixedTable.remove_from_overflow(edit self, home: Size, key: Int) -> V? {
 // The bytes in the slots, free or not, and in the overflow list's entries.
 pub fn FixedTable.memory_size(self, value_size: Size) -> Int {
   entry_size = entry_size_for(value_size)
-  @bitmaps.size * 4 + @tags.size + @entries.size * entry_size + @overflow.memory_size(entry_size)
+  slots = @bitmaps.size * 4 + @tags.size + @entries.size * entry_size
+  slots + @blocks.memory_size() + @overflow.memory_size(entry_size)
 }
 
 // The key aligns an entry to 8 bytes, but an optimized build packs it if that saves a fifth. This

@@ -1,4 +1,5 @@
 import random
+import ./occupancy { audit_index }
 import ./overflow { listed }
 
 // Returns the first few keys that a table sends to this home.
@@ -34,6 +35,7 @@ pub fn audit<V: Plain>(fixed: FixedTable<V>) -> Map<Int, V> {
 
   expect fixed.bitmaps.map(bitmap => bitmap.neighbors()) == neighbors
   expect fixed.bitmaps.map(bitmap => bitmap.has_overflow()) == flags
+  audit_index(fixed.blocks, fixed.tags)
   found
 }
 

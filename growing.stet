@@ -85,6 +85,7 @@ simd fn FixedTable.rehash(edit self, hasher: Hasher) {
   prove unmoved.size() == 0 or unmoved.has(unmoved.entry_list()[0].key)
   prove if before.is_sound() { unmoved.size() == 0 }
   @insert_waiting(waiting)
+  @blocks.tidy(0, @tags)
 }
 
 fn FixedTable.overflow_entries(self) -> List<Entry<V>> {
@@ -140,6 +141,7 @@ fn FixedTable.enlarge(edit self, hasher: Hasher) -> List<u8> {
   require hasher.home_count >= @home_count()
   claim @home_count() == hasher.home_count and result == old @tags
   claim if (old self).is_sound() { @is_sound() }
+  claim @lists_every_block()
   claim @key_count() == 0 and every key: Int { @value_of(key) is none }
   claim @entries.size >= old @entries.size
     and every slot, entry in old @entries { identical(@entries[slot], entry) }
@@ -150,6 +152,7 @@ fn FixedTable.enlarge(edit self, hasher: Hasher) -> List<u8> {
   slot_count = @home_count() + window_size - 1
   @bitmaps = []  // This frees the old list before the new one is made.
   @bitmaps = List.filled(slot_count, Bitmap.empty())
+  @blocks = BlockIndex.listing_all(slot_count)
   if @entries.first() is some(filler) {
     @entries.reserve_exact(slot_count - @entries.size)
     @entries.grow_to(slot_count, filler)
@@ -174,6 +177,7 @@ spec fn FixedTable.shares_out(
   waiting: [Entry<V>],
 ) -> Bool {
   @is_sound()
+    and @lists_every_block()
     and @key_count() + unmoved.size() + waiting.size == before.key_count()
     and has_distinct_keys(waiting)
     and (every entry in waiting {
@@ -188,6 +192,10 @@ spec fn FixedTable.shares_out(
         identical(@value_of(key), before.value_of(key)) and not unmoved.has(key)
       }
     }
+}
+
+spec fn FixedTable.lists_every_block(self) -> Bool {
+  every slot in 0..@tags.size { @blocks.has_slot(slot) }
 }
 
 // The unmoved keys are those in the old slots before `end`, and nothing has been written over them.

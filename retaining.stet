@@ -235,6 +235,8 @@ inline fn FixedTable.vacate_all(edit self, start: Size, slots: u64, edit size: S
     @vacate(@address(@entries[slot].key).home, slot)
     size -= 1
   }
+
+  @blocks.tidy(start, @tags)
 }
 
 spec fn FixedTable.has_vacated(

@@ -12,6 +12,7 @@ pub spec fn FixedTable.is_sound(self) -> Bool {
     and @marks_each_key()
     and @marks_only_keys()
     and @flags_overflow()
+    and @blocks.covers(@tags)
 }
 
 spec fn FixedTable.has_every_slot(self) -> Bool {

@@ -1,11 +1,9 @@
 // Walks over a table's entries. They take the slots in order, and then the overflow list.
 //
 // A test of each slot's tag would be mispredicted at every free slot. So a walk gets a mask of the
-// occupied slots in a block, and visits its bits.
+// occupied slots in a block, and visits its bits. The table's index lets it skip empty blocks.
 
 part of fixed_table
-
-const block_size = 64
 
 // How many slots ahead a walk prefetches.
 const read_ahead = 128
@@ -45,25 +43,6 @@ pub spec fn FixedTable.is_step(self, from: Position, to: Position, met: Entry<V>
   }
 }
 
-// Bit n is set if slot `start + n` exists and holds an entry.
-inline fn occupied(tags: [u8], start: Size) -> u64 {
-  claim every n in 0..64 { has_bit(result, n) == is_occupied(tags, start + n) }
-
-  if start + block_size > tags.size { return occupied_at_end(tags, start) }
-  block = tags[start..start + block_size]
-  ~masks.bitmask_x64(n => block[n] == free_tag)
-}
-
-fn occupied_at_end(tags: [u8], start: Size) -> u64 {
-  claim every n in 0..64 { has_bit(result, n) == is_occupied(tags, start + n) }
-
-  masks.bitmask_x64(n => start + n < tags.size and tags[start + n] != free_tag)
-}
-
-spec fn is_occupied(tags: [u8], slot: Int) -> Bool {
-  0 <= slot < tags.size and tags[slot] != free_tag
-}
-
 // Clears a mask's lowest bit, and returns its position.
 inline fn take_lowest_bit(edit mask: u64) -> Int {
   require mask != 0
@@ -92,7 +71,7 @@ pub inline fn FixedTable.next(self, edit position: Position) -> Entry<V>? {
 
   loop {
     invariant every slot: Int {
-      if is_occupied(@tags, slot) {
+      if @is_sound() and is_occupied(@tags, slot) {
         position.has_yet_to_visit(slot) == (old position).has_yet_to_visit(slot)
       }
     }
@@ -104,8 +83,9 @@ pub inline fn FixedTable.next(self, edit position: Position) -> Entry<V>? {
       // It may have been removed since the mask was made.
       if @tags[slot] != free_tag { return @entries[slot] }
     } else if position.block_end < @tags.size {
-      position.unvisited = occupied(@tags, position.block_end)
-      position.block_end += block_size
+      start = @blocks.first_from(position.block_end) else @tags.size
+      position.unvisited = occupied(@tags, start)
+      position.block_end = start + block_size
     } else {
       (rank, value) = try @overflow.after(position.last_overflow)
       position.last_overflow = rank
