@@ -63,6 +63,6 @@ pub spec fn Hasher.tag_of(self, key: Int) -> u8 {
 
 // Less than this isn't enough. With one multiplication, or without the high half of the first
 // product, keys at some regular strides bunch together.
-inline fn mix(bits: u64) -> u64 {
-  ((bits *% golden_ratio) ^ bits.mul_high(golden_ratio)) *% 0xd6e8_feb8_6659_fd93
-}
+inline fn mix(bits: u64) -> u64 { fold(bits) *% 0xd6e8_feb8_6659_fd93 }
+
+pub inline fn fold(bits: u64) -> u64 { (bits *% golden_ratio) ^ bits.mul_high(golden_ratio) }

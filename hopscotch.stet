@@ -8,7 +8,7 @@ pub module
 
 import splitmix
 import ./fixed_table { FixedTable, Placement, Position }
-import ./hashing { Address }
+import ./hashing { Address, fold }
 import ./reports
 
 const min_capacity = 32
@@ -85,15 +85,14 @@ pub fn HopscotchMap.new(options: Options = Options {}) -> HopscotchMap<V> {
   claim result.capacity() * options.grow_at_percent >= options.expected_size * 100
 
   capacity = max(min_capacity, (options.expected_size * 100).ceil_div(options.grow_at_percent))
-  var fingerprint = splitmix.mix(options.seed)
-  add_to_fingerprint(edit fingerprint, options.expected_size)
-  add_to_fingerprint(edit fingerprint, options.grow_at_percent)
-  HopscotchMap { options, slots: FixedTable.new(capacity, options.seed), fingerprint }
+  slots = FixedTable<V>.new(capacity, options.seed)
+  HopscotchMap { options, slots, fingerprint: options.fingerprint() }
 }
 
-// Unlike the table's hash, this mix loses nothing, so a difference in just one number always shows.
-inline fn add_to_fingerprint(edit fingerprint: u64, number: Int) {
-  fingerprint = splitmix.mix(fingerprint ^ u64.wrap(number))
+// The quicker `fold` will do for the keys, but it gives some regular seeds the same answer.
+fn Options.fingerprint(self) -> u64 {
+  with_size = splitmix.mix(splitmix.mix(@seed) ^ u64(@expected_size))
+  splitmix.mix(with_size ^ u64(@grow_at_percent))
 }
 
 // The number of home slots. The map is `size / capacity()` full.
@@ -189,7 +188,7 @@ inline fn HopscotchMap.add(edit self, address: Address, key: Int, value: V) {
     @slots.insert(address, key, value)
   }
 
-  add_to_fingerprint(edit @fingerprint, key)
+  @fingerprint = fold(@fingerprint ^ u64.wrap(key))
   @size += 1
   @insertions.count += 1
   if placement.moves != 0 or placement.overflowed {
