@@ -78,11 +78,51 @@ pub fn compare_when_full<V: Plain>(value: V, value_size: Size) {
   compare(map, value_size, at_first - memory_left())
 }
 
+fn is_within_3_percent(map: HopscotchMap<Int>, allocated: Int) -> Bool {
+  ((map.bytes_per_entry(8) else 0.0) * F64(map.size) / F64(allocated) - 1.0).abs() <= 0.03
+}
+
+fn with_keys(start: Int, end: Int) -> HopscotchMap<Int> {
+  var map = HopscotchMap<Int>.new(Options { expected_size: 1_000_000 })
+  for key in start..end { map.put(key, key) }
+  map
+}
+
+data Unmet { expectation: Text }
+
+// The two maps share a hash, so 124,432 of the merged keys overflow.
+pub fn compare_after_merge() {
+  merged = with_keys(700_000, 1_400_000).entries().list()
+  at_first = memory_left()
+  var map = with_keys(0, 700_000)
+  for entry in merged[..300_000] { map.put(entry.key, entry.value) }
+  if map.crowding().overflow_size != 124_432 { fail Unmet { expectation: "an eighth overflow" } }
+  if not is_within_3_percent(map, at_first - memory_left()) {
+    fail Unmet { expectation: "the figure is right after a merge" }
+  }
+
+  for key in 0..1_400_000 by 3 { map.remove(key) }
+  if not is_within_3_percent(map, at_first - memory_left()) {
+    fail Unmet { expectation: "the figure is right after removals" }
+  }
+}
+
+pub fn compare_million_keys() {
+  at_first = memory_left()
+  map = with_keys(0, 1_000_000)
+  if not is_within_3_percent(map, at_first - memory_left())
+      or not (23.3 <= (map.bytes_per_entry(8) else 0.0) <= 23.6) {
+    fail Unmet { expectation: "a million keys take 23.3 to 23.6 bytes each" }
+  }
+}
+
 // The allocator only gives its count to a task that has a limit.
 pub const limits = tasks.Limits { memory: 1 << 30 }
 
 fn main() {
   tasks.isolated(limits: limits, () => {
+    compare_million_keys()
+    compare_after_merge()
     compare_in_floods([0; 1], 8)
     compare_in_floods([0; 4], 32)
   })

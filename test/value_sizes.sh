@@ -11,12 +11,16 @@ arrays=$(for size in $sizes; do echo "    compare_when_full([u8(1); $size], $siz
 
 cat > tmp/value_sizes.stet <<END
 import tasks
-import ../test/memory { compare_in_floods, compare_when_full, limits }
+import ../test/memory {
+  compare_after_merge, compare_in_floods, compare_million_keys, compare_when_full, limits,
+}
 
 data Reading { is_live: Bool, count: Int, channel: u8 }
 
 fn main() {
   tasks.isolated(limits: limits, () => {
+    compare_million_keys()
+    compare_after_merge()
 $arrays
     compare_when_full(some(1), 9)
     compare_when_full(Reading { is_live: true, count: 1, channel: 1 }, 10)
