@@ -1,5 +1,6 @@
 // Compares bytes per entry with what the allocator has handed out, which includes spare room.
 // value_sizes.sh makes the same comparisons in an optimized build.
+import random
 import runtime
 import tasks
 import ../hashing { Hasher }
@@ -8,26 +9,24 @@ import ../hopscotch { HopscotchMap, Options }
 // The allocator rounds its blocks up, and its count lags by a few KB either way.
 const fixed_cost = 32 * 1024
 
-data Misreported { value_size: Size, reported: Int, allocated: Int, limit: Int }
+data Misreported { value_size: Size, reported: Int, allocated: Int, overflow_size: Int }
+data Unmet { expectation: Text }
 
 fn memory_left() -> Int {
   runtime.read(:memory_left) else panic("the task has no memory limit")
 }
 
-// The limits are those in NOTES.md. A list that has only grown may have room for twice its keys.
-// Removals may halve it before it gives any back, and the room that they free isn't reported.
-fn compare<V: Plain>(
-  map: HopscotchMap<V>,
-  value_size: Size,
-  allocated: Int,
-  after_removals: Bool = false,
-) {
+fn reported_bytes<V: Plain>(map: HopscotchMap<V>, value_size: Size) -> Int {
   per_entry = map.bytes_per_entry(value_size) else panic("the map is empty")
-  reported = (per_entry * F64(map.size)).round().to_int() else panic("the figure isn't finite")
-  per_key = if after_removals { 168 + 5 * value_size } else { 72 + 2 * value_size }
-  limit = fixed_cost + map.crowding().overflow_size * per_key
-  if not (-fixed_cost <= allocated - reported <= limit) {
-    fail Misreported { value_size, reported, allocated, limit }
+  (per_entry * F64(map.size)).round().to_int() else panic("the figure isn't finite")
+}
+
+// The figure may be off by the fixed cost, or by a percentage if that's more.
+fn compare<V: Plain>(map: HopscotchMap<V>, value_size: Size, allocated: Int, percent: Int = 3) {
+  reported = reported_bytes(map, value_size)
+  if (allocated - reported).abs() > max(fixed_cost, allocated * percent / 100) {
+    overflow_size = map.crowding().overflow_size
+    fail Misreported { value_size, reported, allocated, overflow_size }
   }
 }
 
@@ -53,13 +52,13 @@ fn flood_and_recover<V: Plain>(value: V, value_size: Size, options: Options, key
   // The list gives its room back each time that it halves.
   for batch in keys[1..].chunks(keys.size / 50) {
     for key in batch { map.remove(key) }
-    compare(map, value_size, at_first - memory_left(), after_removals: true)
+    compare(map, value_size, at_first - memory_left())
   }
 
   // A doubling leaves nothing behind.
   capacity = map.capacity()
   while map.capacity() == capacity { map.put(-map.size, value) }
-  compare(map, value_size, at_first - memory_left())
+  compare(map, value_size, at_first - memory_left(), percent: 0)
 }
 
 pub fn compare_in_floods<V: Plain>(value: V, value_size: Size) {
@@ -70,16 +69,43 @@ pub fn compare_in_floods<V: Plain>(value: V, value_size: Size) {
   }
 }
 
+// Each round adds or removes a drawn stretch of the keys, so the list grows and shrinks by turns.
+fn churn(edit rng: random.Rng, options: Options, keys: [Int]) {
+  at_first = memory_left()
+  var map = HopscotchMap<Int>.new(options)
+  for key in -keys.size..0 { map.put(key, 0) }
+  for _ in 0..30 {
+    start = rng.below(keys.size)
+    stretch = keys[start..].first_items(rng.below(keys.size))
+    (adds, stride) = (rng.chance(0.5), 1 + rng.below(2))
+    for at in 0..stretch.size by stride {
+      if adds { map.put(stretch[at], 0) } else { map.remove(stretch[at]) }
+    }
+
+    compare(map, 8, at_first - memory_left())
+  }
+}
+
+// How much room a sorted structure has to spare can depend on the order in which its keys came.
+fn compare_in_churns() {
+  var rng = random.new(1)
+  for round in 0..24 {
+    count = 1000 + rng.below(40_000)
+    options = Options { expected_size: 2 * (1030 + count) * (1 + rng.below(4)), seed: rng.next() }
+    hasher = Hasher(HopscotchMap<Int>.new(options).capacity(), options.seed)
+    var keys = flood(options, count)
+    if round % 3 > 0 { keys.sort_by_int(key => hasher.address(key).home) }
+    if round % 3 > 1 { keys.reverse() }
+    churn(edit rng, options, keys)
+  }
+}
+
 // With this many keys, an error of one byte in a slot is far more than the fixed cost.
 pub fn compare_when_full<V: Plain>(value: V, value_size: Size) {
   at_first = memory_left()
   var map = HopscotchMap<V>.new(Options { expected_size: 100_000 })
   for key in 0..100_000 { map.put(key, value) }
-  compare(map, value_size, at_first - memory_left())
-}
-
-fn is_within_3_percent(map: HopscotchMap<Int>, allocated: Int) -> Bool {
-  ((map.bytes_per_entry(8) else 0.0) * F64(map.size) / F64(allocated) - 1.0).abs() <= 0.03
+  compare(map, value_size, at_first - memory_left(), percent: 0)
 }
 
 fn with_keys(start: Int, end: Int) -> HopscotchMap<Int> {
@@ -88,30 +114,28 @@ fn with_keys(start: Int, end: Int) -> HopscotchMap<Int> {
   map
 }
 
-data Unmet { expectation: Text }
+// Two maps of the same size share a hash, so an eighth of the merged keys overflow.
+pub fn compare_after_merge() { merge_and_thin(with_keys(700_000, 1_400_000)) }
 
-// The two maps share a hash, so 124,432 of the merged keys overflow.
-pub fn compare_after_merge() {
-  merged = with_keys(700_000, 1_400_000).entries().list()
+fn merge_and_thin(other: HopscotchMap<Int>) {
   at_first = memory_left()
   var map = with_keys(0, 700_000)
-  for entry in merged[..300_000] { map.put(entry.key, entry.value) }
-  if map.crowding().overflow_size != 124_432 { fail Unmet { expectation: "an eighth overflow" } }
-  if not is_within_3_percent(map, at_first - memory_left()) {
-    fail Unmet { expectation: "the figure is right after a merge" }
+  for entry in other.entries() {
+    if map.size < 1_000_000 { map.put(entry.key, entry.value) }
   }
 
+  if map.crowding().overflow_size != 124_432 { fail Unmet { expectation: "an eighth overflow" } }
+  compare(map, 8, at_first - memory_left())
+
   for key in 0..1_400_000 by 3 { map.remove(key) }
-  if not is_within_3_percent(map, at_first - memory_left()) {
-    fail Unmet { expectation: "the figure is right after removals" }
-  }
+  compare(map, 8, at_first - memory_left())
 }
 
 pub fn compare_million_keys() {
   at_first = memory_left()
   map = with_keys(0, 1_000_000)
-  if not is_within_3_percent(map, at_first - memory_left())
-      or not (23.3 <= (map.bytes_per_entry(8) else 0.0) <= 23.6) {
+  compare(map, 8, at_first - memory_left())
+  if not (23_300_000 <= reported_bytes(map, 8) <= 23_600_000) {
     fail Unmet { expectation: "a million keys take 23.3 to 23.6 bytes each" }
   }
 }
@@ -123,6 +147,7 @@ fn main() {
   tasks.isolated(limits: limits, () => {
     compare_million_keys()
     compare_after_merge()
+    compare_in_churns()
     compare_in_floods([0; 1], 8)
     compare_in_floods([0; 4], 32)
   })
