@@ -1,6 +1,11 @@
 # Notes
 
 ## Open questions about the spec
+- Must bytes per entry be within 3% for a copy too? The overflow list has a standard `Map`, which
+  loses its spare room in a copy, and a package can't see that. With an eighth of a million keys
+  overflowed, a copy's figure was 9% too low after 100 more keys, and 4% too high if the original
+  had lost a third. A table of our own would cure that, but couldn't have the `Map`'s secret seed,
+  which keeps lookups quick in a flood.
 - How full is "reasonably full"? We take 90% of the home slots, and a caller may choose from 50%
   to 100%. Keys in the overflow list count too, so memory follows the number of keys alone.
 - How many are "the next few slots"? We take 31, counting the home slot, so that the bitmap and the
@@ -39,9 +44,11 @@
   by the same calls. Then many keys may overflow, until the target doubles or gets a new hash.
 - Bytes per entry is for an optimized build, which packs an entry whose value takes 1 to 4, 9 to 11
   or 17 bytes. Under `stet run` or in a test, those and empty values are padded, and take more.
-- Bytes per entry counts an overflowed entry with 16 bytes for its place in the list's order. It
-  leaves out that list's index and spare room. For each key that's now in the list, those take up to
-  72 bytes and two values, or 168 bytes and five values after removals. Rounding adds up to 32 KB.
+- Bytes per entry counts the slots, the index of their blocks, and the overflow list with its index
+  and spare room. It's within 3% of the allocator, or 32 KB in all, and that holds in worse floods
+  too: with up to 98% of the keys overflowed, we measured no difference over 20 KB.
+- For a copy of a map, it may also be off by up to 72 bytes for each overflowed key, with `Int`
+  values. That lasts until the copy's list next gives back its memory, or its table doubles.
 - The overflow list gives back its spare memory whenever removals have halved it, unless it's tiny.
 - Moves are counted for new keys, including those of a shuffle that fails. Those of a doubling or a
   new hash aren't.

@@ -40,7 +40,7 @@ A value can be of any `Plain` type, such as a number, or an array or a record of
 | `size`, `capacity()` | The numbers of entries and of home slots. |
 | `crowding()` | Keys per home, distances from home, full neighborhoods and the overflow list's size. |
 | `insertions` | Totals of moves and failed shuffles, with `moves_per_insertion()`. |
-| `bytes_per_entry(value_size)` | Memory for each entry in an optimized build. Pass the bytes in one value, as 8 for an `Int`. |
+| `bytes_per_entry(value_size)` | Memory for each entry in an optimized build, spare room included. Pass the bytes in one value, as 8 for an `Int`. |
 
 | Option | Default | What it sets |
 |-|-|-|
@@ -138,8 +138,9 @@ Only tested:
 - The order of entries is the same on every run.
 - A walk starts quickly, whichever entries have been removed or added.
 - A map refuses the cursors of one that had other options or other new keys.
-- `bytes_per_entry` agrees with the allocator, within the limits in NOTES.md, for values of many
-  sizes and as the overflow list fills and empties. With few keys there, they differ by some KB.
+- `bytes_per_entry` is within 3% of the allocator, or 32 KB in all, for values of many sizes and as
+  the overflow list fills and empties. For a copy with a long overflow list it can be further off,
+  within the limit in NOTES.md.
 - `moves_per_insertion()`, and that the moves of a doubling or a new hash aren't counted.
 - Two million keys survive turnover, copying and merging, and so do 200,000 that collide.
 

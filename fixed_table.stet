@@ -7,7 +7,8 @@ import masks
 import ./bitmap { Bitmap, neighborhood_size, whole_neighborhood }
 import ./hashing { Address, Hasher }
 import ./occupancy { BlockIndex, block_size, free_tag, is_occupied, occupied }
-import ./overflow { Overflow, Rank, before_first }
+import ./overflow { Overflow }
+import ./ranks { Rank, before_first }
 import ./reports { Crowding }
 
 // A lookup compares this many tags at once, which covers a neighborhood.
@@ -413,17 +414,15 @@ fn FixedTable.remove_from_overflow(edit self, home: Size, key: Int) -> V? {
   value
 }
 
-// The bytes in the slots, free or not, and in the overflow list's entries.
+// The bytes in the slots, free or not, the index of their blocks and the overflow list.
 pub fn FixedTable.memory_size(self, value_size: Size) -> Int {
-  entry_size = entry_size_for(value_size)
-  slots = @bitmaps.size * 4 + @tags.size + @entries.size * entry_size
-  slots + @blocks.memory_size() + @overflow.memory_size(entry_size)
+  slots = @bitmaps.size * 4 + @tags.size + @entries.size * record_size_for(8 + value_size)
+  slots + @blocks.memory_size() + @overflow.memory_size(record_size_for(16 + value_size))
 }
 
-// The key aligns an entry to 8 bytes, but an optimized build packs it if that saves a fifth. This
+// A key aligns its record to 8 bytes, but an optimized build packs it if that saves a fifth. This
 // rule was found by measuring, and test/value_sizes.sh checks it.
-fn entry_size_for(value_size: Size) -> Int {
-  packed = 8 + value_size
+fn record_size_for(packed: Int) -> Int {
   padded = packed.round_up(8)
   if 5 * packed <= 4 * padded { packed } else { padded }
 }

@@ -322,9 +322,8 @@ pub inline fn HopscotchMap.next(self, edit cursor: Cursor) -> Entry<V>? {
 // Says how crowded the neighborhoods are. It reads the whole table.
 pub fn HopscotchMap.crowding(self) -> Crowding { @slots.crowding() }
 
-// The memory of all the slots and the overflow list, divided by the number of entries, or none if
-// there are none. It leaves out a few KB of fixed costs, and the overflow list's index and spare
-// room. NOTES.md gives a limit for those.
+// All the memory that the map holds, spare room included, divided by the number of entries, or none
+// if there are none. It's less exact for a copy with a long overflow list, as NOTES.md says.
 //
 // A package can't ask for the size of a type, so pass the bytes that one V takes in a List, as 8
 // for an Int. The figure is for an optimized build, since `stet run` and tests pad small values.

@@ -462,7 +462,10 @@ test "crowding shows keys that share a home" {
 test "bytes per entry counts free slots and the overflow list" {
   var map = HopscotchMap<Int>.new(Options { expected_size: 90 })
   for key in keys_for(map.slots, 5, 40) { map.put(key, 0) }
-  expect map.bytes_per_entry(8) == (131.0 * 21.0 + 8.0 + 9.0 * 32.0) / 40.0
+
+  // The nine keys that overflow have room for 16, in the Map's pairs, its index and the order.
+  overflow = 16 * (24 + 16 + 16) + 8 * 24 + 32
+  expect map.bytes_per_entry(8) == F64(131 * 21 + 8 + overflow) / 40.0
 }
 
 // The runtime's own measure also has the map's fixed fields, and rounds each of the three lists up

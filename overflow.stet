@@ -1,21 +1,20 @@
 // The overflow list, which holds the keys that no shuffle could bring near their homes.
 
-import sorted { SortedMap }
-
-// A place in the list's order: a key's home, and then the key.
-pub type Rank = (Int, Int)
-
-pub const before_first: Rank = (-1, 0)
+import ./ranks { Rank, Ranks }
 
 // The room for fewer keys than this isn't worth giving back.
 const min_peak_to_shrink = 64
+
+const small_index_slots = 65_536
 
 // In a packed table a few lookups in a hundred end here, and a search of `order` costs several
 // cache misses. So lookups use a Map, whose hash has a random seed that nobody can aim at.
 pub type Overflow<V: Plain> {
   values: Map<Int, V> = Map(),
-  order: SortedMap<Rank, ()> = SortedMap.new(),  // A SortedSet has no claims for a proof to use.
-  peak_size: Size = 0,                           // Since the list last gave back its spare room.
+  order: Ranks = Ranks.new(),
+  // The Map's size when it last gave back its spare room, and its greatest size since.
+  shrunk_size: Size = 0,
+  peak_size: Size = 0,
   homes: ProofOnly<SpecMap<Int, Int>> = proof_only(SpecMap<Int, Int>()),
 }
 
@@ -30,7 +29,9 @@ pub spec fn Overflow.is_sound(self) -> Bool {
   @order.is_valid()
     and (every key: Int { @values.has(key) == @homes.has(key) })
     and (every key, home in @homes { @order.has((home, key)) })
-    and (every entry in @order.entries() { @homes.get(entry.key.1) == entry.key.0 })
+    and every rank: Rank {
+      if @order.has(rank) { @homes.get(rank.1) == rank.0 }
+    }
 }
 
 pub spec fn Overflow.value_of(self, key: Int) -> V? { @values.get(key) }
@@ -61,7 +62,7 @@ pub fn Overflow.add(edit self, home: Int, key: Int, value: V) {
   claim @differs_only_at(key, old self)
 
   @values.put(key, value)
-  _ = @order.put((home, key), ())
+  @order.add((home, key))
   @peak_size = max(@peak_size, @values.size)
   @homes = proof_only(@homes.with_entry(key, home))
 }
@@ -75,39 +76,17 @@ pub fn Overflow.remove(edit self, home: Int, key: Int) -> V? {
   claim @differs_only_at(key, old self)
 
   value = try @values.swap_remove(key)
-  _ = @order.remove((home, key))
+  @order.remove((home, key))
   @homes = proof_only(@homes.without(key))
 
-  // Otherwise a flood that has been cleared away would go on holding memory that isn't reported.
+  // Otherwise a flood that has been cleared away would go on holding its memory.
   if @peak_size >= min_peak_to_shrink and @values.size <= @peak_size / 2 {
     @values.shrink_to_fit()
-    @order = rebuilt(@order)
+    @shrunk_size = @values.size
     @peak_size = @values.size
   }
 
   value
-}
-
-// A SortedMap can't be shrunk, and keeps its blocks until they're nearly empty.
-fn rebuilt(order: SortedMap<Rank, ()>) -> SortedMap<Rank, ()> {
-  claim result.is_valid()
-  claim if order.is_valid() {
-    every rank: Rank { result.has(rank) == order.has(rank) }
-  }
-
-  var compact = SortedMap<Rank, ()>.new()
-  for entry in order.iter() {
-    invariant compact.is_valid()
-    invariant if order.is_valid() {
-      every rank: Rank {
-        order.has(rank) == (compact.has(rank) or any later in _rest.entries() { later.key == rank })
-      }
-    }
-
-    _ = compact.put(entry.key, ())
-  }
-
-  compact
 }
 
 pub spec fn Overflow.differs_only_at(self, key: Int, before: Overflow<V>) -> Bool {
@@ -133,7 +112,7 @@ pub fn Overflow.has_home(self, home: Int) -> Bool {
     result == any key: Int { @home_of(key) == home }
   }
 
-  @order.iter().at_least((home, Int.min_value())).first() is some(entry) and entry.key.0 == home
+  @order.after((home - 1, Int.max_value())) is some((next_home, _)) and next_home == home
 }
 
 // Returns the first entry after a rank, whose own key needn't be in the list.
@@ -148,12 +127,30 @@ pub fn Overflow.after(self, rank: Rank) -> (Rank, V)? {
     }
   }
 
-  next = (try @order.iter().greater_than(rank).first()).key
+  next = try @order.after(rank)
   (next, @values[next.1])
 }
 
 // Takes the entries in an order that depends only on the calls that were made.
 pub fn Overflow.map<V: Plain, R>(self, f: fn(Int, V) -> R) -> List<R> { @values.map(f) }
 
-// The bytes in its entries and their ranks, without any spare room or the Map's index.
-pub fn Overflow.memory_size(self, entry_size: Int) -> Int { @size() * (entry_size + 16) }
+// The bytes that it holds, spare room included. `pair_size` is for a key, its hash and a value.
+//
+// A Map can't be asked for its room, so these rules were found by measuring, and test/memory.stet
+// checks them. Its list of pairs doubles when it's full. Its index has 4-byte slots, and is at most
+// half full, or a quarter while it's small.
+pub fn Overflow.memory_size(self, pair_size: Int) -> Int {
+  if @peak_size == 0 { return 0 }
+  pair_room = doubled_to_fit(max(@shrunk_size, 1), @peak_size)
+  index_room = doubled_to_fit(1, max(@peak_size, @shrunk_size + 1))
+  index_slots = max(2 * index_room, min(4 * index_room, small_index_slots))
+  pair_room * pair_size + index_slots * 4 + @order.memory_size()
+}
+
+fn doubled_to_fit(start: Size, needed: Int) -> Int {
+  require start > 0
+
+  var room: Int = start
+  while room < needed { room *= 2 }
+  room
+}

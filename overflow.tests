@@ -1,7 +1,10 @@
+import sorted { SortedMap }
+import ./ranks { in_order }
+
 // Returns the entries in order, having checked that lookups and the order know the same keys.
 pub fn listed<V: Plain>(list: Overflow<V>) -> List<(Rank, V)> {
-  expect list.order.keys().map(rank => rank.1).sorted() == list.values.keys().sorted()
-  list.order.keys().map(rank => (rank, list.values[rank.1]))
+  expect in_order(list.order).map(rank => rank.1).sorted() == list.values.keys().sorted()
+  in_order(list.order).map(rank => (rank, list.values[rank.1]))
 }
 
 // The plain version is one sorted map. Each step adds its key, or removes it if it's there.

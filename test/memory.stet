@@ -83,6 +83,21 @@ fn churn(edit rng: random.Rng, options: Options, keys: [Int]) {
     }
 
     compare(map, 8, at_first - memory_left())
+    compare_copy(map, keys)
+  }
+}
+
+// A copy's Map has no spare room at first, and then doubles from there. NOTES.md has the limit.
+fn compare_copy(map: HopscotchMap<Int>, keys: [Int]) {
+  at_first = memory_left()
+  var copied = copy map
+  for added in [0, 100] {
+    for key in keys[..added] { copied.put(key, 0) }
+    (reported, allocated) = (reported_bytes(copied, 8), at_first - memory_left())
+    overflow_size = copied.crowding().overflow_size
+    if (allocated - reported).abs() > fixed_cost + 3 * 24 * overflow_size {
+      fail Misreported { value_size: 8, reported, allocated, overflow_size }
+    }
   }
 }
 
