@@ -127,7 +127,27 @@ Where the proofs stop:
   `Int`, a record of a float and some bytes, and a `keep` that may answer, edit or fail in any way.
 - They know nothing of the hash but its range, and would hold if far too many keys overflowed.
 
-For claims of your own, use `is_valid()` and `value_of(key)`, as proved.stet does.
+For claims of your own, use `is_valid()` and `value_of(key)`, as proved.stet does. An edit through
+`get_or_insert` needs one extra step, which says that only a value has changed since it was lent:
+
+```stet
+import local/hopscotch { HopscotchMap }
+
+// Does what `map.get_or_insert(key, 0) = value` does.
+fn store(edit map: HopscotchMap<Int>, key: Int, value: Int) {
+  claim if (old map).is_valid() { map.is_valid() }
+
+  edit stored = map.get_or_insert(key, 0)
+  spec lent = map
+  stored = value
+  prove map.has_same_layout(lent)
+}
+
+fn main() {
+  var map = HopscotchMap<Int>.new()
+  store(edit map, 7, 1)
+}
+```
 
 Only tested:
 - Keys spread well, and few overflow. In small tables, a shuffle fails only when no arrangement of

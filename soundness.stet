@@ -126,7 +126,15 @@ pub spec fn FixedTable.has_lost(self, before: FixedTable<V>, key: Int) -> Bool {
 
 // Only values have changed.
 pub spec fn FixedTable.has_same_layout(self, before: FixedTable<V>) -> Bool {
-  claim if result and before.is_sound() { @is_sound() and @key_count() == before.key_count() }
+  // A user's project proves this again without the saved proofs, and needs the steps for that.
+  claim if result and before.is_sound() { @is_sound() and @key_count() == before.key_count() } by {
+    prove every slot: Int { @key_in(slot) == before.key_in(slot) }
+    prove @has_every_slot() and @blocks.covers(@tags)
+    prove @knows_each_slot()
+    prove @marks_each_key()
+    prove @marks_only_keys()
+    prove @flags_overflow()
+  }
 
   identical(self, FixedTable { ..before, entries: @entries, overflow: @overflow })
     and @overflow.has_same_keys(before.overflow)
