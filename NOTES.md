@@ -6,13 +6,6 @@
   overflowed, a copy's figure was 9% too low after 100 more keys, and 4% too high if the original
   had lost a third. A table of our own would cure that, but couldn't have the `Map`'s secret seed,
   which keeps lookups quick in a flood.
-- How full is "reasonably full"? We take 90% of the home slots, and a caller may choose from 50%
-  to 100%. Keys in the overflow list count too, so memory follows the number of keys alone.
-- How many are "the next few slots"? We take 31, counting the home slot, so that the bitmap and the
-  overflow flag share 32 bits.
-- Should every pile-up get a new hash? Now it takes removals, so a flood, or a merge of maps that
-  share a hash, stays in the overflow list until the table doubles. A new hash would clear it
-  sooner, but would pause a `put` in a table that was given its `expected_size`.
 
 ## Rules that must always hold
 1. A key gives back the value that I last stored for it, until I remove it. No other key is found.
@@ -37,6 +30,7 @@
 - A new key gets the table a new hash, at the same size, if the overflow list is longer than both
   256 and a sixteenth of the homes, and more keys than that were removed since this last happened.
   That call takes about as long as a doubling, and may briefly need twice the table's memory.
+  A pile-up without removals waits for a doubling.
 - The order of entries depends only on the options and the calls that were made, so it's the same
   on every run.
 - Copying or merging a map by walking it doesn't crowd the target, unless the two share a hash.
