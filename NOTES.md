@@ -25,8 +25,8 @@
   nearer side. If neither side gives it one, the key overflows.
 - A removal moves nothing. So a key leaves the overflow list only when it's removed, or when the
   table grows or gets a new hash.
-- Only a walk's first entry is sure to be found quickly. Later steps may have to cross slots that
-  were emptied behind it. A removal at the front crosses them instead, and later walks don't.
+- Only a walk's first entry is sure to be found quickly. A later step may scan a stretch of slots
+  that removals have emptied. So may the removal of the first entry, but just once for each stretch.
 - A new key gets the table a new hash, at the same size, if the overflow list is longer than both
   256 and a sixteenth of the homes, and more keys than that were removed since this last happened.
   That call takes about as long as a doubling, and may briefly need twice the table's memory.

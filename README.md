@@ -127,8 +127,9 @@ Where the proofs stop:
   `Int`, a record of a float and some bytes, and a `keep` that may answer, edit or fail in any way.
 - They know nothing of the hash but its range, and would hold if far too many keys overflowed.
 
-For claims of your own, use `is_valid()` and `value_of(key)`, as proved.stet does. An edit through
-`get_or_insert` needs one extra step, which says that only a value has changed since it was lent:
+For claims of your own, use `is_valid()` and `value_of(key)`, as proved.stet does. A claim about an
+edit through `get_or_insert` may not be proved without one extra step, which says that only a value
+has changed since it was lent:
 
 ```stet
 import local/hopscotch { HopscotchMap }
