@@ -122,11 +122,7 @@ pub fn walk<V: Plain>(
     step = met.size
     met.push(entry.key)
     if step >= interruptions.size { continue }
-    for interruption in interruptions[step] {
-      invariant if (old map).is_valid() { is_on_course(old map, map, cursor, met) }
-
-      interrupt(edit map, interruption)
-    }
+    for interruption in interruptions[step] { interrupt(edit map, interruption) }
   }
 
   met

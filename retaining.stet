@@ -44,7 +44,6 @@ pub fn FixedTable.retain<V: Plain, E>(
     start = block * block_size
     var unvisited = occupied(@tags, start), rejected: u64 = 0
     while unvisited != 0 {
-      invariant if is_ready { size - @key_count() == old size - (old self).key_count() }
       invariant if is_ready { @follows(old self, offers, start, rejected) }
       invariant if is_ready {
         (old self).has_offered(offers, start + block_size, unvisited, before_first)
