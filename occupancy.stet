@@ -1,6 +1,5 @@
 // Says which of a table's slots hold entries, a block at a time, going by their tags.
 
-import hint
 import masks
 import ./block_set { BlockSet }
 
@@ -88,16 +87,12 @@ pub fn BlockIndex.list(edit self, slot: Size) {
 pub inline fn BlockIndex.tidy(edit self, slot: Size, tags: [u8]) {
   claim if (old self).covers(tags) { @covers(tags) }
 
-  if slot < @first_end {
-    hint.cold_path()
-    @unlist_empty_front(tags)
-  }
+  if slot < @first_end { @unlist_empty_front(tags) }
 }
 
 fn BlockIndex.unlist_empty_front(edit self, tags: [u8]) {
   claim if (old self).covers(tags) { @covers(tags) }
 
-  hint.no_inline()
   var start: Size = 0
   while start < tags.size and @listed.first_from(start / block_size) is some(block) {
     invariant if (old self).covers(tags) { @covers(tags) }
