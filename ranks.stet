@@ -16,8 +16,8 @@ const min_run_size = 64
 // Each list has room for the next multiple of this, so only one change in so many reallocates it.
 const room_step = 8
 
+// In bytes.
 const rank_size = 16
-
 const list_size = 24
 const allocation_header_size = 32
 
@@ -99,6 +99,7 @@ fn Ranks.join(edit self, at: Int) {
   trim(edit @runs[at])
 }
 
+// The rank has to be in the set.
 pub fn Ranks.remove(edit self, rank: Rank) {
   claim if (old self).is_valid() and (old self).has(rank) {
     @is_valid() and every other: Rank { @has(other) == (other != rank and (old self).has(other)) }
@@ -122,6 +123,7 @@ fn Ranks.run_for(self, rank: Rank) -> Int {
   min(@runs.partition_point(run => run[run.size - 1] < rank), @runs.size - 1)
 }
 
+// These three leave a list with just the room that `memory_size` counts.
 inline fn insert_snugly<T>(edit list: List<T>, at: Int, take item: T) {
   list.reserve_exact(room_step - list.size % room_step)
   list.insert(at, item)
