@@ -1,30 +1,31 @@
 # Notes
 
 ## Open questions about the spec
-- Must bytes per entry be within 3% for a copy too? The overflow list has a standard `Map`, which
-  loses its spare room in a copy, and a package can't see that. With an eighth of a million keys
-  overflowed, a copy's figure was 9% too low after 100 more keys, and 4% too high if the original
-  had lost a third. A table of our own would cure that, but couldn't have the `Map`'s secret seed,
-  which keeps lookups quick in a flood.
+None.
 
 ## Rules that must always hold
-1. A key gives back the value that I last stored for it, until I remove it. No other key is found.
+1. A key gives back the value that I last stored for it, until I remove it or clear the map. No
+   other key is found.
 2. Every key is stored once: in its home's neighborhood and marked in that home's bitmap, or else
    in the overflow list with its home flagged. So a lookup never searches the table.
 3. A shuffle loses nothing, whether or not it frees a slot.
-4. The table grows only when it's reasonably full, however my keys collide.
+4. Unless I make room, the table grows only when it's reasonably full, however my keys collide.
 5. If I remove entries as I iterate, I still see every other entry exactly once.
 6. The figures that the map reports are true of it.
-7. A map refuses a cursor unless the map that made it had the same options and the same new keys, in
-   the same order, barring a very rare coincidence. Removals and changes of value never end a walk.
+7. A map refuses a cursor unless the map that made it had the same options, and the same new keys
+   and resizes in the same order, barring a very rare coincidence. Removals, clearing, changes of
+   value and calls that change nothing never end a walk.
 8. Finding a walk's first entry is quick, however much of the table is empty.
+9. Making room or shrinking never loses, adds or changes an entry, and rule 2 still holds after it.
+10. Once I've made room for n entries, no insertion grows the table until it would hold more than
+    n, unless I shrink it first.
 
 ## Other rules that a user would notice
 - A table has at least 32 home slots, and 31 more slots after the last home.
 - An insertion looks for a free slot up to 2,048 slots each way, and starts its shuffle from the
   nearer side. If neither side gives it one, the key overflows.
 - A removal moves nothing. So a key leaves the overflow list only when it's removed, or when the
-  table grows or gets a new hash.
+  table doubles, is resized or gets a new hash.
 - Only a walk's first entry is sure to be found quickly. A later step may scan a stretch of slots
   that removals have emptied. So may the removal of the first entry, but just once for each stretch.
 - A new key gets the table a new hash, at the same size, if the overflow list is longer than both
@@ -34,17 +35,34 @@
 - The order of entries depends only on the options and the calls that were made, so it's the same
   on every run.
 - Copying or merging a map by walking it doesn't crowd the target, unless the two share a hash.
-  They do if they have the same size and seed and haven't doubled, or if they reached 65,536 homes
-  by the same calls. Then many keys may overflow, until the target doubles or gets a new hash.
+  They do if they have the same size and seed and haven't doubled or been resized, or if they
+  reached their last resize, or 65,536 homes, by the same calls. Then many keys may overflow, until
+  the target doubles, is resized or gets a new hash.
+- The fitted capacity for n entries is that of a new map with an expected size of n and this map's
+  growth percentage. A resize is making room or shrinking that changes the capacity.
+- Making room for n changes nothing if the map can reach n entries without growing. Otherwise the
+  capacity becomes the fitted capacity for n, or doubles if that's more. A request that's too large
+  for memory fails as such an expected size does.
+- Shrinking with room for n gives the fitted capacity for the size or n, whichever is more, and
+  frees the memory. It changes nothing if that's no less than the present capacity.
+- A resize takes a new hash, which depends on the keys that the map was given and those that it
+  still holds. So about as few overflow as in a new map. Two resizes are the same, for rule 7, only
+  if they took the same keys to the same capacity.
+- A resize takes about as long as building the new table by hand, and holds both tables meanwhile.
+- A map that has never had a key allocates its entries at its first insertion, even after I make
+  room.
+- Clearing is like removing every key, but quicker, even in a table that's nearly empty. The
+  capacity and the hash stay, and the overflow list gives back its memory.
 - Bytes per entry is for an optimized build, which packs an entry whose value takes 1 to 4, 9 to 11
   or 17 bytes. Under `stet run` or in a test, those and empty values are padded, and take more.
 - Bytes per entry counts the slots, the index of their blocks, and the overflow list with its index
   and spare room. It's within 3% of the allocator, or 32 KB in all, and that holds in worse floods
   too: with up to 98% of the keys overflowed, we measured no difference over 20 KB.
 - For a copy of a map, it may also be off by up to 72 bytes for each overflowed key, with `Int`
-  values. That lasts until the copy's list next gives back its memory, or its table doubles.
+  values. That lasts until the copy's list next gives back its memory, or its table doubles or is
+  resized.
 - The overflow list gives back its spare memory whenever removals have halved it, unless it's tiny.
-- Moves are counted for new keys, including those of a shuffle that fails. Those of a doubling or a
-  new hash aren't.
+- Moves are counted for new keys, including those of a shuffle that fails. Those of a doubling, a
+  resize or a new hash aren't. Resizing and clearing leave all the insertion totals alone.
 - `crowding()` leaves keys in the overflow list out of its keys per home and its distances.
 - An average of nothing is none: bytes per entry in an empty map, and moves before any insertion.
