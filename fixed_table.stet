@@ -1,14 +1,15 @@
 // A hopscotch table whose size is fixed until its owner doubles it. It takes any number of keys,
 // since those that don't fit near their homes go in the overflow list.
 
-part counting, growing, retaining, soundness, walking
+part counting, growing, resizing, retaining, soundness, walking
 
 import masks
+import splitmix
 import ./bitmap { Bitmap, neighborhood_size, whole_neighborhood }
 import ./hashing { Address, Hasher }
 import ./occupancy { BlockIndex, block_size, free_tag, is_occupied, occupied }
 import ./overflow { Overflow }
-import ./ranks { Rank, before_first }
+import ./ranks { Rank, after_last, before_first }
 import ./reports { Crowding }
 
 // A lookup compares this many tags at once, which covers a neighborhood.

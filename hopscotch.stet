@@ -35,12 +35,14 @@ pub type HopscotchMap<V: Plain> {
   options: Options,
   slots: FixedTable<V>,
   removals_at_reseed: Int = 0,
-  // A hash of the options and of each new key in turn, by which the map knows its own cursors.
+  resize_count: Int = 0,
+  // A hash of the options, and of each new key and resize in turn, by which the map knows its own
+  // cursors.
   fingerprint: u64,
   pub readonly size: Size = 0,
   pub readonly insertions: Insertions = Insertions {},
 }
-  claim every pub method except [get, get_or_insert] { grew_sparingly(old self, self) }
+  claim every pub method except [get, get_or_insert, make_room] { grew_sparingly(old self, self) }
   claim every pub method except [get, get_or_insert] {
     if (old self).is_valid() { @is_valid() }
   }
@@ -65,9 +67,11 @@ pub spec fn HopscotchMap.has_same_layout(self, before: HopscotchMap<V>) -> Bool 
   @slots.has_same_layout(before.slots)
 }
 
-// There's been no new key, so the map accepts the same cursors.
+// There's been no new key or resize, so the map accepts the same cursors.
 pub spec fn HopscotchMap.has_same_history(self, before: HopscotchMap<V>) -> Bool {
-  @insertions == before.insertions and @fingerprint == before.fingerprint
+  @insertions == before.insertions
+    and @resize_count == before.resize_count
+    and @fingerprint == before.fingerprint
 }
 
 // Whatever the keys are, one call doubles the table at most once, and only if it was half full. No
@@ -84,9 +88,12 @@ pub fn HopscotchMap.new(options: Options = Options {}) -> HopscotchMap<V> {
   claim every key: Int { result.value_of(key) is none }
   claim result.capacity() * options.grow_at_percent >= options.expected_size * 100
 
-  capacity = max(min_capacity, (options.expected_size * 100).ceil_div(options.grow_at_percent))
-  slots = FixedTable<V>.new(capacity, options.seed)
+  slots = FixedTable<V>.new(options.fitted_capacity(options.expected_size), options.seed)
   HopscotchMap { options, slots, fingerprint: options.fingerprint() }
+}
+
+fn Options.fitted_capacity(self, count: Size) -> Int {
+  max(min_capacity, (count * 100).ceil_div(@grow_at_percent))
 }
 
 // The quicker `fold` will do for the keys, but it gives some regular seeds the same answer.
@@ -157,7 +164,7 @@ pub inline fn HopscotchMap.remove(edit self, key: Int) -> ignorable V? {
   value
 }
 
-// Every new key comes through here, and this is the only place where the table grows.
+// Every new key comes through here. Apart from `make_room`, only this makes the table grow.
 inline fn HopscotchMap.add(edit self, address: Address, key: Int, value: V) {
   claim if (old @slots).can_add(key) and (old @slots).is_address_of(key, address) {
     @slots.has_gained(old @slots, key, value)
@@ -235,6 +242,26 @@ inline fn HopscotchMap.needs_reseed(self) -> Bool {
 
 fn HopscotchMap.removal_count(self) -> Int { @insertions.count - @size }
 
+// Lets the map reach `total` entries in all without growing. If it can't already, the table is
+// resized to fit them, and at least doubles, so that making room for each small batch stays cheap.
+pub fn HopscotchMap.make_room(edit self, total: Size) {
+  // The last of the keys would find one fewer in the table.
+  if (total - 1) * 100 < @capacity() * @options.grow_at_percent { return }
+  @resize(max(@options.fitted_capacity(total), 2 * @capacity()))
+}
+
+// The new hash depends on the keys. With the old hash, what's left of one stretch of a walk would
+// pile up. With that of a new map, two resized maps would crowd each other in a merge. The keys
+// that remain count too, since copies of one map may have kept different ones.
+fn HopscotchMap.resize(edit self, capacity: Size) {
+  require capacity > 0
+
+  with_capacity = splitmix.mix(@fingerprint +% u64(capacity))
+  @fingerprint = splitmix.mix(with_capacity ^ @slots.hash_of_keys(with_capacity))
+  @resize_count += 1
+  @slots = @slots.resized(capacity, @options.seed ^ @fingerprint)
+}
+
 pub type Entries<V: Plain> { slots: read FixedTable<V>, position: Position }
 
 pub spec fn Entries.belongs_to(self, map: HopscotchMap<V>) -> Bool { identical(@slots, map.slots) }
@@ -272,7 +299,7 @@ pub fn HopscotchMap.retain<V: Plain, E>(edit self, keep: fn(Int, edit V) -> Bool
 
 // A place in a walk over one map. It doesn't borrow the map, so between steps you may remove any
 // keys and change any values. The walk still meets each entry once, unless that's removed first.
-pub type Cursor { position: Position, insertion_count: Int, fingerprint: u64 }
+pub type Cursor { position: Position, insertion_count: Int, resize_count: Int, fingerprint: u64 }
 
 // Whether the map has a key that the cursor has yet to reach.
 pub spec fn HopscotchMap.is_ahead(self, cursor: Cursor, key: Int) -> Bool {
@@ -299,15 +326,18 @@ pub fn HopscotchMap.cursor(self) -> Cursor {
   Cursor {
     position: Position.start(),
     insertion_count: @insertions.count,
+    resize_count: @resize_count,
     fingerprint: @fingerprint,
   }
 }
 
 // A new key ends every walk, since its shuffle may carry entries past a cursor in either direction.
-// A cursor from another map is refused too, unless that had the same options and the same new keys,
-// in the same order.
+// So does a resize. A cursor from another map is refused too, unless that had the same options, and
+// the same new keys and resizes in the same order.
 pub fn HopscotchMap.can_resume(self, cursor: Cursor) -> Bool {
-  cursor.insertion_count == @insertions.count and cursor.fingerprint == @fingerprint
+  cursor.insertion_count == @insertions.count
+    and cursor.resize_count == @resize_count
+    and cursor.fingerprint == @fingerprint
 }
 
 // Returns the cursor's next entry, or none when the walk is over.

@@ -414,6 +414,68 @@ test "a pile-up gets a new hash only after enough removals, which count once" {
   }
 }
 
+test "making room keeps every entry and the totals, and empties the overflow list" (seed: u64) {
+  var (map, model) = crowded_map(seed)
+  before = map.insertions
+  expect map.crowding().overflow_size > 0
+
+  map.make_room(1000)
+  expect map.capacity() == 1112 and map.crowding().overflow_size == 0
+  expect audit(map.slots) == model and map.size == model.size and map.insertions == before
+}
+
+fn fitted_capacity(count: Size, percent: GrowthPercent) -> Int {
+  HopscotchMap<Int>.new(Options { expected_size: count, grow_at_percent: percent }).capacity()
+}
+
+// Finds out by trying it on a copy. The map mustn't have negative keys.
+fn grows_before(take map: HopscotchMap<Int>, total: Int) -> Bool {
+  capacity = map.capacity()
+  while map.size < total { map.put(~map.size, 0) }
+  map.capacity() != capacity
+}
+
+test "room is made just when the map would otherwise grow, and is then enough" (
+  count: u8,
+  percent: GrowthPercent,
+) {
+  map = map_of_range(0, count, Options { grow_at_percent: percent })
+  limit = map.capacity() * percent / 100
+  for total in [0, Int(count), limit, limit + 1, limit + 2, 2 * limit + 2, 3 * limit] {
+    var roomy = copy map
+    roomy.make_room(total)
+    expect not grows_before(roomy, total)
+    if grows_before(map, total) {
+      expect roomy.capacity() == max(fitted_capacity(total, percent), 2 * map.capacity())
+      expect not roomy.can_resume(map.cursor())
+    } else {
+      expect roomy.capacity() == map.capacity() and roomy.can_resume(map.cursor())
+      expect roomy.entries().list() == map.entries().list()
+    }
+  }
+}
+
+test "a resized copy and its original refuse each other's cursors" {
+  map = map_of_range(0, 1000)
+  var copied = copy map, cursor = map.cursor()
+  first_half = keys_met(map, edit cursor, 500)
+  copied.make_room(5000)
+  expect copied.capacity() == 5556 and map.capacity() == 2048
+  expect not copied.can_resume(cursor) and not map.can_resume(copied.cursor())
+  expect (first_half + keys_met(map, edit cursor, 1000)).sorted() == List.filled_by(1000, n => n)
+}
+
+test "copies accept each other's cursors only if they took the same keys to the same capacity" {
+  var one = map_of_range(0, 100), other = copy one
+  one.remove(1)
+  one.make_room(1000)
+
+  (removed, total) = each((1, 1000), (1, 1001), (2, 1000))
+  other.remove(removed)
+  other.make_room(total)
+  expect other.can_resume(one.cursor()) == (removed == 1 and total == 1000)
+}
+
 test "an empty map has no averages to report" {
   map = HopscotchMap<Int>.new()
   expect map.insertions.moves_per_insertion() is none and map.bytes_per_entry(8) is none

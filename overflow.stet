@@ -51,6 +51,8 @@ pub fn Overflow.size(self) -> Size { @values.size }
 // Returns an index for `value_at`, which is good until the next removal.
 pub fn Overflow.find(self, key: Int) -> Int? { @values.position(key) }
 
+pub fn Overflow.key_at(self, index: Int) -> Int { @values.key_at(index) }
+
 pub fn Overflow.value_at(self, index: Int) -> edit V { @values.value_at(index) }
 
 pub fn Overflow.add(edit self, home: Int, key: Int, value: V) {

@@ -5,6 +5,7 @@
 pub type Rank = (Int, Int)
 
 pub const before_first: Rank = (-1, 0)
+pub const after_last: Rank = (Int.max_value(), 0)
 
 // A run is split in two when it gets this long.
 const max_run_size = 256

@@ -216,6 +216,43 @@ fn repeat_order(removal_stride: Int, recorded: Int) {
   check(checksum == recorded, "the order is as recorded, and not {checksum}")
 }
 
+// In these maps each key is its own value.
+fn add_keys(edit map: HopscotchMap<Int>, start: Int, end: Int) {
+  for key in start..end { map.put(key, key) }
+}
+
+fn with_keys(start: Int, end: Int, expected_size: Size = 0) -> HopscotchMap<Int> {
+  var map = HopscotchMap<Int>.new(Options { expected_size })
+  add_keys(edit map, start, end)
+  map
+}
+
+fn make_room_for_import() {
+  var map = with_keys(0, 1000)
+  map.make_room(1_000_000)
+  check(map.capacity() == 1_111_112, "making room gives the fitted capacity")
+  add_keys(edit map, 1000, 1_000_000)
+  check(map.capacity() == 1_111_112, "the room is enough")
+
+  cursor = map.cursor()
+  for total in [0, 1_000_001] { map.make_room(total) }
+  check(map.capacity() == 1_111_112 and map.can_resume(cursor), "there's room already")
+  map.make_room(1_000_002)
+  check(map.capacity() == 2_222_224, "making room at least doubles the table")
+  for key in 0..1_000_000 { check(map.get(key) == key, "making room loses nothing") }
+}
+
+fn make_room_for_each_key() {
+  var map = HopscotchMap<Int>.new()
+  for key in 0..size {
+    map.make_room(key + 1)
+    map.put(key, ~key)
+  }
+
+  check(holds_range(map, 0, size), "making room for each key loses nothing")
+  check(map.capacity() == 1 << 22, "making room for each key only doubles the table")
+}
+
 fn main() {
   turn_over(90, size / 500)
   turn_over(100, size / 25)
@@ -230,6 +267,8 @@ fn main() {
   merge_into_own_beginning()
   merge_equal_tables()
   flood()
+  make_room_for_import()
+  make_room_for_each_key()
   repeat_order(15, -1_649_859_365_129_306_777)  // A doubling comes first.
   repeat_order(3, 376_961_651_673_255_925)      // These removals earn a new hash before that.
 }
