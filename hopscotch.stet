@@ -42,7 +42,9 @@ pub type HopscotchMap<V: Plain> {
   pub readonly size: Size = 0,
   pub readonly insertions: Insertions = Insertions {},
 }
-  claim every pub method except [get, get_or_insert, make_room] { grew_sparingly(old self, self) }
+  claim every pub method except [get, get_or_insert, make_room, shrink] {
+    grew_sparingly(old self, self)
+  }
   claim every pub method except [get, get_or_insert] {
     if (old self).is_valid() { @is_valid() }
   }
@@ -147,7 +149,7 @@ pub fn HopscotchMap.get_or_insert(edit self, key: Int, value: V) -> edit V {
   @get(key) else panic("a key that was just stored is missing")
 }
 
-// Removes a key and returns its value, or returns none if it wasn't there. The table never shrinks.
+// Removes a key and returns its value, or returns none if it wasn't there. The capacity stays.
 pub inline fn HopscotchMap.remove(edit self, key: Int) -> ignorable V? {
   claim if (old self).is_valid() {
     identical(result, (old self).value_of(key))
@@ -248,6 +250,13 @@ pub fn HopscotchMap.make_room(edit self, total: Size) {
   // The last of the keys would find one fewer in the table.
   if (total - 1) * 100 < @capacity() * @options.grow_at_percent { return }
   @resize(max(@options.fitted_capacity(total), 2 * @capacity()))
+}
+
+// Resizes the table to fit its entries, or `room_for` in all if that's more, and frees the rest of
+// its memory. It does nothing unless that makes the table smaller.
+pub fn HopscotchMap.shrink(edit self, room_for: Size = 0) {
+  capacity = @options.fitted_capacity(max(@size, room_for))
+  if capacity < @capacity() { @resize(capacity) }
 }
 
 // The new hash depends on the keys. With the old hash, what's left of one stretch of a walk would

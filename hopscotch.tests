@@ -476,6 +476,84 @@ test "copies accept each other's cursors only if they took the same keys to the 
   expect other.can_resume(one.cursor()) == (removed == 1 and total == 1000)
 }
 
+test "only a call that changes the capacity ends a walk, even if another changes it back" {
+  var map = map_of_range(0, 29), cursor = map.cursor()
+  order = map.entries().map(entry => entry.key)
+  first_ten = keys_met(map, edit cursor, 10)
+  map.make_room(29)
+  map.shrink()
+  map.shrink(room_for: 1000)
+  map.shrink(room_for: Size.largest())
+  expect map.capacity() == 32 and first_ten + keys_met(map, edit cursor, 100) == order
+
+  map.remove(28)
+  cursor = map.cursor()
+  map.make_room(30)
+  expect map.capacity() == 64 and not map.can_resume(cursor)
+  map.shrink()
+  expect map.capacity() == 32 and not map.can_resume(cursor)
+}
+
+test "shrinking gives the fitted capacity, from which the table doubles as usual" (
+  count: u8,
+  room_for: u8,
+  percent: GrowthPercent,
+) {
+  var map = map_of_range(0, count, Options { expected_size: 200, grow_at_percent: percent })
+  (before, totals) = (map.capacity(), map.insertions)
+  map.shrink(room_for)
+  capacity = min(before, fitted_capacity(max(count, room_for), percent))
+  expect map.capacity() == capacity and map.insertions == totals
+  expect audit(map.slots) == Map.of_pairs(List.filled_by(count, key => (key, key)))
+
+  limit = (capacity * percent).ceil_div(100)
+  expect not grows_before(map, limit) and grows_before(map, limit + 1)
+}
+
+test "shrinking keeps the keys that had overflowed, and ignores how they collide" (seed: u64) {
+  var (map, model) = crowded_map(seed)
+  expect map.crowding().overflow_size > 0
+  map.shrink()
+  expect map.capacity() == fitted_capacity(model.size, 90) and audit(map.slots) == model
+}
+
+// A table that's wholly full can't place all of its keys, under any hash.
+test "keys that overflow during a resize are kept, and aren't counted as insertions" {
+  var map = map_of_range(0, 5000, Options { grow_at_percent: 100 })
+  before = map.insertions
+  map.shrink()
+  expect map.capacity() == 5000 and map.crowding().overflow_size > 0 and map.insertions == before
+  expect audit(map.slots) == Map.of_pairs(List.filled_by(5000, key => (key, key)))
+}
+
+// The later rounds return to a capacity that the map has had before, with no new key in between.
+test "few keys overflow after a resize, whichever part of a walk was removed" (
+  place: u8,
+  seed: u64,
+) {
+  var map = map_of_range(0, 3600, Options { expected_size: 3600, seed })
+  for kept in [1800, 900] {
+    start = (map.size - kept) * Int(place) / 255
+    survivors = Set.of(map.entries().map(entry => entry.key)[start..start + kept])
+    map.retain((key, edit _) => survivors.has(key))
+    map.shrink(room_for: 1800)
+    map.make_room(3600)
+    map.shrink(room_for: 1800)
+    expect map.capacity() == 2000 and map.crowding().overflow_size <= 50
+    expect audit(map.slots).size == kept
+  }
+}
+
+test "copies that kept different keys and were then resized don't crowd each other" {
+  var evens = map_of_range(0, 14_000), odds = copy evens
+  evens.retain((key, edit _) => key % 2 == 0)
+  odds.retain((key, edit _) => key % 2 != 0)
+  evens.shrink(room_for: 10_000)
+  odds.shrink(room_for: 10_000)
+  for entry in odds.entries().list()[..3000] { evens.put(entry.key, entry.value) }
+  expect evens.capacity() == 11_112 and evens.crowding().overflow_size <= 50
+}
+
 test "an empty map has no averages to report" {
   map = HopscotchMap<Int>.new()
   expect map.insertions.moves_per_insertion() is none and map.bytes_per_entry(8) is none

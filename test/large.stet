@@ -253,6 +253,63 @@ fn make_room_for_each_key() {
   check(map.capacity() == 1 << 22, "making room for each key only doubles the table")
 }
 
+fn shrink_after_peak() {
+  var map = with_keys(0, 1_000_000)
+  check(map.capacity() == 2_097_152, "a million keys double the table to this size")
+  totals = map.insertions
+  map.retain((key, edit _) => key % 100 == 0)
+  map.shrink()
+  check(map.capacity() == 11_112 and map.size == 10_000, "shrinking gives the fitted capacity")
+  check(map.insertions == totals and totals.count == 1_000_000, "shrinking keeps the totals")
+  for key in 0..1_000_000 {
+    check(map.get(key) == if key % 100 == 0 { key } else { none }, "shrinking keeps just the rest")
+  }
+
+  map.put(1, 1)
+  check(map.capacity() == 11_112, "a shrunk table takes keys until it's full enough")
+  map.put(2, 2)
+  check(map.capacity() == 22_224, "a shrunk table doubles as usual")
+}
+
+fn shrink_to_end_of_walk() {
+  var map = with_keys(0, 1_000_000)
+  walk = map.entries().map(entry => entry.key)
+  for key in walk[..990_000] { map.remove(key) }
+  map.shrink()
+  check(map.capacity() == 11_112 and map.size == 10_000, "the end of a walk is fitted too")
+  check(walk[990_000..].all(key => map.get(key) == key), "the end of a walk is kept")
+  check(map.crowding().overflow_size <= 100, "the end of a walk doesn't pile up")
+}
+
+fn fill_to_a_million(edit map: HopscotchMap<Int>, source: HopscotchMap<Int>) {
+  for entry in source.entries() {
+    if map.size < 1_000_000 { map.put(entry.key, entry.value) }
+  }
+}
+
+fn merge_shrunk_tables() {
+  var map = with_keys(0, 700_000, 2_000_000), other = with_keys(700_000, 1_400_000, 2_000_000)
+  map.shrink(room_for: 1_000_000)
+  other.shrink(room_for: 1_000_000)
+  check(map.capacity() == 1_111_112 and other.capacity() == 1_111_112, "shrinking keeps room")
+  fill_to_a_million(edit map, other)
+  check(map.size == 1_000_000 and map.capacity() == 1_111_112, "the room that was kept is enough")
+  check(map.crowding().overflow_size < 1000, "shrunk tables don't crowd each other")
+}
+
+// As in `repeat_order`, the overflow list is long, and its Map has a new seed in each run.
+fn repeat_order_after_resizes(recorded: Int) {
+  var map = HopscotchMap<Int>.new(Options { expected_size: 20_000 })
+  for key in aimed_keys(map.capacity(), 500, 15_000) { map.put(key, 0) }
+
+  var checksum = 0
+  map.shrink()
+  for entry in map.entries() { checksum = checksum *% 1_000_003 +% entry.key }
+  map.make_room(50_000)
+  for entry in map.entries() { checksum = checksum *% 1_000_003 +% entry.key }
+  check(checksum == recorded, "the order after resizes is as recorded, and not {checksum}")
+}
+
 fn main() {
   turn_over(90, size / 500)
   turn_over(100, size / 25)
@@ -269,6 +326,10 @@ fn main() {
   flood()
   make_room_for_import()
   make_room_for_each_key()
+  shrink_after_peak()
+  shrink_to_end_of_walk()
+  merge_shrunk_tables()
+  repeat_order_after_resizes(-6_243_137_608_336_851_034)
   repeat_order(15, -1_649_859_365_129_306_777)  // A doubling comes first.
   repeat_order(3, 376_961_651_673_255_925)      // These removals earn a new hash before that.
 }
