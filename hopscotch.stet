@@ -166,6 +166,12 @@ pub inline fn HopscotchMap.remove(edit self, key: Int) -> ignorable V? {
   value
 }
 
+// Removes every key. The capacity stays, and so do the insertion totals.
+pub fn HopscotchMap.clear(edit self) {
+  @slots.clear()
+  @size = 0
+}
+
 // Every new key comes through here. Apart from `make_room`, only this makes the table grow.
 inline fn HopscotchMap.add(edit self, address: Address, key: Int, value: V) {
   claim if (old @slots).can_add(key) and (old @slots).is_address_of(key, address) {

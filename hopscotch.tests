@@ -554,6 +554,66 @@ test "copies that kept different keys and were then resized don't crowd each oth
   expect evens.capacity() == 11_112 and evens.crowding().overflow_size <= 50
 }
 
+test "clearing keeps the capacity and the totals, until the map is shrunk" {
+  var map = map_of_range(0, 1000, Options { expected_size: 1_000_000, grow_at_percent: 50 })
+  map.shrink(room_for: 5000)
+  expect map.capacity() == 10_000
+  map.shrink(room_for: 10)
+  expect map.capacity() == 2000
+
+  map.clear()
+  expect map.size == 0 and map.capacity() == 2000 and map.insertions.count == 1000
+  map.shrink()
+  expect map.capacity() == 32
+}
+
+// Removing the first part of a walk leaves flagged homes that have no entry near them.
+test "clearing is like removing every key" (seed: u64, removed: u8, steps: u8) {
+  var (map, model) = crowded_map(seed)
+  for entry in map.entries().list().first_items(2 * Int(removed)) { map.remove(entry.key) }
+  var emptied = copy map, cursor = map.cursor()
+  _ = keys_met(map, edit cursor, steps)
+  for key, _ in model { emptied.remove(key) }
+
+  map.clear()
+  expect map.size == 0 and audit(map.slots).is_empty() and map.crowding() == emptied.crowding()
+  expect map.can_resume(cursor) and map.next(edit cursor) is none
+
+  for key, value in model {
+    expect map.put(key, value) is none and emptied.put(key, value) is none
+  }
+
+  expect map.entries().list() == emptied.entries().list() and map.insertions == emptied.insertions
+}
+
+// Keys are aimed at the hash of the moment, so that resizing and clearing meet overflowed ones.
+test "it behaves like a Map as it's resized and cleared" (seed: u64, percent: GrowthPercent) {
+  var rng = random.new(seed), model = Map<Int, Track>()
+  var map = HopscotchMap<Track>.new(Options { grow_at_percent: percent, seed })
+  for step in 0..8 {
+    for key in keys_for(map.slots, rng.below(map.capacity()), rng.below(50)) {
+      expect map.put(key, track_at(step)) == model.put(key, track_at(step))
+    }
+
+    for key in model.keys() {
+      if rng.chance(0.2) { expect map.remove(key) == model.swap_remove(key) }
+    }
+
+    (capacity, totals, cursor) = (map.capacity(), map.insertions, map.cursor())
+    match rng.below(5) {
+      0 | 1 => map.make_room(rng.below(200))
+      2 | 3 => map.shrink(room_for: rng.below(100))
+      else => {
+        map.clear()
+        model.clear()
+      }
+    }
+
+    expect audit(map.slots) == model and map.size == model.size and map.insertions == totals
+    expect map.can_resume(cursor) == (map.capacity() == capacity)
+  }
+}
+
 test "an empty map has no averages to report" {
   map = HopscotchMap<Int>.new()
   expect map.insertions.moves_per_insertion() is none and map.bytes_per_entry(8) is none

@@ -297,6 +297,28 @@ fn merge_shrunk_tables() {
   check(map.crowding().overflow_size < 1000, "shrunk tables don't crowd each other")
 }
 
+fn resize_and_clear_pile_up() {
+  var map = with_keys(0, 700_000, 1_000_000)
+  fill_to_a_million(edit map, with_keys(700_000, 1_400_000, 1_000_000))
+  check(map.crowding().overflow_size == 124_432, "tables that share a hash crowd each other")
+  (keys, totals) = (map.entries().map(entry => entry.key), map.insertions)
+
+  var copied = copy map
+  copied.make_room(2_000_000)
+  check(copied.capacity() == 2_222_224, "making room ignores a pile-up")
+  check(copied.size == 1_000_000 and keys.all(key => copied.get(key) == key), "a pile-up is kept")
+  check(copied.crowding().overflow_size < 1000, "making room spreads a pile-up out")
+
+  var cursor = map.cursor()
+  for _ in 0..10 { _ = map.next(edit cursor) }
+  map.clear()
+  check(map.can_resume(cursor) and map.next(edit cursor) is none, "a cursor finds nothing more")
+  check(map.size == 0 and not keys.any(key => map.has(key)), "clearing removes every key")
+  crowding = map.crowding()
+  check(crowding.flagged_homes == 0 and crowding.overflow_size == 0, "clearing ends a pile-up")
+  check(map.capacity() == 1_111_112 and map.insertions == totals, "clearing keeps the rest")
+}
+
 // As in `repeat_order`, the overflow list is long, and its Map has a new seed in each run.
 fn repeat_order_after_resizes(recorded: Int) {
   var map = HopscotchMap<Int>.new(Options { expected_size: 20_000 })
@@ -329,6 +351,7 @@ fn main() {
   shrink_after_peak()
   shrink_to_end_of_walk()
   merge_shrunk_tables()
+  resize_and_clear_pile_up()
   repeat_order_after_resizes(-6_243_137_608_336_851_034)
   repeat_order(15, -1_649_859_365_129_306_777)  // A doubling comes first.
   repeat_order(3, 376_961_651_673_255_925)      // These removals earn a new hash before that.
