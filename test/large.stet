@@ -319,6 +319,47 @@ fn resize_and_clear_pile_up() {
   check(map.capacity() == 1_111_112 and map.insertions == totals, "clearing keeps the rest")
 }
 
+// Each try gets a copy, and the best leaves out the machine's other work.
+fn time_to_change(map: HopscotchMap<Int>, change: fn(edit HopscotchMap<Int>)) -> Duration {
+  var best = 1h
+  for _ in 0..5 {
+    var copied = copy map
+    best = min(best, time_of(() => change(edit copied)))
+  }
+
+  best
+}
+
+fn rebuild_by_hand(edit map: HopscotchMap<Int>, expected_size: Size) {
+  var rebuilt = HopscotchMap<Int>.new(Options { expected_size, seed: 1 })
+  for entry in map.entries() { rebuilt.put(entry.key, entry.value) }
+  map = rebuilt
+}
+
+// A resize is allowed twice the time, since the machine may be noisy.
+fn beat_doing_it_by_hand() {
+  count = 100_000
+  map = with_keys(0, count, expected_size: 2 * count)
+  growing = time_to_change(map, (edit copied) => copied.make_room(4 * count))
+  growing_by_hand = time_to_change(map, (edit copied) => rebuild_by_hand(edit copied, 4 * count))
+  check(growing < growing_by_hand * 2, "making room takes about as long as rebuilding")
+
+  shrinking = time_to_change(map, (edit copied) => copied.shrink())
+  shrinking_by_hand = time_to_change(map, (edit copied) => rebuild_by_hand(edit copied, count))
+  check(shrinking < shrinking_by_hand * 2, "shrinking takes about as long as rebuilding")
+
+  clearing = time_to_change(map, (edit copied) => copied.clear())
+  removing = time_to_change(map, (edit copied) => for key in 0..count { copied.remove(key) })
+  check(clearing < removing, "clearing is quicker than removing every key")
+
+  // This table has ten times the slots, so wiping them all would take longer.
+  sparse = with_keys(0, 10, expected_size: 20 * count)
+  check(
+    time_to_change(sparse, (edit copied) => copied.clear()) < clearing,
+    "few keys clear quickly",
+  )
+}
+
 // As in `repeat_order`, the overflow list is long, and its Map has a new seed in each run.
 fn repeat_order_after_resizes(recorded: Int) {
   var map = HopscotchMap<Int>.new(Options { expected_size: 20_000 })
@@ -352,6 +393,7 @@ fn main() {
   shrink_to_end_of_walk()
   merge_shrunk_tables()
   resize_and_clear_pile_up()
+  beat_doing_it_by_hand()
   repeat_order_after_resizes(-6_243_137_608_336_851_034)
   repeat_order(15, -1_649_859_365_129_306_777)  // A doubling comes first.
   repeat_order(3, 376_961_651_673_255_925)      // These removals earn a new hash before that.

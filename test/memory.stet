@@ -155,6 +155,72 @@ pub fn compare_million_keys() {
   }
 }
 
+pub fn compare_after_shrinking() {
+  at_first = memory_left()
+  var map = HopscotchMap<Int>.new()
+  for key in 0..1_000_000 { map.put(key, key) }
+  map.retain((key, edit _) => key % 100 == 0)
+  map.shrink()
+  compare(map, 8, at_first - memory_left(), percent: 0)
+  if not (230_000 <= reported_bytes(map, 8) <= 250_000) {
+    fail Unmet { expectation: "a shrunk map takes 23 to 25 bytes an entry" }
+  }
+}
+
+// Each of these calls does away with a long overflow list, so nothing of it may be left.
+pub fn compare_after_each_call<V: Plain>(value: V, value_size: Size) {
+  options = Options { expected_size: 100_000 }
+  keys = flood(options, 40_000)
+  for call in 0..3 { end_flood(value, value_size, options, keys, call) }
+}
+
+fn end_flood<V: Plain>(value: V, value_size: Size, options: Options, keys: [Int], call: Int) {
+  at_first = memory_left()
+  var map = HopscotchMap<V>.new(options)
+  for key in keys { map.put(key, value) }
+  match call {
+    0 => map.make_room(300_000)
+    1 => map.shrink()
+    else => map.clear()
+  }
+
+  map.put(-1, value)  // An empty map has no figure.
+  compare(map, value_size, at_first - memory_left(), percent: 0)
+}
+
+// The task is stopped if it ever holds 2% more than the two tables, whose slots take 21 bytes.
+fn resize_within_both_tables(capacity: Size, new_capacity: Size, room: Size) {
+  memory = 21 * (capacity + new_capacity) * 102 / 100
+  tasks.isolated(limits: tasks.Limits { memory }, () => {
+    var map = HopscotchMap<Int>.new(Options { expected_size: capacity * 9 / 10 })
+    for key in 0..900_000 { map.put(key, key) }
+    map.make_room(room)
+    map.shrink(room_for: room)
+    if map.capacity() != new_capacity { fail Unmet { expectation: "the map is resized" } }
+  })
+}
+
+fn stop_reason(total: Size, makes_room: Bool) -> tasks.StopReason? {
+  tasks.isolated(limits: limits, () => {
+    var map = HopscotchMap<Int>.new(Options { expected_size: if makes_room { 0 } else { total } })
+    map.make_room(total)
+  }) catch e {
+    return e.reason
+  }
+
+  none
+}
+
+// The runtime logs each of these stops.
+fn ask_for_too_much() {
+  for total in [1 << 40, Size.largest()] {
+    reason = stop_reason(total, makes_room: true)
+    if reason is none or reason != stop_reason(total, makes_room: false) {
+      fail Unmet { expectation: "too much room fails as such an expected size does" }
+    }
+  }
+}
+
 // The allocator only gives its count to a task that has a limit.
 pub const limits = tasks.Limits { memory: 1 << 30 }
 
@@ -165,5 +231,11 @@ fn main() {
     compare_in_churns()
     compare_in_floods([0; 1], 8)
     compare_in_floods([0; 4], 32)
+    compare_after_shrinking()
+    compare_after_each_call([0; 1], 8)
   })
+
+  resize_within_both_tables(1_000_000, 2_000_000, room: 1_800_000)
+  resize_within_both_tables(2_000_000, 1_000_000, room: 0)
+  ask_for_too_much()
 }

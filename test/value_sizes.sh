@@ -12,7 +12,8 @@ arrays=$(for size in $sizes; do echo "    compare_when_full([u8(1); $size], $siz
 cat > tmp/value_sizes.stet <<END
 import tasks
 import ../test/memory {
-  compare_after_merge, compare_in_floods, compare_million_keys, compare_when_full, limits,
+  compare_after_each_call, compare_after_merge, compare_after_shrinking, compare_in_floods,
+  compare_million_keys, compare_when_full, limits,
 }
 
 data Reading { is_live: Bool, count: Int, channel: u8 }
@@ -21,6 +22,8 @@ fn main() {
   tasks.isolated(limits: limits, () => {
     compare_million_keys()
     compare_after_merge()
+    compare_after_shrinking()
+    compare_after_each_call(u32(1), 4)
 $arrays
     compare_when_full(some(1), 9)
     compare_when_full(Reading { is_live: true, count: 1, channel: 1 }, 10)
