@@ -64,6 +64,19 @@ pub spec fn HopscotchMap.differs_only_at(self, key: Int, before: HopscotchMap<V>
   }
 }
 
+// The keys and values are the same, though they may have moved.
+pub spec fn HopscotchMap.has_same_entries(self, before: HopscotchMap<V>) -> Bool {
+  @size == before.size and every key: Int { identical(@value_of(key), before.value_of(key)) }
+}
+
+// There's been a resize, but the options, the insertion totals and the size are the same.
+pub spec fn HopscotchMap.is_resize_of(self, before: HopscotchMap<V>) -> Bool {
+  @resize_count > before.resize_count
+    and @options == before.options
+    and @insertions == before.insertions
+    and @size == before.size
+}
+
 // No key has been added, removed or moved.
 pub spec fn HopscotchMap.has_same_layout(self, before: HopscotchMap<V>) -> Bool {
   @slots.has_same_layout(before.slots)
@@ -89,12 +102,16 @@ pub fn HopscotchMap.new(options: Options = Options {}) -> HopscotchMap<V> {
   claim result.options == options and result.insertions == Insertions {}
   claim every key: Int { result.value_of(key) is none }
   claim result.capacity() * options.grow_at_percent >= options.expected_size * 100
+  claim result.capacity() == options.fitted_capacity(options.expected_size)
 
   slots = FixedTable<V>.new(options.fitted_capacity(options.expected_size), options.seed)
   HopscotchMap { options, slots, fingerprint: options.fingerprint() }
 }
 
 fn Options.fitted_capacity(self, count: Size) -> Int {
+  claim result >= min_capacity and result * @grow_at_percent >= count * 100
+  claim result == min_capacity or (result - 1) * @grow_at_percent < count * 100
+
   max(min_capacity, (count * 100).ceil_div(@grow_at_percent))
 }
 
@@ -253,14 +270,36 @@ fn HopscotchMap.removal_count(self) -> Int { @insertions.count - @size }
 // Lets the map reach `total` entries in all without growing. If it can't already, the table is
 // resized to fit them, and at least doubles, so that making room for each small batch stays cheap.
 pub fn HopscotchMap.make_room(edit self, total: Size) {
-  // The last of the keys would find one fewer in the table.
-  if (total - 1) * 100 < @capacity() * @options.grow_at_percent { return }
+  claim if (old self).is_valid() { @has_same_entries(old self) }
+  claim @has_room_for(total)
+  claim if (old self).has_room_for(total) {
+    identical(self, old self)
+  } else {
+    @is_resize_of(old self)
+      and @capacity() == max(@options.fitted_capacity(total), 2 * (old self).capacity())
+  }
+
+  if @has_room_for(total) { return }
   @resize(max(@options.fitted_capacity(total), 2 * @capacity()))
+}
+
+// The last of the keys would find one fewer in the table.
+fn HopscotchMap.has_room_for(self, total: Size) -> Bool {
+  (total - 1) * 100 < @capacity() * @options.grow_at_percent
 }
 
 // Resizes the table to fit its entries, or `room_for` in all if that's more, and frees the rest of
 // its memory. It does nothing unless that makes the table smaller.
 pub fn HopscotchMap.shrink(edit self, room_for: Size = 0) {
+  spec fitted = (old @options).fitted_capacity(max(old @size, room_for))
+
+  claim if (old self).is_valid() { @has_same_entries(old self) }
+  claim if fitted < (old self).capacity() {
+    @is_resize_of(old self) and @capacity() == fitted
+  } else {
+    identical(self, old self)
+  }
+
   capacity = @options.fitted_capacity(max(@size, room_for))
   if capacity < @capacity() { @resize(capacity) }
 }
@@ -270,6 +309,8 @@ pub fn HopscotchMap.shrink(edit self, room_for: Size = 0) {
 // that remain count too, since copies of one map may have kept different ones.
 fn HopscotchMap.resize(edit self, capacity: Size) {
   require capacity > 0
+  claim @capacity() == capacity and @is_resize_of(old self)
+  claim if (old self).is_valid() { @is_valid() and @has_same_entries(old self) }
 
   with_capacity = splitmix.mix(@fingerprint +% u64(capacity))
   @fingerprint = splitmix.mix(with_capacity ^ @slots.hash_of_keys(with_capacity))

@@ -36,6 +36,8 @@ pub spec fn Overflow.is_sound(self) -> Bool {
 
 pub spec fn Overflow.value_of(self, key: Int) -> V? { @values.get(key) }
 
+pub spec fn Overflow.contents(self) -> SpecMap<Int, V> { SpecMap.of(@values) }
+
 // The home that a key was added with.
 pub spec fn Overflow.home_of(self, key: Int) -> Int? { @homes.get(key) }
 

@@ -175,6 +175,36 @@ pub fn resumes_after_storing<V: Plain>(
   map.can_resume(cursor)
 }
 
+pub type Resize = make_room(Size) | shrink(Size)
+
+// Returns whether any of the calls changed the capacity.
+pub fn resize_in_turn<V: Plain>(edit map: HopscotchMap<V>, calls: [Resize]) -> Bool {
+  claim if (old map).is_valid() { map.is_valid() and map.has_same_entries(old map) }
+  claim map.insertions == old map.insertions
+  claim result or identical(map, old map)
+
+  // This holds even if the capacity ends up as it began.
+  claim every cursor: Cursor {
+    if result and (old map).can_resume(cursor) { not map.can_resume(cursor) }
+  }
+
+  var has_resized = false
+  for call in calls {
+    invariant if (old map).is_valid() { map.is_valid() and map.has_same_entries(old map) }
+    invariant if has_resized { map.is_resize_of(old map) } else { identical(map, old map) }
+
+    capacity = map.capacity()
+    match call {
+      :make_room(total) => map.make_room(total)
+      :shrink(room) => map.shrink(room)
+    }
+
+    if map.capacity() != capacity { has_resized = true }
+  }
+
+  has_resized
+}
+
 // Generic code is proved for the types that it's given. Unlike an Int, this one has padding, and
 // values that aren't equal to themselves.
 pub data Sample { level: F32, channels: [u8; 3] }
@@ -191,5 +221,6 @@ fn use_each_law<V: Plain>(value: V) {
   _ = values_met(map, 0)
   _ = walk(edit map, [])
   _ = resumes_after_storing(edit map, map.cursor(), Entry { key: 0, value }, true)
+  _ = resize_in_turn(edit map, [])
   _ = map.crowding()
 }
