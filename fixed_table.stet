@@ -1,7 +1,7 @@
 // A hopscotch table whose size is fixed until its owner doubles it. It takes any number of keys,
 // since those that don't fit near their homes go in the overflow list.
 
-part counting, growing, resizing, retaining, soundness, walking
+part clearing, counting, growing, resizing, retaining, soundness, walking
 
 import masks
 import splitmix
@@ -413,33 +413,6 @@ fn FixedTable.remove_from_overflow(edit self, home: Size, key: Int) -> V? {
   value = try @overflow.remove(home, key)
   @bitmaps[home].set_overflow(@overflow.has_home(home))
   value
-}
-
-// Removes every entry. It goes by the index, so a large table with few keys is quick to clear.
-pub fn FixedTable.clear(edit self) {
-  // A flagged home needn't have any entry near it.
-  for index in 0..@overflow.size() {
-    @bitmaps[@address(@overflow.key_at(index)).home] = Bitmap.empty()
-  }
-
-  var end: Size = 0
-  while end < @tags.size and @blocks.first_from(end) is some(start) {
-    end = start + block_size
-    slots = occupied(@tags, start)
-    if slots != 0 {
-      @wipe(start + slots.trailing_zeros(), start + slots.bit_width())
-    }
-  }
-
-  @overflow = Overflow.new()
-  @slots_by_key = proof_only(SpecMap<Int, Int>())
-  @blocks = BlockIndex.new(@tags.size)
-}
-
-// Frees some slots, and empties every bitmap that could mark them.
-inline fn FixedTable.wipe(edit self, start: Int, end: Int) {
-  @tags[start..end].fill(free_tag)
-  @bitmaps[first_home_reaching(start)..end].fill(Bitmap.empty())
 }
 
 // The bytes in the slots, free or not, the index of their blocks and the overflow list.

@@ -185,6 +185,10 @@ pub inline fn HopscotchMap.remove(edit self, key: Int) -> ignorable V? {
 
 // Removes every key. The capacity stays, and so do the insertion totals.
 pub fn HopscotchMap.clear(edit self) {
+  claim @size == 0 and every key: Int { @value_of(key) is none }
+  claim @capacity() == (old self).capacity()
+  claim if (old self).is_valid() { @keeps_walks_of(old self) }
+
   @slots.clear()
   @size = 0
 }

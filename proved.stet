@@ -99,6 +99,7 @@ pub type Interruption<V: Plain> =
   | change_in_place(Entry<V>)
   | get_or_insert(Entry<V>)
   | retain(List<Answer<V>>)
+  | clear
 
 // Walks a map, with any removals and changes after each step. It returns the keys that it met.
 pub fn walk<V: Plain>(
@@ -152,6 +153,7 @@ fn interrupt<V: Plain>(edit map: HopscotchMap<V>, interruption: Interruption<V>)
       _ = overwrite(edit map, entry.key, entry.value, entry.value)
     }
     :retain(answers) => retain_by_script(edit map, answers) catch _ {}
+    :clear => map.clear()
   }
 }
 
