@@ -287,8 +287,11 @@ pub fn HopscotchMap.make_room(edit self, total: Size) {
   @resize(max(@options.fitted_capacity(total), 2 * @capacity()))
 }
 
-// The last of the keys would find one fewer in the table.
-fn HopscotchMap.has_room_for(self, total: Size) -> Bool {
+// Whether the map can reach `total` entries without growing.
+internal fn HopscotchMap.has_room_for(self, total: Size) -> Bool {
+  // No new key on the way finds the table full enough to double.
+  claim result == every size in 0..total { size * 100 < @capacity() * @options.grow_at_percent }
+
   (total - 1) * 100 < @capacity() * @options.grow_at_percent
 }
 

@@ -29,6 +29,7 @@ pub fn change_in_place<V: Plain>(edit map: HopscotchMap<V>, key: Int, value: V) 
 pub fn overwrite<V: Plain>(edit map: HopscotchMap<V>, key: Int, initial: V, value: V) -> V {
   claim terminates  // No shuffle or doubling goes on forever.
   claim grew_sparingly(old map, map)
+  claim map.capacity() == (old map).capacity() or not (old map).has_room_for(map.size)
   claim if (old map).is_valid() {
     map.is_valid()
       and map.differs_only_at(key, old map)
@@ -144,6 +145,9 @@ spec fn is_on_course<V: Plain>(
 
 fn interrupt<V: Plain>(edit map: HopscotchMap<V>, interruption: Interruption<V>) {
   claim if (old map).is_valid() { map.is_valid() and map.keeps_walks_of(old map) }
+  claim if (old map).is_valid() {
+    map.capacity() == (old map).capacity() and grew_sparingly(old map, map)
+  }
 
   match interruption {
     :remove(key) => map.remove(key)
@@ -207,6 +211,39 @@ pub fn resize_in_turn<V: Plain>(edit map: HopscotchMap<V>, calls: [Resize]) -> B
   has_resized
 }
 
+pub type Call<V: Plain> =
+  | put(Entry<V>)
+  | get_or_insert(Entry<V>)
+  | make_room(Size)
+  | other(Interruption<V>)
+
+// Makes room, and then any calls but `shrink`. Returns the size at which a call other than
+// `make_room` first changes the capacity.
+pub fn size_at_first_growth<V: Plain>(
+  edit map: HopscotchMap<V>,
+  total: Size,
+  calls: [Call<V>],
+) -> Size? {
+  claim if (old map).is_valid() and result is some(size) { size > total }
+
+  map.make_room(total)
+  for call in calls {
+    invariant if (old map).is_valid() { map.is_valid() and map.has_room_for(total) }
+
+    capacity = map.capacity()
+    match call {
+      :put(entry) => map.put(entry.key, entry.value)
+      :get_or_insert(entry) => _ = overwrite(edit map, entry.key, entry.value, entry.value)
+      :make_room(more) => map.make_room(more)
+      :other(interruption) => interrupt(edit map, interruption)
+    }
+
+    if call is not :make_room(_) and map.capacity() != capacity { return map.size }
+  }
+
+  none
+}
+
 // Generic code is proved for the types that it's given. Unlike an Int, this one has padding, and
 // values that aren't equal to themselves.
 pub data Sample { level: F32, channels: [u8; 3] }
@@ -224,5 +261,6 @@ fn use_each_law<V: Plain>(value: V) {
   _ = walk(edit map, [])
   _ = resumes_after_storing(edit map, map.cursor(), Entry { key: 0, value }, true)
   _ = resize_in_turn(edit map, [])
+  _ = size_at_first_growth(edit map, 0, [])
   _ = map.crowding()
 }
