@@ -51,8 +51,8 @@ None.
 - A resize takes about as long as building the new table by hand, and holds both tables meanwhile.
 - A map that has never had a key allocates its entries at its first insertion, even after I make
   room.
-- Clearing is like removing every key, but quicker, even in a table that's nearly empty. The
-  capacity and the hash stay, and the overflow list gives back its memory.
+- Clearing is like removing every key, but quicker. In a table that's under about 1% full, the two
+  take about as long. The capacity and the hash stay, and the overflow list gives back its memory.
 - Bytes per entry is for an optimized build, which packs an entry whose value takes 1 to 4, 9 to 11
   or 17 bytes. Under `stet run` or in a test, those and empty values are padded, and take more.
 - Bytes per entry counts the slots, the index of their blocks, and the overflow list with its index

@@ -4,9 +4,10 @@ short even when the table is nearly full.
 
 Each key lies within 30 slots of its home slot, and the home has a bitmap of the neighbors that
 hold its keys. An insertion shuffles other entries along to bring a free slot that close. If it
-can't, the key goes in an overflow list and its home is flagged. Only the number of keys makes
-the table grow, so collisions never do. If keys pile up while others are being removed, as in a
-cache that evicts the first entries of a walk, the table takes a new hash and stays the same size.
+can't, the key goes in an overflow list and its home is flagged. The table grows only with the
+number of keys, or when you make room, and never because keys collide. If keys pile up while others
+are being removed, as in a cache that evicts the first entries of a walk, the table takes a new hash
+and stays the same size.
 
 ## Using it
 In your project, run `stet add PATH/TO/THIS/FOLDER local/hopscotch`. Then:
@@ -32,11 +33,14 @@ A value can be of any `Plain` type, such as a number, or an array or a record of
 | `get(key)`, `has(key)` | Looks a key up. You can change the value in place. |
 | `put(key, value)` | Stores a value, and returns the one that it replaces. |
 | `get_or_insert(key, value)` | Returns the key's value, storing `value` first if the key is new. |
-| `remove(key)` | Takes a value out and returns it. The table never shrinks. |
+| `remove(key)` | Takes a value out and returns it. The capacity stays. |
+| `clear()` | Removes every key. The capacity stays. |
+| `make_room(total)` | Lets the map reach `total` entries in all without growing. |
+| `shrink(room_for)` | Fits the table to its entries, or to `room_for` in all if that's more. It may be left out. |
 | `entries()` | Gives each `key` and `value` to a `for` loop, in no particular order. |
 | `retain(keep)` | Removes the entries for which `keep` returns false. It may also edit them. |
 | `cursor()`, `next(edit cursor)` | Walks the entries while you remove any keys or change any values. |
-| `can_resume(cursor)` | Is false once a new key has been added, or for another map's cursor. `next` would then panic. |
+| `can_resume(cursor)` | Is false after a new key or a resize, or for another map's cursor. `next` would then panic. |
 | `size`, `capacity()` | The numbers of entries and of home slots. |
 | `crowding()` | Keys per home, distances from home, full neighborhoods and the overflow list's size. |
 | `insertions` | Totals of moves and failed shuffles, with `moves_per_insertion()`. |
@@ -48,11 +52,11 @@ A value can be of any `Plain` type, such as a number, or an array or a record of
 | `grow_at_percent` | 90 | How full the table gets before it doubles, from 50 to 100. |
 | `seed` | 0 | The hash function. Pass a random number if strangers pick the keys. |
 
-A map refuses a cursor unless the map that made it had the same options, and had been given the same
-new keys in the same order. So a copy accepts the original's cursors until either gets a new key.
-That can't catch every mix-up. Maps that differ only in their removals accept each other's cursors,
-and so may any two by a very rare coincidence of their 64-bit fingerprints. The walk may then skip
-entries without warning.
+A map refuses a cursor unless the map that made it had the same options, and the same new keys and
+resizes in the same order. So a copy accepts the original's cursors until either gets a new key or
+is resized. That can't catch every mix-up. Maps that differ only in their removals accept each
+other's cursors, unless they held different keys at a resize, and so may any two by a very rare
+coincidence of their 64-bit fingerprints. The walk may then skip entries without warning.
 
 The hash isn't cryptographic. But keys that are made to collide don't enlarge the table. They go in
 the overflow list, where a lookup uses a standard `Map`, and adding or removing one also takes a
@@ -61,6 +65,39 @@ binary search.
 demo/main.stet is a longer example, with a cursor and the reports. To try it:
 
     stet build demo/main.stet -o tmp/demo && tmp/demo
+
+## Making room, shrinking and clearing
+```stet
+import local/hopscotch { HopscotchMap }
+
+fn main() {
+  var sessions = HopscotchMap<Int>.new()
+  sessions.make_room(90_000)  // None of these insertions has to wait for a doubling.
+  for id in 0..90_000 { sessions.put(id, 0) }
+  Console.print("{sessions.capacity()} slots at the peak")  // 100000 slots at the peak
+
+  sessions.retain((id, edit _) => id < 500)
+  sessions.shrink(room_for: 900)
+  Console.print("{sessions.capacity()} slots after it")  // 1000 slots after it
+
+  sessions.clear()
+  Console.print("{sessions.size} keys in {sessions.capacity()} slots")  // 0 keys in 1000 slots
+}
+```
+
+The *fitted capacity* for n entries is that of a new map with an `expected_size` of n, and this
+map's `grow_at_percent`.
+- `make_room` does nothing if the map has the room already. Otherwise the table gets the fitted
+  capacity, or doubles if that's more, so it's cheap to call before each small batch. A request
+  that's too large for memory fails as such an `expected_size` does.
+- `shrink` gives the table the fitted capacity, even below the original `expected_size`, and frees
+  the rest of its memory. It does nothing unless that makes the table smaller.
+- `clear` is a quicker way to remove every key, and frees the overflow list. A cursor that was
+  accepted still is, and finds nothing more.
+
+A `make_room` or `shrink` that changes the capacity is a *resize*. It ends every walk, and changes
+the hash and the order of entries. It takes about as long as building the new table by hand, and
+holds both tables meanwhile. None of the three calls changes `insertions`.
 
 ## Speed and memory
 These are nanoseconds for each call, with random keys and `Int` values in a table that's 90% full,
@@ -97,16 +134,24 @@ a steady turnover, walks and reports. Each time covers two builds and 50 million
 
 ## What's proved, and what's tested
 Proved, for any keys, seed and options, after any series of calls:
-- **Answers.** `get` and `has` find the value that was last stored for a key, until it's removed,
-  and find no other key. `put`, `get_or_insert`, `remove` and an edit in place change that key
-  alone, and the three calls return the value that it had, if any. `size` is the number of keys.
+- **Answers.** `get` and `has` find the value that was last stored for a key, until it's removed
+  or cleared, and find no other key. `put`, `get_or_insert`, `remove` and an edit in place change
+  that key alone, and the three calls return the value that it had, if any. `size` is the number of
+  keys.
 - **Layout.** Every key is stored once: within 30 slots of its home and marked in that home's
   bitmap, or else in the overflow list with its home flagged. Nothing else is marked or flagged. The
   overflow list's index and its order have the same keys.
 - **Shuffles, doublings and new hashes** come to an end and lose nothing, even if the shuffle fails
   partway.
-- **Growth.** No call grows a table that's less than half full, or more than doubles it. `put`
-  doubles it exactly when the key is new and the table was at least `grow_at_percent` full.
+- **Growth.** No call but `make_room` grows a table that's less than half full, or more than doubles
+  it. `put` doubles it exactly when the key is new and the table was at least `grow_at_percent`
+  full.
+- **`make_room` and `shrink`** never lose, add or change an entry, and leave `insertions` alone.
+  They give just the capacities that are described above, or else change nothing at all. After
+  `make_room(n)`, no insertion grows the table until it would hold more than n, unless you shrink it
+  first. A resize makes `can_resume` false, even if later ones restore the capacity.
+- **`clear`** leaves no key, and keeps the capacity and `insertions`. A cursor that was accepted
+  still is, and has no key ahead of it.
 - **Walks.** `entries()` meets each entry once. A cursor meets no key twice, and meets every key
   that's still there at the end, whatever is removed or changed on the way. Storing a new key makes
   `can_resume` false, and no removal or change of a value does.
@@ -158,10 +203,15 @@ Only tested:
 - Maps of bytes and of wide records give a plain `Map`'s answers too, with keys that collide.
 - The order of entries is the same on every run.
 - A walk starts quickly, whichever entries have been removed or added.
-- A map refuses the cursors of one that had other options or other new keys.
-- `bytes_per_entry` is within 3% of the allocator, or 32 KB in all, for values of many sizes and as
-  the overflow list fills and empties. For a copy with a long overflow list it can be further off,
-  within the limit in NOTES.md.
+- A map refuses the cursors of one that had other options, other new keys or other resizes.
+- Few keys overflow after a resize, even if they were left by one stretch of a walk. Resized maps
+  with different keys don't crowd each other in a merge.
+- Shrinking and clearing give their memory back, and a resize holds no more than the two tables. It
+  takes about as long as rebuilding by hand, and `clear` is quicker than removing the keys.
+- Making too much room fails as such an `expected_size` does.
+- `bytes_per_entry` is within 3% of the allocator, or 32 KB in all, for values of many sizes, as
+  the overflow list fills and empties, and after a resize or `clear`. For a copy with a long
+  overflow list it can be further off, within the limit in NOTES.md.
 - `moves_per_insertion()`, and that the moves of a doubling or a new hash aren't counted.
 - Two million keys survive turnover, copying and merging, and so do 200,000 that collide.
 

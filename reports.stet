@@ -3,7 +3,8 @@
 import ./bitmap { neighborhood_size }
 
 // Running totals for every new key that a map has been given. A move is one entry that's shuffled
-// to another slot. Rearranging the whole table for a doubling or a new hash isn't counted.
+// to another slot. Rearranging the whole table for a doubling, a resize or a new hash isn't
+// counted.
 pub data Insertions {
   count: Int = 0,
   moves: Int = 0,
