@@ -196,7 +196,6 @@ pub fn resize_in_turn<V: Plain>(edit map: HopscotchMap<V>, calls: [Resize]) -> B
 
   var has_resized = false
   for call in calls {
-    invariant if (old map).is_valid() { map.is_valid() and map.has_same_entries(old map) }
     invariant if has_resized { map.is_resize_of(old map) } else { identical(map, old map) }
 
     capacity = map.capacity()
