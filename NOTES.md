@@ -1,7 +1,9 @@
 # Notes
 
 ## Open questions about the spec
-None.
+- Should a map that shrinks by itself give up room that I made and haven't used? Rule 10 says no,
+  so it keeps that room until a new key takes it past n, or I shrink it. But then a program that
+  makes room for exactly each batch keeps its peak's memory until it calls `shrink`.
 
 ## Rules that must always hold
 1. A key gives back the value that I last stored for it, until I remove it or clear the map. No
@@ -17,8 +19,10 @@ None.
    value and calls that change nothing never end a walk.
 8. Finding a walk's first entry is quick, however much of the table is empty.
 9. Making room or shrinking never loses, adds or changes an entry, and rule 2 still holds after it.
+   That goes for a map that shrinks by itself too.
 10. Once I've made room for n entries, no insertion grows the table until it would hold more than
     n, unless I shrink it first.
+11. A size that hovers around one number doesn't make the table shrink and grow over and over.
 
 ## Other rules that a user would notice
 - A table has at least 32 home slots, and 31 more slots after the last home.
@@ -39,12 +43,22 @@ None.
   reached their last resize, or 65,536 homes, by the same calls. Then many keys may overflow, until
   the target doubles, is resized or gets a new hash.
 - The fitted capacity for n entries is that of a new map with an expected size of n and this map's
-  growth percentage. A resize is making room or shrinking that changes the capacity.
-- Making room for n changes nothing if the map can reach n entries without growing. Otherwise the
-  capacity becomes the fitted capacity for n, or doubles if that's more. A request that's too large
-  for memory fails as such an expected size does.
+  growth percentage. A resize is making room or shrinking, by my call or by itself, that changes the
+  capacity.
+- Making room for n leaves the table alone if the map can reach n entries without growing. Otherwise
+  the capacity becomes the fitted capacity for n, or doubles if that's more. A request that's too
+  large for memory fails as such an expected size does.
 - Shrinking with room for n gives the fitted capacity for the size or n, whichever is more, and
   frees the memory. It changes nothing if that's no less than the present capacity.
+- A map is sparse when its size is under a quarter of its capacity times its growth percentage.
+  With `shrinks_when_sparse`, which is off by default, a new key shrinks a sparse map if any key was
+  removed or cleared since the last resize. No other call does, since it would end a walk (rule 7).
+- That gives the fitted capacity for twice the size before the new key, or for the expected size if
+  that's more. It changes nothing if that's no less than the present capacity.
+- While room that I made for n stands, a map doesn't shrink by itself below the capacity that making
+  it gave, or below the fitted capacity for n if it had the room already. All of that room stands
+  until a new key takes the map past the largest such n, or `shrink` makes the table smaller.
+- The room that `shrink` leaves lasts only until a key is removed, in a map that shrinks by itself.
 - A resize takes a new hash, which depends on the keys that the map was given and those that it
   still holds. So about as few overflow as in a new map. Two resizes are the same, for rule 7, only
   if they took the same keys to the same capacity.
