@@ -29,12 +29,16 @@ pub data Options {
   // Chooses the hash function. If strangers pick the keys, pass a random number, so that they can't
   // aim for the overflow list.
   seed: u64 = 0,
+  // If removals leave the map under a quarter as full as `grow_at_percent`, the next new key
+  // shrinks it to fit twice its size, or `expected_size` if that's more.
+  shrinks_when_sparse: Bool = false,
 }
 
 pub type HopscotchMap<V: Plain> {
   options: Options,
   slots: FixedTable<V>,
   removals_at_reseed: Int = 0,
+  removals_at_resize: Int = 0,
   resize_count: Int = 0,
   // A hash of the options, and of each new key and resize in turn, by which the map knows its own
   // cursors.
@@ -116,9 +120,12 @@ fn Options.fitted_capacity(self, count: Size) -> Int {
 }
 
 // The quicker `fold` will do for the keys, but it gives some regular seeds the same answer.
+//
+// A resize takes its hash from the fingerprint. So an option that's off has to add nothing here, or
+// old programs would get another order of entries.
 fn Options.fingerprint(self) -> u64 {
   with_size = splitmix.mix(splitmix.mix(@seed) ^ u64(@expected_size))
-  splitmix.mix(with_size ^ u64(@grow_at_percent))
+  splitmix.mix(with_size ^ u64(@grow_at_percent + 256 * Int(@shrinks_when_sparse)))
 }
 
 // The number of home slots. The map is `size / capacity()` full.
@@ -166,7 +173,8 @@ pub fn HopscotchMap.get_or_insert(edit self, key: Int, value: V) -> edit V {
   @get(key) else panic("a key that was just stored is missing")
 }
 
-// Removes a key and returns its value, or returns none if it wasn't there. The capacity stays.
+// Removes a key and returns its value, or returns none if it wasn't there. The capacity stays, even
+// with `shrinks_when_sparse`, which waits for a new key so that no removal ends a walk.
 pub inline fn HopscotchMap.remove(edit self, key: Int) -> ignorable V? {
   claim if (old self).is_valid() {
     identical(result, (old self).value_of(key))
@@ -218,6 +226,8 @@ inline fn HopscotchMap.add(edit self, address: Address, key: Int, value: V) {
 
   placement = if @is_full() {
     @grow_and_insert(key, value)
+  } else if @needs_shrinking() {
+    @shrink_and_insert(key, value)
   } else if @needs_reseed() {
     @reseed_and_insert(key, value)
   } else {
@@ -245,6 +255,11 @@ fn HopscotchMap.grow_and_insert(edit self, key: Int, value: V) -> Placement {
   @slots.insert(@slots.address(key), key, value)
 }
 
+fn HopscotchMap.shrink_and_insert(edit self, key: Int, value: V) -> Placement {
+  @resize(@capacity_when_sparse())
+  @slots.insert(@slots.address(key), key, value)
+}
+
 fn HopscotchMap.reseed_and_insert(edit self, key: Int, value: V) -> Placement {
   claim if (old @slots).can_add(key) {
     @slots.has_gained(old @slots, key, value) and result.overflowed == @slots.has_overflowed(key)
@@ -260,6 +275,21 @@ fn HopscotchMap.reseed_and_insert(edit self, key: Int, value: V) -> Placement {
 // This goes by the number of keys alone. If a failed shuffle counted too, a few keys that collide
 // could double the table again and again.
 fn HopscotchMap.is_full(self) -> Bool { @size * 100 >= @capacity() * @options.grow_at_percent }
+
+// A map that's sparse only because it was resized keeps the room that it was given.
+inline fn HopscotchMap.needs_shrinking(self) -> Bool {
+  @options.shrinks_when_sparse
+    and @is_sparse()
+    and @removal_count() > @removals_at_resize
+    and @capacity_when_sparse() < @capacity()
+}
+
+fn HopscotchMap.is_sparse(self) -> Bool { 4 * @size * 100 < @capacity() * @options.grow_at_percent }
+
+// The size then has to double before the table grows, or halve before it shrinks again.
+fn HopscotchMap.capacity_when_sparse(self) -> Int {
+  @options.fitted_capacity(max(2 * @size, @options.expected_size))
+}
 
 // A walk goes in the order of the hash. So a cache that evicts the first keys that it meets empties
 // the front of the table and overfills the rest, and never gets a doubling to clear that up.
@@ -322,6 +352,7 @@ fn HopscotchMap.resize(edit self, capacity: Size) {
   with_capacity = splitmix.mix(@fingerprint +% u64(capacity))
   @fingerprint = splitmix.mix(with_capacity ^ @slots.hash_of_keys(with_capacity))
   @resize_count += 1
+  @removals_at_resize = @removal_count()
   @slots = @slots.resized(capacity, @options.seed ^ @fingerprint)
 }
 

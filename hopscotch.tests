@@ -318,6 +318,7 @@ type Difference =
   | seed(u64)
   | expected_size(u8)
   | grow_at_percent(GrowthPercent)
+  | shrinks_when_sparse
   | replace(u8, Call)
   | insert(u8, Call)
   | swap(u8, u8)
@@ -335,6 +336,7 @@ test "a cursor is accepted just where the options and the new keys were the same
       :seed(other_seed) => options.seed = other_seed
       :expected_size(size) => options.expected_size = size
       :grow_at_percent(percent) => options.grow_at_percent = percent
+      :shrinks_when_sparse => options.shrinks_when_sparse = true
       :insert(at, call) => changed.insert(at % (calls.size + 1), call)
       :replace(at, call) => if not calls.is_empty() { changed[at % calls.size] = call }
       :swap(at, to) => if not calls.is_empty() { changed.swap(at % calls.size, to % calls.size) }
@@ -611,6 +613,156 @@ test "it behaves like a Map as it's resized and cleared" (seed: u64, percent: Gr
 
     expect audit(map.slots) == model and map.size == model.size and map.insertions == totals
     expect map.can_resume(cursor) == (map.capacity() == capacity)
+  }
+}
+
+const shrinking = Options { shrinks_when_sparse: true }
+
+fn remove_range(edit map: HopscotchMap<Int>, start: Int, end: Int) {
+  for key in start..end { expect map.remove(key) == key }
+}
+
+fn own_values(keys: [Int]) -> Map<Int, Int> { Map.of(keys, key => (key, key)) }
+
+fn keys_from(start: Int, end: Int) -> List<Int> { List.filled_by(end - start, n => start + n) }
+
+test "a map shrinks by itself once it's under a quarter as full as it may get" {
+  var map = map_of_range(0, 1000, shrinking)
+  remove_range(edit map, 0, 539)
+  map.put(1000, 1000)
+  expect map.capacity() == 2048
+
+  remove_range(edit map, 539, 542)
+  map.put(1001, 1001)
+  expect map.size == 460 and map.capacity() == 1020
+  expect audit(map.slots) == own_values(keys_from(542, 1002))
+}
+
+test "a map that's just a quarter as full as it may get isn't sparse" {
+  var map = map_of_range(0, 1000, Options { ..shrinking, grow_at_percent: 50 })
+  size = each(255, 256)
+  remove_range(edit map, size, 1000)
+  map.put(-1, -1)
+  expect map.capacity() == if size == 256 { 2048 } else { 1020 }
+}
+
+test "a cleared map shrinks by itself, and then doubles as usual" {
+  var map = map_of_range(0, 10_000, Options { ..shrinking, grow_at_percent: 50 })
+  expect map.capacity() == 32_768
+  map.clear()
+  map.put(5, 5)
+  expect map.size == 1 and map.capacity() == 32 and map.insertions.count == 10_001
+
+  for key in 6..=20 { map.put(key, key) }
+  expect map.capacity() == 32
+  map.put(21, 21)
+  expect map.capacity() == 64 and audit(map.slots) == own_values(keys_from(5, 22))
+}
+
+test "a sparse map that was shrunk below its expected size doesn't go back to it" {
+  var map = map_of_range(0, 1000, Options { ..shrinking, expected_size: 100_000 })
+  map.shrink()
+  expect map.capacity() == 1112
+  remove_range(edit map, 0, 990)
+  map.put(1000, 1000)
+  expect map.capacity() == 1112
+}
+
+test "a walk goes on as removals leave the map sparse, and only a new key shrinks it" {
+  var map = map_of_range(0, 1000, shrinking), cursor = map.cursor(), met = List<Int>()
+  while map.next(edit cursor) is some(entry) {
+    met.push(entry.key)
+    if entry.key >= 100 { map.remove(entry.key) }
+    map.put(0, 0)
+    _ = map.get_or_insert(1, 0)
+  }
+
+  expect met.sorted() == keys_from(0, 1000) and map.capacity() == 2048
+
+  map.get_or_insert(100, 99) += 1
+  expect map.capacity() == 223 and not map.can_resume(cursor)
+  expect audit(map.slots) == own_values(keys_from(0, 101))
+}
+
+test "the room that shrinking leaves is kept until a key is removed" {
+  var map = map_of_range(0, 1000, shrinking)
+  map.retain((key, edit _) => key < 10)
+  map.shrink(room_for: 900)
+  expect map.remove(-1) is none
+  map.put(10, 10)
+  expect map.capacity() == 1000
+
+  map.remove(10)
+  map.put(10, 10)
+  expect map.capacity() == 32
+}
+
+test "shrinking by itself keeps the keys that had overflowed, and counts only the new key" (
+  seed: u64,
+) {
+  var map = map_of_range(-2000, 0, Options { ..shrinking, seed })
+  colliding = keys_for(map.slots, 9, 100).filter(key => key > 0)
+  for key in colliding { map.put(key, key) }
+  remove_range(edit map, -2000, 0)
+  expect map.crowding().overflow_size > 0
+
+  before = map.insertions
+  map.put(0, 0)
+  expect map.capacity() == fitted_capacity(2 * colliding.size, 90)
+  expect audit(map.slots) == own_values(colliding + [0]) and map.crowding().overflow_size == 0
+  expect map.insertions == Insertions { ..before, count: before.count + 1 }
+}
+
+// The ticket's rules for the capacity, which know nothing of the map's code.
+type CapacityModel { options: Options, capacity: Int, is_due: Bool = false }
+
+fn CapacityModel.note_removal(edit self, size: Size) {
+  is_sparse = F64(size) < F64(@capacity * @options.grow_at_percent) / 400.0
+  if @options.shrinks_when_sparse and is_sparse { @is_due = true }
+}
+
+fn CapacityModel.note_new_key(edit self, size: Size) {
+  percent = @options.grow_at_percent
+  if replace(edit @is_due, false) {
+    @capacity = min(@capacity, fitted_capacity(max(2 * size, @options.expected_size), percent))
+  }
+
+  if size * 100 >= @capacity * percent { @capacity *= 2 }
+}
+
+test "the capacity follows the rules, however keys come and go" (
+  seed: u64,
+  percent: GrowthPercent,
+  expected_size: u8,
+  shrinks_when_sparse: Bool,
+) {
+  options = Options { expected_size, grow_at_percent: percent, seed, shrinks_when_sparse }
+  var rng = random.new(seed), map = HopscotchMap<Int>.new(options), model = Map<Int, Int>()
+  var rules = CapacityModel { options, capacity: map.capacity() }
+  for _ in 0..20 {
+    (size, share) = (map.size, rng.float())
+    removed = Set.of(model.keys().filter(_ => rng.chance(share)))
+    match rng.below(8) {
+      0..=2 => for _ in 0..1 + rng.below(400) {
+        key = Int.wrap(rng.next())
+        rules.note_new_key(map.size)
+        if rng.chance(0.5) { map.put(key, ~key) } else { _ = map.get_or_insert(key, ~key) }
+        model[key] = ~key
+        expect map.capacity() == rules.capacity
+      }
+      3..=4 => for key in removed { expect map.remove(key) == model.swap_remove(key) }
+      5..=6 => {
+        map.retain((key, edit _) => not removed.has(key))
+        model.retain((key, _) => not removed.has(key))
+      }
+      else => {
+        map.clear()
+        model.clear()
+      }
+    }
+
+    if map.size < size { rules.note_removal(map.size) }
+    expect map.capacity() == rules.capacity and audit(map.slots) == model
   }
 }
 
