@@ -34,12 +34,17 @@ pub data Options {
   shrinks_when_sparse: Bool = false,
 }
 
+// What `make_room` has promised: the table won't shrink by itself below `capacity` until a new key
+// takes the map past `total` entries.
+data Room { total: Size = 0, capacity: Size = 0 }
+
 pub type HopscotchMap<V: Plain> {
   options: Options,
   slots: FixedTable<V>,
   removals_at_reseed: Int = 0,
   removals_at_resize: Int = 0,
   resize_count: Int = 0,
+  room: Room = Room {},  // This stays empty unless the map shrinks by itself.
   // A hash of the options, and of each new key and resize in turn, by which the map knows its own
   // cursors.
   fingerprint: u64,
@@ -224,6 +229,7 @@ inline fn HopscotchMap.add(edit self, address: Address, key: Int, value: V) {
     @capacity() == (old self).capacity()
   }
 
+  if @options.shrinks_when_sparse and @size >= @room.total { @room = Room {} }
   placement = if @is_full() {
     @grow_and_insert(key, value)
   } else if @needs_shrinking() {
@@ -288,7 +294,7 @@ fn HopscotchMap.is_sparse(self) -> Bool { 4 * @size * 100 < @capacity() * @optio
 
 // The size then has to double before the table grows, or halve before it shrinks again.
 fn HopscotchMap.capacity_when_sparse(self) -> Int {
-  @options.fitted_capacity(max(2 * @size, @options.expected_size))
+  max(@options.fitted_capacity(max(2 * @size, @options.expected_size)), @room.capacity)
 }
 
 // A walk goes in the order of the hash. So a cache that evicts the first keys that it meets empties
@@ -303,6 +309,7 @@ fn HopscotchMap.removal_count(self) -> Int { @insertions.count - @size }
 
 // Lets the map reach `total` entries in all without growing. If it can't already, the table is
 // resized to fit them, and at least doubles, so that making room for each small batch stays cheap.
+// A map that shrinks by itself keeps the room until a new key takes it past `total`.
 pub fn HopscotchMap.make_room(edit self, total: Size) {
   claim if (old self).is_valid() { @has_same_entries(old self) }
   claim @has_room_for(total)
@@ -313,8 +320,17 @@ pub fn HopscotchMap.make_room(edit self, total: Size) {
       and @capacity() == max(@options.fitted_capacity(total), 2 * (old self).capacity())
   }
 
-  if @has_room_for(total) { return }
-  @resize(max(@options.fitted_capacity(total), 2 * @capacity()))
+  var capacity = @options.fitted_capacity(total)
+  if not @has_room_for(total) {
+    capacity = max(capacity, 2 * @capacity())
+    @resize(capacity)
+  }
+
+  // All of a doubling is kept, or asking for a little more each time would double the table and
+  // shrink it by turns.
+  if @options.shrinks_when_sparse {
+    @room = Room { total: max(@room.total, total), capacity: max(@room.capacity, capacity) }
+  }
 }
 
 // Whether the map can reach `total` entries without growing.
@@ -326,7 +342,7 @@ internal fn HopscotchMap.has_room_for(self, total: Size) -> Bool {
 }
 
 // Resizes the table to fit its entries, or `room_for` in all if that's more, and frees the rest of
-// its memory. It does nothing unless that makes the table smaller.
+// its memory, even room that was made. It does nothing unless that makes the table smaller.
 pub fn HopscotchMap.shrink(edit self, room_for: Size = 0) {
   spec fitted = (old @options).fitted_capacity(max(old @size, room_for))
 
@@ -338,7 +354,9 @@ pub fn HopscotchMap.shrink(edit self, room_for: Size = 0) {
   }
 
   capacity = @options.fitted_capacity(max(@size, room_for))
-  if capacity < @capacity() { @resize(capacity) }
+  if capacity >= @capacity() { return }
+  @resize(capacity)
+  @room = Room {}
 }
 
 // The new hash depends on the keys. With the old hash, what's left of one stretch of a walk would

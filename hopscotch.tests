@@ -713,7 +713,59 @@ test "shrinking by itself keeps the keys that had overflowed, and counts only th
   expect map.insertions == Insertions { ..before, count: before.count + 1 }
 }
 
-// The ticket's rules for the capacity, which know nothing of the map's code.
+test "a map doesn't shrink by itself out of room that was made, until a key takes it past that" {
+  var map = HopscotchMap<Int>.new(shrinking)
+  map.make_room(900)
+  map.make_room(100)
+  for count in [10, 900, 901] {
+    for key in 0..count {
+      map.put(key, key)
+      expect map.capacity() == 1000 or map.size == 901
+    }
+
+    map.clear()
+  }
+
+  map.put(0, 0)
+  expect map.capacity() == 32
+}
+
+test "a sparse map shrinks to the room that it had already, whether asked before or after" {
+  var map = map_of_range(0, 1000, shrinking)
+  is_asked_before = each(true, false)
+  if is_asked_before { map.make_room(450) }
+  remove_range(edit map, 10, 1000)
+  if not is_asked_before { map.make_room(450) }
+  map.put(10, 10)
+  expect map.capacity() == 500 and not grows_before(map, 450)
+}
+
+test "only a shrink that makes the table smaller gives up the room that was made" {
+  var map = map_of_range(0, 10, shrinking)
+  map.make_room(900)
+  room_for = each(899, 900)
+  map.shrink(room_for)
+  map.remove(0)
+  map.put(0, 0)
+  expect map.capacity() == if room_for == 900 { 1000 } else { 32 }
+}
+
+test "making a little more room each time doesn't make the table grow and shrink by turns" {
+  var map = map_of_range(0, 10, shrinking), capacities = List<Int>()
+  for total in 900..1200 {
+    map.make_room(total)
+    capacities.push(map.capacity())
+    map.remove(0)
+    map.put(0, 0)
+    capacities.push(map.capacity())
+  }
+
+  capacities.dedup()
+  expect capacities == [1000, 2000]
+}
+
+// The rules for the capacity, with no resizes but the map's own. It decides at each removal, where
+// the map decides at each new key.
 type CapacityModel { options: Options, capacity: Int, is_due: Bool = false }
 
 fn CapacityModel.note_removal(edit self, size: Size) {
