@@ -319,6 +319,74 @@ fn resize_and_clear_pile_up() {
   check(map.capacity() == 1_111_112 and map.insertions == totals, "clearing keeps the rest")
 }
 
+fn thin_out_after_peak(shrinks_when_sparse: Bool) {
+  var map = HopscotchMap<Int>.new(Options { shrinks_when_sparse })
+  add_keys(edit map, 0, 1_000_000)
+  check(map.capacity() == 2_097_152, "the option doesn't change how a table grows")
+  for key in 0..1_000_000 {
+    if key % 100 != 0 { map.remove(key) }
+  }
+
+  map.put(1, 1)
+  capacity = if shrinks_when_sparse { 22_223 } else { 2_097_152 }
+  check(map.capacity() == capacity, "a sparse map shrinks just if it has the option")
+  check(map.size == 10_001 and map.insertions.count == 1_000_001, "only new keys are counted")
+  check(map.crowding().overflow_size <= 100, "few keys overflow in a thinned map")
+  for key in 0..1_000_000 {
+    is_kept = key % 100 == 0 or key == 1
+    check(map.get(key) == if is_kept { key } else { none }, "a thinned map has just the rest")
+  }
+}
+
+fn hover_after_shrinking() {
+  var map = HopscotchMap<Int>.new(Options { shrinks_when_sparse: true })
+  add_keys(edit map, 0, 1000)
+  for key in 0..=538 { map.remove(key) }
+  map.put(1000, 1000)
+  for key in 539..=541 { map.remove(key) }
+  map.put(1001, 1001)
+  for key in 1002..=1_001_001 {
+    map.remove(key - 460)
+    map.put(key, key)
+    check(map.capacity() == 1020, "a steady size keeps its capacity")
+  }
+
+  check(map.size == 460, "a steady turnover keeps the size")
+  for key in 1_000_542..=1_001_001 { check(map.get(key) == key, "the newest keys are kept") }
+}
+
+fn shrink_to_expected_size() {
+  var map = HopscotchMap<Int>.new(Options { expected_size: 100_000, shrinks_when_sparse: true })
+  map.put(0, 0)
+  check(map.capacity() == 111_112, "a new map keeps its expected size")
+  add_keys(edit map, 1, 300_000)
+  check(map.capacity() == 444_448, "a map outgrows its expected size")
+  for key in 0..299_990 { map.remove(key) }
+  map.put(0, 0)
+  check(map.capacity() == 111_112, "a sparse map shrinks to its expected size")
+}
+
+// Each shrinking finds the keys in just the last part of the table, and all of them together have
+// to take about as long as the doublings did.
+fn drain_in_walk_order() {
+  var map = HopscotchMap<Int>.new(Options { shrinks_when_sparse: true })
+  filling = time_of(() => add_keys(edit map, 0, size))
+  deadline = Clock.monotonic() + filling * 20
+  var shrinkings = 0
+  while map.entries().first() is some(entry) {
+    capacity = map.capacity()
+    map.remove(entry.key)
+    map.put(-1, -1)
+    map.remove(-1)
+    if map.capacity() == capacity { continue }
+    shrinkings += 1
+    check(map.crowding().overflow_size <= map.size / 1000, "a drained map's keys don't pile up")
+    check(Clock.monotonic() < deadline, "a map drains in time")
+  }
+
+  check(map.capacity() == 32 and shrinkings == 17, "a draining map halves at each shrinking")
+}
+
 // Each try gets a copy, and the best leaves out the machine's other work.
 fn time_to_change(map: HopscotchMap<Int>, change: fn(edit HopscotchMap<Int>)) -> Duration {
   var best = 1h
@@ -393,6 +461,11 @@ fn main() {
   shrink_to_end_of_walk()
   merge_shrunk_tables()
   resize_and_clear_pile_up()
+  thin_out_after_peak(shrinks_when_sparse: true)
+  thin_out_after_peak(shrinks_when_sparse: false)
+  hover_after_shrinking()
+  shrink_to_expected_size()
+  drain_in_walk_order()
   beat_doing_it_by_hand()
   repeat_order_after_resizes(-6_243_137_608_336_851_034)
   repeat_order(15, -1_649_859_365_129_306_777)  // A doubling comes first.

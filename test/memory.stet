@@ -167,6 +167,22 @@ pub fn compare_after_shrinking() {
   }
 }
 
+pub fn compare_after_shrinking_by_itself() {
+  at_first = memory_left()
+  var map = HopscotchMap<Int>.new(Options { shrinks_when_sparse: true })
+  for key in 0..1_000_000 { map.put(key, key) }
+  for key in 0..1_000_000 {
+    if key % 100 != 0 { map.remove(key) }
+  }
+
+  map.put(1, 1)
+  allocated = at_first - memory_left()
+  compare(map, 8, allocated, percent: 0)
+  if allocated >= 1_000_000 {
+    fail Unmet { expectation: "a thinned map holds less than 1 MB" }
+  }
+}
+
 // Each of these calls does away with a long overflow list, so nothing of it may be left.
 pub fn compare_after_each_call<V: Plain>(value: V, value_size: Size) {
   options = Options { expected_size: 100_000 }
@@ -232,6 +248,7 @@ fn main() {
     compare_in_floods([0; 1], 8)
     compare_in_floods([0; 4], 32)
     compare_after_shrinking()
+    compare_after_shrinking_by_itself()
     compare_after_each_call([0; 1], 8)
   })
 

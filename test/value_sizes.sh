@@ -12,8 +12,9 @@ arrays=$(for size in $sizes; do echo "    compare_when_full([u8(1); $size], $siz
 cat > tmp/value_sizes.stet <<END
 import tasks
 import ../test/memory {
-  compare_after_each_call, compare_after_merge, compare_after_shrinking, compare_in_floods,
-  compare_million_keys, compare_when_full, limits,
+  compare_after_each_call, compare_after_merge, compare_after_shrinking,
+  compare_after_shrinking_by_itself, compare_in_floods, compare_million_keys, compare_when_full,
+  limits,
 }
 
 data Reading { is_live: Bool, count: Int, channel: u8 }
@@ -23,6 +24,7 @@ fn main() {
     compare_million_keys()
     compare_after_merge()
     compare_after_shrinking()
+    compare_after_shrinking_by_itself()
     compare_after_each_call(u32(1), 4)
 $arrays
     compare_when_full(some(1), 9)
