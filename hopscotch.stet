@@ -86,24 +86,48 @@ pub spec fn HopscotchMap.is_resize_of(self, before: HopscotchMap<V>) -> Bool {
     and @size == before.size
 }
 
+// Nothing has changed, except that a map that shrinks by itself may have more room to keep.
+pub spec fn HopscotchMap.differs_only_in_room(self, before: HopscotchMap<V>) -> Bool {
+  identical(self, HopscotchMap { ..before, room: @room })
+    and (@shrinks_by_itself() or @room == before.room)
+}
+
+pub spec fn HopscotchMap.shrinks_by_itself(self) -> Bool { @options.shrinks_when_sparse }
+
 // No key has been added, removed or moved.
 pub spec fn HopscotchMap.has_same_layout(self, before: HopscotchMap<V>) -> Bool {
   @slots.has_same_layout(before.slots)
 }
 
-// There's been no new key or resize, so the map accepts the same cursors.
+// There's been no new key or resize, so the map accepts the same cursors. It keeps the same room.
 pub spec fn HopscotchMap.has_same_history(self, before: HopscotchMap<V>) -> Bool {
   @insertions == before.insertions
     and @resize_count == before.resize_count
     and @fingerprint == before.fingerprint
+    and @room == before.room
 }
 
-// Whatever the keys are, one call doubles the table at most once, and only if it was half full. No
-// call changes the options that say when.
+// Whatever the keys are, one call doubles the table at most once, and only if it was half full. It
+// shrinks it only with the option. No call changes the options that say when.
 pub spec fn grew_sparingly<V: Plain>(before: HopscotchMap<V>, after: HopscotchMap<V>) -> Bool {
   after.options == before.options
     and (after.capacity() == before.capacity()
-      or (after.capacity() == 2 * before.capacity() and 2 * before.size >= before.capacity()))
+      or (after.capacity() == 2 * before.capacity() and 2 * before.size >= before.capacity())
+      or (after.capacity() < before.capacity() and before.shrinks_by_itself()))
+}
+
+// The capacity that the next new key will leave.
+pub spec fn HopscotchMap.next_capacity(self) -> Int {
+  limit = @capacity() * @options.grow_at_percent
+  has_lost_keys = @insertions.count - @size > @removals_at_resize
+  if @size * 100 >= limit {
+    2 * @capacity()
+  } else if @shrinks_by_itself() and @size * 400 < limit and has_lost_keys {
+    fitted = @options.fitted_capacity(max(2 * @size, @options.expected_size))
+    min(@capacity(), if @size < @room.total { max(fitted, @room.capacity) } else { fitted })
+  } else {
+    @capacity()
+  }
 }
 
 pub fn HopscotchMap.new(options: Options = Options {}) -> HopscotchMap<V> {
@@ -155,14 +179,16 @@ pub inline fn HopscotchMap.put(edit self, key: Int, value: V) -> ignorable V? {
   }
 
   claim if result is none {
-    @insertions.count == old @insertions.count + 1
+    @insertions.count == old @insertions.count + 1 and @keeps_unused_room_of(old self)
   } else {
     @has_same_layout(old self) and @has_same_history(old self)
   }
 
   claim @size == old @size + if result is none { 1 } else { 0 }
-  claim (@capacity() != (old self).capacity())
+  claim (@capacity() > (old self).capacity())
     == (result is none and old @size * 100 >= (old self).capacity() * @options.grow_at_percent)
+  claim @capacity()
+    == if result is none { (old self).next_capacity() } else { (old self).capacity() }
 
   address = @slots.address(key)
   if edit @slots.get(address, key) is some(stored) { return replace(edit stored, value) }
@@ -216,18 +242,14 @@ inline fn HopscotchMap.add(edit self, address: Address, key: Int, value: V) {
 
   claim @size == old @size + 1 and @insertions.count == old @insertions.count + 1
 
-  // A doubling or a new hash makes moves too, which aren't counted.
-  claim if not (old self).is_full() and not (old self).needs_reseed() {
+  // A doubling, a shrinking or a new hash makes moves too, which aren't counted.
+  claim if @capacity() == (old self).capacity() and not (old self).needs_reseed() {
     moves = FixedTable.move_into.calls.size
     @insertions.moves == old @insertions.moves + moves
       and max(@insertions.most_moves, 0) == max(old @insertions.most_moves, moves)
   }
 
-  claim if old @size * 100 >= (old self).capacity() * @options.grow_at_percent {
-    @capacity() == 2 * (old self).capacity()
-  } else {
-    @capacity() == (old self).capacity()
-  }
+  claim @capacity() == (old self).next_capacity() and @keeps_unused_room_of(old self)
 
   if @options.shrinks_when_sparse and @size >= @room.total { @room = Room {} }
   placement = if @is_full() {
@@ -262,6 +284,12 @@ fn HopscotchMap.grow_and_insert(edit self, key: Int, value: V) -> Placement {
 }
 
 fn HopscotchMap.shrink_and_insert(edit self, key: Int, value: V) -> Placement {
+  claim if (old @slots).can_add(key) {
+    @slots.has_gained(old @slots, key, value) and result.overflowed == @slots.has_overflowed(key)
+  }
+
+  claim @capacity() == (old self).capacity_when_sparse()
+
   @resize(@capacity_when_sparse())
   @slots.insert(@slots.address(key), key, value)
 }
@@ -312,9 +340,9 @@ fn HopscotchMap.removal_count(self) -> Int { @insertions.count - @size }
 // A map that shrinks by itself keeps the room until a new key takes it past `total`.
 pub fn HopscotchMap.make_room(edit self, total: Size) {
   claim if (old self).is_valid() { @has_same_entries(old self) }
-  claim @has_room_for(total)
+  claim @has_room_for(total) and @keeps_room_for(total)
   claim if (old self).has_room_for(total) {
-    identical(self, old self)
+    @differs_only_in_room(old self)
   } else {
     @is_resize_of(old self)
       and @capacity() == max(@options.fitted_capacity(total), 2 * (old self).capacity())
@@ -339,6 +367,17 @@ internal fn HopscotchMap.has_room_for(self, total: Size) -> Bool {
   claim result == every size in 0..total { size * 100 < @capacity() * @options.grow_at_percent }
 
   (total - 1) * 100 < @capacity() * @options.grow_at_percent
+}
+
+// Whether the map can reach `total` entries without growing, even if it shrinks by itself first.
+internal spec fn HopscotchMap.keeps_room_for(self, total: Size) -> Bool {
+  @has_room_for(total)
+    and (not @shrinks_by_itself()
+      or (total <= @room.total and total * 100 <= @room.capacity * @options.grow_at_percent))
+}
+
+internal spec fn HopscotchMap.keeps_unused_room_of(self, before: HopscotchMap<V>) -> Bool {
+  @room == if @shrinks_by_itself() and @size > before.room.total { Room {} } else { before.room }
 }
 
 // Resizes the table to fit its entries, or `room_for` in all if that's more, and frees the rest of
@@ -366,6 +405,7 @@ fn HopscotchMap.resize(edit self, capacity: Size) {
   require capacity > 0
   claim @capacity() == capacity and @is_resize_of(old self)
   claim if (old self).is_valid() { @is_valid() and @has_same_entries(old self) }
+  claim if (old @slots).is_sound() { @slots.has_kept(old @slots) }
 
   with_capacity = splitmix.mix(@fingerprint +% u64(capacity))
   @fingerprint = splitmix.mix(with_capacity ^ @slots.hash_of_keys(with_capacity))

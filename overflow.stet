@@ -121,8 +121,9 @@ pub fn Overflow.has_home(self, home: Int) -> Bool {
 
 // Returns the first entry after a rank, whose own key needn't be in the list.
 pub fn Overflow.after(self, rank: Rank) -> (Rank, V)? {
+  claim if result is some((next, _)) { rank < next }
   claim if @is_sound() and result is some((next, value)) {
-    rank < next and @home_of(next.1) == next.0 and identical(@value_of(next.1), some(value))
+    @home_of(next.1) == next.0 and identical(@value_of(next.1), some(value))
   }
 
   claim every key: Int {

@@ -27,9 +27,9 @@ pub fn change_in_place<V: Plain>(edit map: HopscotchMap<V>, key: Int, value: V) 
 
 // Returns the value that `get_or_insert` lent, having stored another there.
 pub fn overwrite<V: Plain>(edit map: HopscotchMap<V>, key: Int, initial: V, value: V) -> V {
-  claim terminates  // No shuffle or doubling goes on forever.
+  claim terminates  // No shuffle, doubling or shrinking goes on forever.
   claim grew_sparingly(old map, map)
-  claim map.capacity() == (old map).capacity() or not (old map).has_room_for(map.size)
+  claim map.capacity() <= (old map).capacity() or not (old map).has_room_for(map.size)
   claim if (old map).is_valid() {
     map.is_valid()
       and map.differs_only_at(key, old map)
@@ -40,6 +40,9 @@ pub fn overwrite<V: Plain>(edit map: HopscotchMap<V>, key: Int, initial: V, valu
   claim if (old map).is_valid() {
     if (old map).value_of(key) is none {
       map.insertions.count == old map.insertions.count + 1
+        and map.size == old map.size + 1
+        and map.capacity() == (old map).next_capacity()
+        and map.keeps_unused_room_of(old map)
     } else {
       map.has_same_layout(old map) and map.has_same_history(old map)
     }
@@ -187,7 +190,7 @@ pub type Resize = make_room(Size) | shrink(Size)
 pub fn resize_in_turn<V: Plain>(edit map: HopscotchMap<V>, calls: [Resize]) -> Bool {
   claim if (old map).is_valid() { map.is_valid() and map.has_same_entries(old map) }
   claim map.insertions == old map.insertions
-  claim result or identical(map, old map)
+  claim result or map.differs_only_in_room(old map)
 
   // This holds even if the capacity ends up as it began.
   claim every cursor: Cursor {
@@ -196,7 +199,11 @@ pub fn resize_in_turn<V: Plain>(edit map: HopscotchMap<V>, calls: [Resize]) -> B
 
   var has_resized = false
   for call in calls {
-    invariant if has_resized { map.is_resize_of(old map) } else { identical(map, old map) }
+    invariant if has_resized {
+      map.is_resize_of(old map)
+    } else {
+      map.differs_only_in_room(old map)
+    }
 
     capacity = map.capacity()
     match call {
@@ -216,20 +223,24 @@ pub type Call<V: Plain> =
   | make_room(Size)
   | other(Interruption<V>)
 
+// `was_room_used` says whether an earlier key had taken the map past the room that was made.
+pub data Growth { size: Size, was_room_used: Bool }
+
 // Makes room, and then any calls but `shrink`. Returns the size at which a call other than
-// `make_room` first changes the capacity.
-pub fn size_at_first_growth<V: Plain>(
-  edit map: HopscotchMap<V>,
-  total: Size,
-  calls: [Call<V>],
-) -> Size? {
-  claim if (old map).is_valid() and result is some(size) { size > total }
+// `make_room` first grows the table.
+pub fn first_growth<V: Plain>(edit map: HopscotchMap<V>, total: Size, calls: [Call<V>]) -> Growth? {
+  claim if (old map).is_valid() and result is some(growth) {
+    growth.size > total or (growth.was_room_used and map.shrinks_by_itself())
+  }
 
   map.make_room(total)
+  var was_room_used = false
   for call in calls {
-    invariant if (old map).is_valid() { map.is_valid() and map.has_room_for(total) }
+    invariant if (old map).is_valid() {
+      map.is_valid() and (map.keeps_room_for(total) or (was_room_used and map.shrinks_by_itself()))
+    }
 
-    capacity = map.capacity()
+    (capacity, size) = (map.capacity(), map.size)
     match call {
       :put(entry) => map.put(entry.key, entry.value)
       :get_or_insert(entry) => _ = overwrite(edit map, entry.key, entry.value, entry.value)
@@ -237,7 +248,11 @@ pub fn size_at_first_growth<V: Plain>(
       :other(interruption) => interrupt(edit map, interruption)
     }
 
-    if call is not :make_room(_) and map.capacity() != capacity { return map.size }
+    if call is not :make_room(_) and map.capacity() > capacity {
+      return Growth { size: map.size, was_room_used }
+    }
+
+    if map.size > max(size, total) { was_room_used = true }
   }
 
   none
@@ -260,6 +275,6 @@ fn use_each_law<V: Plain>(value: V) {
   _ = walk(edit map, [])
   _ = resumes_after_storing(edit map, map.cursor(), Entry { key: 0, value }, true)
   _ = resize_in_turn(edit map, [])
-  _ = size_at_first_growth(edit map, 0, [])
+  _ = first_growth(edit map, 0, [])
   _ = map.crowding()
 }

@@ -52,7 +52,7 @@ pub fn Ranks.new() -> Ranks {
 
 // Returns the least rank that's greater than this one.
 pub fn Ranks.after(self, rank: Rank) -> Rank? {
-  claim if @is_valid() and result is some(next) { rank < next and @has(next) }
+  claim if result is some(next) { rank < next and (@has(next) or not @is_valid()) }
   claim every other: Rank {
     if @is_valid() and @has(other) and rank < other { result is some(next) and next <= other }
   }

@@ -18,6 +18,7 @@ pub fn FixedTable.resized(self, home_count: Size, seed: u64) -> FixedTable<V> {
   spec var in_slots = @slots_by_key
   spec var overflowed = @overflow.contents()
   while @next(edit position) is some(entry) {
+    decreases @way_left(position)
     invariant if @is_sound() { target.holds_those_behind(self, position) }
     invariant if @is_sound() {
       target.key_count() + in_slots.size() + overflowed.size() == @key_count()
@@ -54,7 +55,12 @@ spec fn FixedTable.holds_those_behind(self, source: FixedTable<V>, position: Pos
 pub fn FixedTable.hash_of_keys(self, salt: u64) -> u64 {
   // A walk is slow in the overflow list, where it has to keep to an order. So this one skips it.
   var sum: u64 = 0, position = Position { ..Position.start(), last_overflow: after_last }
-  while @next(edit position) is some(entry) { sum +%= splitmix.mix(u64.wrap(entry.key) ^ salt) }
+  while @next(edit position) is some(entry) {
+    decreases @way_left(position)
+
+    sum +%= splitmix.mix(u64.wrap(entry.key) ^ salt)
+  }
+
   for index in 0..@overflow.size() {
     sum +%= splitmix.mix(u64.wrap(@overflow.key_at(index)) ^ salt)
   }

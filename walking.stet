@@ -43,10 +43,19 @@ pub spec fn FixedTable.is_step(self, from: Position, to: Position, met: Entry<V>
   }
 }
 
+// Each step of a walk makes this smaller, so the walk comes to an end. It's a number with four
+// 64-bit digits, and a step lowers one and leaves those before it alone.
+spec fn FixedTable.way_left(self, position: Position) -> Int {
+  (home, key) = position.last_overflow
+  base = Int(u64.max_value()) + 1
+  in_slots = max(@tags.size - position.block_end, 0) * base + Int(position.unvisited)
+  (in_slots * base + (Int.max_value() - home)) * base + (Int.max_value() - key)
+}
+
 // Clears a mask's lowest bit, and returns its position.
 inline fn take_lowest_bit(edit mask: u64) -> Int {
   require mask != 0
-  claim has_bit(old mask, result)
+  claim has_bit(old mask, result) and mask < old mask
   claim every n: Int { has_bit(mask, n) == (has_bit(old mask, n) and n != result) }
 
   position = mask.trailing_zeros()
@@ -68,8 +77,11 @@ inline fn take_highest_bit(edit mask: u64) -> Int {
 // Returns the entry at or after a position, and steps past it.
 pub inline fn FixedTable.next(self, edit position: Position) -> Entry<V>? {
   claim if @is_sound() { @is_step(old position, position, result) }
+  claim result is none or @way_left(position) < @way_left(old position)
 
   loop {
+    decreases @way_left(position)
+    invariant @way_left(position) <= @way_left(old position)
     invariant every slot: Int {
       if @is_sound() and is_occupied(@tags, slot) {
         position.has_yet_to_visit(slot) == (old position).has_yet_to_visit(slot)
