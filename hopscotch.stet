@@ -61,7 +61,9 @@ pub type HopscotchMap<V: Plain> {
 // Every key is stored once, in its home's marked neighborhood or else in the overflow list with its
 // home flagged, and `size` counts them. A new map is valid, and every call leaves it so.
 pub spec fn HopscotchMap.is_valid(self) -> Bool {
-  @slots.is_sound() and @size == @slots.key_count()
+  @slots.is_sound()
+    and @size == @slots.key_count()
+    and @removals_at_resize <= @insertions.count - @size
 }
 
 // The value that's stored with a key. In a valid map, it's what `get` returns.
@@ -94,6 +96,11 @@ pub spec fn HopscotchMap.differs_only_in_room(self, before: HopscotchMap<V>) -> 
 
 pub spec fn HopscotchMap.shrinks_by_itself(self) -> Bool { @options.shrinks_when_sparse }
 
+internal spec fn HopscotchMap.given_options(self) -> Options { @options }
+
+// Whether room that was made still stands for a new key that finds the map at this size.
+internal spec fn HopscotchMap.keeps_room_above(self, size: Int) -> Bool { size < @room.total }
+
 // No key has been added, removed or moved.
 pub spec fn HopscotchMap.has_same_layout(self, before: HopscotchMap<V>) -> Bool {
   @slots.has_same_layout(before.slots)
@@ -105,6 +112,7 @@ pub spec fn HopscotchMap.has_same_history(self, before: HopscotchMap<V>) -> Bool
     and @resize_count == before.resize_count
     and @fingerprint == before.fingerprint
     and @room == before.room
+    and @removals_at_resize == before.removals_at_resize
 }
 
 // Whatever the keys are, one call doubles the table at most once, and only if it was half full. It
@@ -132,7 +140,7 @@ pub spec fn HopscotchMap.next_capacity(self) -> Int {
 
 pub fn HopscotchMap.new(options: Options = Options {}) -> HopscotchMap<V> {
   claim result.size == 0 and result.is_valid()
-  claim result.options == options and result.insertions == Insertions {}
+  claim result.options == options and result.insertions == Insertions {} and result.room == Room {}
   claim every key: Int { result.value_of(key) is none }
   claim result.capacity() * options.grow_at_percent >= options.expected_size * 100
   claim result.capacity() == options.fitted_capacity(options.expected_size)
@@ -341,6 +349,7 @@ fn HopscotchMap.removal_count(self) -> Int { @insertions.count - @size }
 pub fn HopscotchMap.make_room(edit self, total: Size) {
   claim if (old self).is_valid() { @has_same_entries(old self) }
   claim @has_room_for(total) and @keeps_room_for(total)
+  claim @room.total <= max(old @room.total, total)
   claim if (old self).has_room_for(total) {
     @differs_only_in_room(old self)
   } else {
@@ -387,7 +396,7 @@ pub fn HopscotchMap.shrink(edit self, room_for: Size = 0) {
 
   claim if (old self).is_valid() { @has_same_entries(old self) }
   claim if fitted < (old self).capacity() {
-    @is_resize_of(old self) and @capacity() == fitted
+    @is_resize_of(old self) and @capacity() == fitted and @room == Room {}
   } else {
     identical(self, old self)
   }
@@ -461,6 +470,7 @@ pub spec fn HopscotchMap.is_ahead(self, cursor: Cursor, key: Int) -> Bool {
 // No key is new, and every cursor has the same keys ahead of it, apart from those that are gone.
 pub spec fn HopscotchMap.keeps_walks_of(self, before: HopscotchMap<V>) -> Bool {
   @has_same_history(before)
+    and @size <= before.size
     and (every key: Int { @value_of(key) is none or before.value_of(key) is not none })
     and every key: Int {
       every cursor: Cursor {

@@ -175,13 +175,58 @@ pub fn resumes_after_storing<V: Plain>(
     result == ((old map).value_of(entry.key) is not none)
   }
 
+  store(edit map, entry, uses_put)
+  map.can_resume(cursor)
+}
+
+fn store<V: Plain>(edit map: HopscotchMap<V>, entry: Entry<V>, uses_put: Bool) {
+  claim if (old map).is_valid() and (old map).value_of(entry.key) is none {
+    map.capacity() == (old map).next_capacity()
+  }
+
   if uses_put {
     map.put(entry.key, entry.value)
   } else {
     _ = overwrite(edit map, entry.key, entry.value, entry.value)
   }
+}
 
-  map.can_resume(cursor)
+// Removes keys in any ways, and then stores one. Returns the size in between, if a key was removed
+// and the stored one was new.
+pub fn store_after_removals<V: Plain>(
+  edit map: HopscotchMap<V>,
+  removals: [Interruption<V>],
+  entry: Entry<V>,
+  uses_put: Bool,
+) -> Size? {
+  spec options = (old map).given_options()
+
+  // A sparse map gets room for twice its size, or its expected size, unless it has less already.
+  claim if (old map).is_valid()
+      and result is some(size)
+      and options.shrinks_when_sparse
+      and not (old map).keeps_room_above(size)
+      and 400 * size < (old map).capacity() * options.grow_at_percent {
+    wanted = max(2 * size, options.expected_size)
+    map.capacity()
+      == min((old map).capacity(), max(32, (100 * wanted).ceil_div(options.grow_at_percent)))
+  }
+
+  size_at_first = map.size
+  for removal in removals {
+    invariant if (old map).is_valid() {
+      map.is_valid()
+        and map.has_same_history(old map)
+        and map.capacity() == (old map).capacity()
+        and map.given_options() == options
+    }
+
+    interrupt(edit map, removal)
+  }
+
+  (size_between, is_new) = (map.size, not map.has(entry.key))
+  store(edit map, entry, uses_put)
+  if size_between < size_at_first and is_new { size_between } else { none }
 }
 
 pub type Resize = make_room(Size) | shrink(Size)
@@ -258,6 +303,38 @@ pub fn first_growth<V: Plain>(edit map: HopscotchMap<V>, total: Size, calls: [Ca
   none
 }
 
+pub data Changes { has_grown: Bool, has_shrunk: Bool }
+
+// Makes any calls but resizes, for as long as the size is at least `low` and less than twice that.
+pub fn hover<V: Plain>(edit map: HopscotchMap<V>, low: Size, calls: [Call<V>]) -> Changes {
+  claim if (old map).is_valid() { not (result.has_grown and result.has_shrunk) }
+
+  var changes = Changes { has_grown: false, has_shrunk: false }
+  for call in calls {
+    invariant if (old map).is_valid() {
+      limit = map.capacity() * map.given_options().grow_at_percent
+      map.is_valid()
+        and (not changes.has_grown or limit < 400 * low)
+        and (not changes.has_shrunk or limit >= 200 * low)
+        and not (changes.has_grown and changes.has_shrunk)
+    }
+
+    if not (low <= map.size < 2 * low) { break }
+    capacity = map.capacity()
+    match call {
+      :put(entry) => store(edit map, entry, true)
+      :get_or_insert(entry) => store(edit map, entry, false)
+      :make_room(_) => continue
+      :other(interruption) => interrupt(edit map, interruption)
+    }
+
+    if map.capacity() > capacity { changes.has_grown = true }
+    if map.capacity() < capacity { changes.has_shrunk = true }
+  }
+
+  changes
+}
+
 // Generic code is proved for the types that it's given. Unlike an Int, this one has padding, and
 // values that aren't equal to themselves.
 pub data Sample { level: F32, channels: [u8; 3] }
@@ -276,5 +353,7 @@ fn use_each_law<V: Plain>(value: V) {
   _ = resumes_after_storing(edit map, map.cursor(), Entry { key: 0, value }, true)
   _ = resize_in_turn(edit map, [])
   _ = first_growth(edit map, 0, [])
+  _ = store_after_removals(edit map, [], Entry { key: 0, value }, true)
+  _ = hover(edit map, 0, [])
   _ = map.crowding()
 }

@@ -29,12 +29,14 @@ pub fn FixedTable.retain<V: Plain, E>(
     }
   }
 
+  claim size <= old size
   claim if is_ready { @has_moved_nothing(old self) }
   claim if is_ready and succeeds {
     every key: Int { offers.has(key) == ((old self).value_of(key) is not none) }
   }
 
   for block in 0..@tags.size.ceil_div(block_size) {
+    invariant size <= old size
     invariant if is_ready { @follows(old self, offers, 0, 0) }
     invariant if is_ready {
       (old self).has_offered(offers, block * block_size, 0, before_first)
@@ -69,6 +71,7 @@ pub fn FixedTable.retain<V: Plain, E>(
 
   var last = before_first
   while @overflow.after(last) is some((rank, _)) {
+    invariant size <= old size
     invariant if is_ready { @follows(old self, offers, 0, 0) }
     invariant if is_ready { (old self).has_offered(offers, @tags.size, 0, last) }
 
@@ -222,6 +225,7 @@ inline fn FixedTable.vacate_all(edit self, start: Size, slots: u64, edit size: S
 
   claim if is_ready { size - @key_count() == old size - (old self).key_count() }
   claim if is_ready { @has_vacated(old self, start, slots, 0) }
+  claim size <= old size
 
   var remaining = slots
   while remaining != 0 {
