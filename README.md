@@ -51,6 +51,7 @@ A value can be of any `Plain` type, such as a number, or an array or a record of
 | `expected_size` | 0 | How many entries fit before the table grows. |
 | `grow_at_percent` | 90 | How full the table gets before it doubles, from 50 to 100. |
 | `seed` | 0 | The hash function. Pass a random number if strangers pick the keys. |
+| `shrinks_when_sparse` | false | Whether the map [shrinks by itself](#shrinking-by-itself) after removals. |
 
 A map refuses a cursor unless the map that made it had the same options, and the same new keys and
 resizes in the same order. So a copy accepts the original's cursors until either gets a new key or
@@ -98,6 +99,20 @@ map's `grow_at_percent`.
 A `make_room` or `shrink` that changes the capacity is a *resize*. It ends every walk, and changes
 the hash and the order of entries. It takes about as long as building the new table by hand, and
 holds both tables meanwhile. None of the three calls changes `insertions`.
+
+## Shrinking by itself
+A map is *sparse* when it's under a quarter as full as `grow_at_percent`, which by default is 22.5%.
+With `Options { shrinks_when_sparse: true }`, a map that `remove`, `retain` or `clear` has left
+sparse shrinks when the next new key is stored. It gets the fitted capacity for twice its size, or
+for its `expected_size` if that's more, unless that's no smaller than it is. So a map that falls
+from a million keys to 10,000 goes from 44 MB to under 0.5 MB.
+- It's a resize, so that one insertion takes as long as a `shrink`. Afterward the table doubles as
+  usual. The size has to double before it grows, or about halve before it shrinks again.
+- The removals themselves don't shrink the table, so they still end no walk. If no new key may come
+  for a long time, call `shrink`.
+- Room from `make_room(n)` is kept until a new key takes the map past n, or `shrink` makes the table
+  smaller. So a map that's filled to exactly n keeps that room when it's emptied.
+- Room from `shrink(room_for: n)` is kept only until a key is removed.
 
 ## Speed and memory
 These are nanoseconds for each call, with random keys and `Int` values in a table that's 90% full,
@@ -147,9 +162,14 @@ Proved, for any keys, seed and options, after any series of calls:
   it. `put` doubles it exactly when the key is new and the table was at least `grow_at_percent`
   full.
 - **`make_room` and `shrink`** never lose, add or change an entry, and leave `insertions` alone.
-  They give just the capacities that are described above, or else change nothing at all. After
+  They give just the capacities that are described above, or else leave the table as it was. After
   `make_room(n)`, no insertion grows the table until it would hold more than n, unless you shrink it
   first. A resize makes `can_resume` false, even if later ones restore the capacity.
+- **Shrinking by itself** comes to an end, never loses, adds or changes an entry, and doesn't happen
+  without the option. Once removals of any kind have left the map sparse, the next new key gives it
+  just the capacity that's described above, unless room that you made still stands. While the size
+  stays at least some number and under twice that, insertions and removals don't both shrink the
+  table and grow it.
 - **`clear`** leaves no key, and keeps the capacity and `insertions`. A cursor that was accepted
   still is, and has no key ahead of it.
 - **Walks.** `entries()` meets each entry once. A cursor meets no key twice, and meets every key
@@ -159,12 +179,12 @@ Proved, for any keys, seed and options, after any series of calls:
   `keep` fails, the answers so far stand, and the entries that weren't offered are left alone.
 - **Reports.** Each figure of `crowding()` is a true count of the bitmaps, the slots or the overflow
   list. `insertions` counts each new key, each that overflowed, and the moves of each insertion that
-  didn't double the table or give it a new hash.
+  didn't double the table, shrink it or give it a new hash.
 - `get` never panics, and always returns.
 
 Where the proofs stop:
-- The other claims are about calls that return. That those calls don't panic, and that a walk or
-  `retain` comes to an end, is only tested.
+- The other claims are about calls that return. That those calls don't panic, and that your own walk
+  or `retain` comes to an end, is only tested.
 - The claims on `retain`, `crowding()` and the counts of moves and overflows are on the inner code
   that does the work. That the map's calls pass those on unchanged is only tested, and so is that
   an offer calls `keep` just once.
@@ -208,11 +228,14 @@ Only tested:
   with different keys don't crowd each other in a merge.
 - Shrinking and clearing give their memory back, and a resize holds no more than the two tables. It
   takes about as long as rebuilding by hand, and `clear` is quicker than removing the keys.
+- A map that shrinks by itself gives its memory back too, and few of its keys overflow. It keeps no
+  more than NOTES.md says for room that you made.
 - Making too much room fails as such an `expected_size` does.
 - `bytes_per_entry` is within 3% of the allocator, or 32 KB in all, for values of many sizes, as
   the overflow list fills and empties, and after a resize or `clear`. For a copy with a long
   overflow list it can be further off, within the limit in NOTES.md.
-- `moves_per_insertion()`, and that the moves of a doubling or a new hash aren't counted.
+- `moves_per_insertion()`, and that the moves of a doubling, a shrinking or a new hash aren't
+  counted.
 - Two million keys survive turnover, copying and merging, and so do 200,000 that collide.
 
 Checked at run time: indexes and sums that the compiler can't prove safe, and that a map accepts the
