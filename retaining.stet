@@ -36,7 +36,6 @@ pub fn FixedTable.retain<V: Plain, E>(
   }
 
   for block in 0..@tags.size.ceil_div(block_size) {
-    invariant size <= old size
     invariant if is_ready { @follows(old self, offers, 0, 0) }
     invariant if is_ready {
       (old self).has_offered(offers, block * block_size, 0, before_first)
@@ -71,7 +70,6 @@ pub fn FixedTable.retain<V: Plain, E>(
 
   var last = before_first
   while @overflow.after(last) is some((rank, _)) {
-    invariant size <= old size
     invariant if is_ready { @follows(old self, offers, 0, 0) }
     invariant if is_ready { (old self).has_offered(offers, @tags.size, 0, last) }
 
