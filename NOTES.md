@@ -55,9 +55,9 @@
   removed or cleared since the last resize. No other call does, since it would end a walk (rule 7).
 - That gives the fitted capacity for twice the size before the new key, or for the expected size if
   that's more. It changes nothing if that's no less than the present capacity.
-- While room that I made for n stands, a map doesn't shrink by itself below the capacity that making
-  it gave, or below the fitted capacity for n if it had the room already. All of that room stands
-  until a new key takes the map past the largest such n, or `shrink` makes the table smaller.
+- If I make room for n, and that's over the expected size, the map doesn't shrink by itself below
+  the capacity that this gave, or below the fitted capacity for n if it had the room already. That
+  lasts until a new key takes the map past the largest such n, or `shrink` makes the table smaller.
 - The room that `shrink` leaves lasts only until a key is removed, in a map that shrinks by itself.
 - A resize takes a new hash, which depends on the keys that the map was given and those that it
   still holds. So about as few overflow as in a new map. Two resizes are the same, for rule 7, only

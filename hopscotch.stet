@@ -364,8 +364,8 @@ pub fn HopscotchMap.make_room(edit self, total: Size) {
   }
 
   // All of a doubling is kept, or asking for a little more each time would double the table and
-  // shrink it by turns.
-  if @options.shrinks_when_sparse {
+  // shrink it by turns. Room for the expected size is never given back anyway.
+  if @options.shrinks_when_sparse and total > @options.expected_size {
     @room = Room { total: max(@room.total, total), capacity: max(@room.capacity, capacity) }
   }
 }
@@ -382,6 +382,7 @@ internal fn HopscotchMap.has_room_for(self, total: Size) -> Bool {
 internal spec fn HopscotchMap.keeps_room_for(self, total: Size) -> Bool {
   @has_room_for(total)
     and (not @shrinks_by_itself()
+      or total <= @options.expected_size
       or (total <= @room.total and total * 100 <= @room.capacity * @options.grow_at_percent))
 }
 

@@ -740,6 +740,16 @@ test "a sparse map shrinks to the room that it had already, whether asked before
   expect map.capacity() == 500 and not grows_before(map, 450)
 }
 
+test "room that the expected size covers doesn't keep a sparse map larger than that" {
+  var map = map_of_range(0, 10, Options { ..shrinking, expected_size: 1000 })
+  map.shrink(room_for: 900)
+  map.make_room(1000)
+  expect map.capacity() == 2000
+  map.remove(0)
+  map.put(0, 0)
+  expect map.capacity() == 1112 and not grows_before(map, 1000)
+}
+
 test "only a shrink that makes the table smaller gives up the room that was made" {
   var map = map_of_range(0, 10, shrinking)
   map.make_room(900)
