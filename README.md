@@ -57,7 +57,7 @@ A map refuses a cursor unless the map that made it had the same options, and the
 resizes in the same order. So a copy accepts the original's cursors until either gets a new key or
 is resized. That can't catch every mix-up. Maps that differ only in their removals accept each
 other's cursors, unless they held different keys at a resize, and so may any two by a very rare
-coincidence of their 64-bit fingerprints. The walk may then skip entries without warning.
+coincidence of their 64-bit fingerprints. The walk may then skip entries without warning, or panic.
 
 The hash isn't cryptographic. But keys that are made to collide don't enlarge the table. They go in
 the overflow list, where a lookup uses a standard `Map`, and adding or removing one also takes a
@@ -151,11 +151,10 @@ a steady turnover, walks and reports. Each time covers two builds and 50 million
 Proved, for any keys, seed and options, after any series of calls:
 - **Answers.** `get` and `has` find the value that was last stored for a key, until it's removed
   or cleared, and find no other key. `put`, `get_or_insert`, `remove` and an edit in place change
-  that key alone, and the three calls return the value that it had, if any. `size` is the number of
-  keys.
+  that key alone. Those three calls return the value that the key had, if any. `size` is the number
+  of keys.
 - **Layout.** Every key is stored once: within 30 slots of its home and marked in that home's
-  bitmap, or else in the overflow list with its home flagged. Nothing else is marked or flagged. The
-  overflow list's index and its order have the same keys.
+  bitmap, or else in the overflow list with its home flagged. Nothing else is marked or flagged.
 - **Shuffles, doublings and new hashes** come to an end and lose nothing, even if the shuffle fails
   partway.
 - **Growth.** No call but `make_room` grows a table that's less than half full, or more than doubles
@@ -167,11 +166,12 @@ Proved, for any keys, seed and options, after any series of calls:
   first. A resize makes `can_resume` false, even if later ones restore the capacity.
 - **Shrinking by itself** comes to an end, never loses, adds or changes an entry, and doesn't happen
   without the option. Once removals of any kind have left the map sparse, the next new key gives it
-  just the capacity that's described above, unless room that you made still stands. While the size
-  stays at least some number and under twice that, insertions and removals don't both shrink the
-  table and grow it.
-- **`clear`** leaves no key, and keeps the capacity and `insertions`. A cursor that was accepted
-  still is, and has no key ahead of it.
+  just the capacity that's described above, unless it's still keeping room from `make_room`.
+- **A size that hovers** doesn't make the table shrink and grow by turns. While the size varies by
+  less than a factor of two, as from 1,000 to 1,999, insertions and removals may shrink the table or
+  grow it, but not both.
+- **`clear`** leaves no key, and keeps the capacity and `insertions`. A walk that was under way can
+  go on, and finds nothing more.
 - **Walks.** `entries()` meets each entry once. A cursor meets no key twice, and meets every key
   that's still there at the end, whatever is removed or changed on the way. Storing a new key makes
   `can_resume` false, and no removal or change of a value does.
@@ -183,14 +183,15 @@ Proved, for any keys, seed and options, after any series of calls:
 - `get` never panics, and always returns.
 
 Where the proofs stop:
-- The other claims are about calls that return. That those calls don't panic, and that your own walk
-  or `retain` comes to an end, is only tested.
-- The claims on `retain`, `crowding()` and the counts of moves and overflows are on the inner code
-  that does the work. That the map's calls pass those on unchanged is only tested, and so is that
-  an offer calls `keep` just once.
-- Generic code is proved for the types and closures that this project gives it. proved.stet gives it
-  `Int`, a record of a float and some bytes, and a `keep` that may answer, edit or fail in any way.
-- They know nothing of the hash but its range, and would hold if far too many keys overflowed.
+- Only `get` is proved never to panic. For the other calls that's only tested, and the rules above
+  say what's true when they return. It's also only tested that your own walk or `retain` ends.
+- The rules for `retain`, `crowding()` and the counts of moves and overflows are proved of the inner
+  code that does the work. It's only tested that the map's own calls pass its results on unchanged,
+  and that offering an entry calls `keep` just once.
+- The proofs are run for two types of value: `Int`, and a record of a float and some bytes. Other
+  types use the same code. `keep` may answer, edit or fail in any way.
+- Nothing is proved about speed, memory or how well the hash spreads keys. Every rule above would
+  still hold if nearly all the keys overflowed.
 
 For claims of your own, use `is_valid()` and `value_of(key)`, as proved.stet does. A claim about an
 edit through `get_or_insert` may not be proved without one extra step, which says that only a value
@@ -218,8 +219,9 @@ fn main() {
 Only tested:
 - Keys spread well, and few overflow. In small tables, a shuffle fails only when no arrangement of
   the keys has room.
-- A cache of 4,000 keys or more that evicts in a walk's order takes a new hash in time, and has at
-  most one overflowed key for every eight homes.
+- A cache that fills its `expected_size` of 4,000 or more, and evicts in a walk's order, has at most
+  one overflowed key for every eight homes. But one with fewer keys than a sixteenth of its capacity
+  never takes a new hash, and nearly all of its keys may overflow.
 - Maps of bytes and of wide records give a plain `Map`'s answers too, with keys that collide.
 - The order of entries is the same on every run.
 - A walk starts quickly, whichever entries have been removed or added.
@@ -231,9 +233,10 @@ Only tested:
 - A map that shrinks by itself gives its memory back too, and few of its keys overflow. It keeps no
   more than NOTES.md says for room that you made.
 - Making too much room fails as such an `expected_size` does.
-- `bytes_per_entry` is within 3% of the allocator, or 32 KB in all, for values of many sizes, as
-  the overflow list fills and empties, and after a resize or `clear`. For a copy with a long
-  overflow list it can be further off, within the limit in NOTES.md.
+- `bytes_per_entry` is within 3% of the allocator, or 32 KB in all, as the overflow list fills and
+  empties, and after a resize or `clear`. That's tested for values of up to 32 bytes. For some of
+  256 bytes or more it's up to 17% too low, which is a bug that REVIEWS.md describes. For a copy
+  with a long overflow list it can also be off, within the limit in NOTES.md.
 - `moves_per_insertion()`, and that the moves of a doubling, a shrinking or a new hash aren't
   counted.
 - Two million keys survive turnover, copying and merging, and so do 200,000 that collide.
