@@ -8,7 +8,7 @@ const size = 2_000_000
 
 data Unmet { expectation: Text }
 
-fn check(holds: Bool, expectation: Str) {
+pub fn check(holds: Bool, expectation: Str) {
   if not holds { fail Unmet { expectation } }
 }
 
