@@ -1,4 +1,5 @@
 // Checks that keys which pile up in a large table don't stay in its overflow list.
+import random
 import ../hopscotch { HopscotchMap, Options }
 import ./large { check }
 
@@ -29,7 +30,21 @@ fn run_cache(options: Options, size: Size, end: Size) {
   }
 }
 
+// A cache fills anything from all of its table to a 64th. Its keys can only pile up once it has had
+// about as many as there are homes.
+fn run_drawn_caches() {
+  var rng = random.new(1)
+  for round in 0..42 {
+    size = 400 + rng.below(6000)
+    expected_size = size << (round % 7)
+    grow_at_percent = if round < 7 { 100 } else { 50 + rng.below(51) }
+    end = 4 * expected_size * 100 / grow_at_percent
+    run_cache(Options { expected_size, grow_at_percent, seed: rng.next() }, size, end)
+  }
+}
+
 fn main() {
+  run_drawn_caches()
   run_cache(Options { expected_size: 1_000_000 }, size: 50_000, end: 20_000_000)
   for size in [10_000, 5000, 1000] {
     run_cache(Options { expected_size: 100_000 }, size, end: 2_000_000)
