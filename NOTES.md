@@ -32,8 +32,9 @@
   table doubles, is resized or gets a new hash.
 - Only a walk's first entry is sure to be found quickly. A later step may scan a stretch of slots
   that removals have emptied. So may the removal of the first entry, but just once for each stretch.
-- A new key gets the table a new hash, at the same size, if the overflow list is longer than both
-  256 and a sixteenth of the homes, and more keys than that were removed since this last happened.
+- A new key gets the table a new hash, at the same size, if the overflow list is long and enough
+  keys were removed since this last happened. Enough is more than both 256 and a sixteenth of the
+  homes. The list is long if it has more keys than that, or at least 500 and a tenth of the map's.
   That call takes about as long as a doubling, and may briefly need twice the table's memory.
   A pile-up without removals waits for a doubling.
 - The order of entries depends only on the options and the calls that were made, so it's the same

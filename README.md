@@ -220,8 +220,9 @@ Only tested:
 - Keys spread well, and few overflow. In small tables, a shuffle fails only when no arrangement of
   the keys has room.
 - A cache that fills its `expected_size` of 4,000 or more, and evicts in a walk's order, has at most
-  one overflowed key for every eight homes. But one with fewer keys than a sixteenth of its capacity
-  never takes a new hash, and nearly all of its keys may overflow.
+  one overflowed key for every eight homes.
+- A cache of steady size that evicts a walk's first entry for each new key never has more than an
+  eighth of its keys overflowed, or 500 if that's more, however large its table.
 - Maps of bytes and of wide records give a plain `Map`'s answers too, with keys that collide.
 - The order of entries is the same on every run.
 - A walk starts quickly, whichever entries have been removed or added.

@@ -11,6 +11,9 @@ const large_home_count = 65_536
 // An overflow list that's no longer than this costs little, however small the table.
 const min_pile_up_size = 256
 
+// One that's shorter than this costs little, however few keys are in the slots.
+const min_share_size = 500
+
 // Doubles the table for a new key.
 pub fn FixedTable.double(edit self, new_key: Int) {
   claim @home_count() == 2 * (old self).home_count()
@@ -33,6 +36,12 @@ pub fn FixedTable.reseed(edit self, new_key: Int) {
 pub fn FixedTable.pile_up_size(self) -> Int { max(min_pile_up_size, @home_count() / 16) }
 
 pub fn FixedTable.has_piled_up(self) -> Bool { @overflow.size() > @pile_up_size() }
+
+// A roomy table may have too few keys to reach `pile_up_size`, even if they all overflow. Asking at
+// a tenth keeps a cache safely under the eighth that it's promised.
+pub fn FixedTable.has_overflowed_share_of(self, key_count: Size) -> Bool {
+  @overflow.size() >= min_share_size and 10 * @overflow.size() >= key_count
+}
 
 // With the same hash, a doubling reads and writes memory in order, which is far faster. But if two
 // tables share a hash, keys that are copied in the larger one's order pile up at the front of the

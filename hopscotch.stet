@@ -337,8 +337,10 @@ fn HopscotchMap.capacity_when_sparse(self) -> Int {
 // the front of the table and overfills the rest, and never gets a doubling to clear that up.
 //
 // Each new hash has to be earned by removals, so colliding keys can't bring on one after another.
+// Its cost goes by the table's size and not by the keys, and so does the number of removals.
 inline fn HopscotchMap.needs_reseed(self) -> Bool {
-  @slots.has_piled_up() and @removal_count() - @removals_at_reseed > @slots.pile_up_size()
+  (@slots.has_piled_up() or @slots.has_overflowed_share_of(@size))
+    and @removal_count() - @removals_at_reseed > @slots.pile_up_size()
 }
 
 fn HopscotchMap.removal_count(self) -> Int { @insertions.count - @size }

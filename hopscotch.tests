@@ -416,6 +416,23 @@ test "a pile-up gets a new hash only after enough removals, which count once" {
   }
 }
 
+// A new hash reads the whole table, however few keys it has.
+test "a few keys that pile up in a roomy table get a new hash only after as many removals" {
+  var map = HopscotchMap<Int>.new(Options { expected_size: 16_000, grow_at_percent: 100 })
+  overflowed = each(499, 500)
+  keys = keys_for(map.slots, 0, 31 + overflowed)
+  for key in keys { map.put(key, key) }
+  for key in -1001..0 {
+    map.put(key, 0)
+    map.remove(key)
+  }
+
+  expect map.crowding().overflow_size == overflowed
+  map.put(-1, -1)
+  expect map.crowding().overflow_size == if overflowed == 500 { 0 } else { 499 }
+  expect map.capacity() == 16_000 and audit(map.slots) == own_values(keys + [-1])
+}
+
 test "making room keeps every entry and the totals, and empties the overflow list" (seed: u64) {
   var (map, model) = crowded_map(seed)
   before = map.insertions
