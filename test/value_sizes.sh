@@ -18,6 +18,8 @@ import ../test/memory {
 }
 
 data Reading { is_live: Bool, count: Int, channel: u8 }
+data Empty {}
+data Labeled { label: Int, items: [Int; 64] }
 
 fn main() {
   tasks.isolated(limits: limits, () => {
@@ -29,6 +31,14 @@ fn main() {
 $arrays
     compare_when_full(some(1), 9)
     compare_when_full(Reading { is_live: true, count: 1, channel: 1 }, 10)
+    compare_when_full(Empty {}, 0)
+    compare_when_full([u8(1); 255], 255)
+    compare_when_full([u8(1); 256], 256)
+    compare_when_full([1; 33], 264)
+    compare_when_full([1; 40], 320)
+    compare_when_full([1; 64], 512)
+    compare_when_full([1; 128], 1024)
+    compare_when_full(Labeled { label: 1, items: [1; 64] }, 576)
     compare_in_floods(u8(1), 1)
     compare_in_floods(u32(1), 4)
     compare_in_floods([u8(1); 10], 10)
