@@ -1,8 +1,8 @@
 // Compares bytes per entry with what the allocator has handed out, which includes spare room.
 // value_sizes.sh makes the same comparisons in an optimized build.
 import random
-import runtime
 import tasks
+import ../demo/value_size { memory_left, size_of }
 import ../hashing { Hasher }
 import ../hopscotch { HopscotchMap, Options }
 
@@ -11,10 +11,6 @@ const fixed_cost = 32 * 1024
 
 data Misreported { value_size: Size, reported: Int, allocated: Int, overflow_size: Int }
 data Unmet { expectation: Text }
-
-fn memory_left() -> Int {
-  runtime.read(:memory_left) else panic("the task has no memory limit")
-}
 
 fn reported_bytes<V: Plain>(map: HopscotchMap<V>, value_size: Size) -> Int {
   per_entry = map.bytes_per_entry(value_size) else panic("the map is empty")
@@ -121,6 +117,34 @@ pub fn compare_when_full<V: Plain>(value: V, value_size: Size) {
   var map = HopscotchMap<V>.new(Options { expected_size: 100_000 })
   for key in 0..100_000 { map.put(key, value) }
   compare(map, value_size, at_first - memory_left(), percent: 0)
+}
+
+// Passes the size that the documentation asks for, and allows just the errors that README.md does.
+pub fn compare_any_value<V: Plain>(value: V) {
+  value_size = size_of(value)
+  percent_over = if value_size >= 256 and value_size % 32 == 0 { 21 } else { 3 }
+  for expected_size in [1, 300, 3000, 30_000] {
+    for overflowed in [0, expected_size / 2] {
+      options = Options { expected_size }
+      keys = flood(options, overflowed)
+      compare_within(value, value_size, options, keys.first_items(expected_size), percent_over)
+    }
+  }
+}
+
+fn compare_within<V: Plain>(
+  value: V,
+  value_size: Size,
+  options: Options,
+  keys: [Int],
+  percent_over: Int,
+) {
+  at_first = memory_left()
+  var map = HopscotchMap<V>.new(options)
+  for key in keys { map.put(key, value) }
+  allocated = at_first - memory_left()
+  is_over = reported_bytes(map, value_size) > allocated
+  compare(map, value_size, allocated, percent: if is_over { percent_over } else { 3 })
 }
 
 fn with_keys(start: Int, end: Int) -> HopscotchMap<Int> {
