@@ -72,7 +72,8 @@
   or 17 bytes. Under `stet run` or in a test, those and empty values are padded, and take more.
 - Bytes per entry counts the slots, the index of their blocks, and the overflow list with its index
   and spare room. It's within 3% of the allocator, or 32 KB in all, and that holds in worse floods
-  too: with up to 98% of the keys overflowed, we measured no difference over 20 KB.
+  too: with up to 98% of the keys overflowed, we measured no difference over 20 KB. Where a wide
+  value's size can't settle its padding, the figure is the larger one, as README.md says.
 - For a copy of a map, it may also be off by up to 72 bytes for each overflowed key, with `Int`
   values. That lasts until the copy's list next gives back its memory, or its table doubles or is
   resized.

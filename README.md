@@ -44,7 +44,7 @@ A value can be of any `Plain` type, such as a number, or an array or a record of
 | `size`, `capacity()` | The numbers of entries and of home slots. |
 | `crowding()` | Keys per home, distances from home, full neighborhoods and the overflow list's size. |
 | `insertions` | Totals of moves and failed shuffles, with `moves_per_insertion()`. |
-| `bytes_per_entry(value_size)` | Memory for each entry in an optimized build, spare room included. Pass the bytes in one value, as 8 for an `Int`. |
+| `bytes_per_entry(value_size)` | Memory for each entry in an optimized build, spare room included. Pass [the bytes in one value, padding included](#bytes-per-entry). |
 
 | Option | Default | What it sets |
 |-|-|-|
@@ -113,6 +113,26 @@ from a million keys to 10,000 goes from 44 MB to under 0.5 MB.
 - Room from `make_room(n)` is kept until a new key takes the map past n, or `shrink` makes the table
   smaller. So a map that's filled to exactly n keeps that room when it's emptied.
 - Room from `shrink(room_for: n)` is kept only until a key is removed.
+
+## Bytes per entry
+Pass `bytes_per_entry` the bytes in one value, padding included, in an optimized build. A record's
+padding can be hard to guess, so copy demo/value_size.stet to measure your own.
+
+| Value | Size to pass |
+|-|-:|
+| An empty record | 0 |
+| `Int` | 8 |
+| A record of an `Int` and a `u8`, which is packed | 9 |
+| `[Int; 64]` | 512 |
+| A record of an `Int` and an `[Int; 64]`, which is padded | 576 |
+
+The figure is within 3% of what the allocator has handed out, or 32 KB in all, with two exceptions.
+- **If the size is 256 or more and a multiple of 32, it can be too high by 21%,** plus those 32 KB.
+  Some such values, like arrays of numbers, need padding between themselves and their keys, and
+  others don't. The size can't tell them apart, so the map counts the padding: 56 bytes a slot if
+  the size is a multiple of 64, and otherwise 24. A record of an `[Int; 33]` and an `[Int; 31]` has
+  none, so a full map reports 646 bytes an entry and takes 584, which is 11% too high.
+- For a copy with a long overflow list it can be off either way, within the limit in NOTES.md.
 
 ## Speed and memory
 These are nanoseconds for each call, with random keys and `Int` values in a table that's 90% full,
@@ -234,10 +254,9 @@ Only tested:
 - A map that shrinks by itself gives its memory back too, and few of its keys overflow. It keeps no
   more than NOTES.md says for room that you made.
 - Making too much room fails as such an `expected_size` does.
-- `bytes_per_entry` is within 3% of the allocator, or 32 KB in all, as the overflow list fills and
-  empties, and after a resize or `clear`. That's tested for values of up to 32 bytes. For some of
-  256 bytes or more it's up to 17% too low, which is a bug that REVIEWS.md describes. For a copy
-  with a long overflow list it can also be off, within the limit in NOTES.md.
+- `bytes_per_entry` keeps to [the limits above](#bytes-per-entry), for values of many shapes and up
+  to 4 KB. For some of them, that's also tested as the overflow list empties, and after a resize or
+  `clear`.
 - `moves_per_insertion()`, and that the moves of a doubling, a shrinking or a new hash aren't
   counted.
 - Two million keys survive turnover, copying and merging, and so do 200,000 that collide.

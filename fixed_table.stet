@@ -417,13 +417,21 @@ fn FixedTable.remove_from_overflow(edit self, home: Size, key: Int) -> V? {
 
 // The bytes in the slots, free or not, the index of their blocks and the overflow list.
 pub fn FixedTable.memory_size(self, value_size: Size) -> Int {
-  slots = @bitmaps.size * 4 + @tags.size + @entries.size * record_size_for(8 + value_size)
-  slots + @blocks.memory_size() + @overflow.memory_size(record_size_for(16 + value_size))
+  slots = @bitmaps.size * 4 + @tags.size + @entries.size * record_size_for(8, value_size)
+  slots + @blocks.memory_size() + @overflow.memory_size(record_size_for(16, value_size))
 }
 
-// A key aligns its record to 8 bytes, but an optimized build packs it if that saves a fifth. This
-// rule was found by measuring, and test/value_sizes.sh checks it.
-fn record_size_for(packed: Int) -> Int {
+// The bytes in a record of a value and its key, which may have a hash with it. These rules were
+// found by measuring, and test/value_sizes.sh and test/value_shapes.sh check them.
+fn record_size_for(key_size: Size, value_size: Size) -> Int {
+  // A wide value that's mostly arrays is aligned to 64 or 32 bytes if its size allows, and the key
+  // is padded to match. The size doesn't say whether it's such a value, so this takes it to be.
+  if value_size >= 256 and value_size % 32 == 0 {
+    return value_size + if value_size % 64 == 0 { 64 } else { 32 }
+  }
+
+  // A key aligns its record to 8 bytes, but an optimized build packs it if that saves a fifth.
+  packed = key_size + value_size
   padded = packed.round_up(8)
   if 5 * packed <= 4 * padded { packed } else { padded }
 }

@@ -520,8 +520,12 @@ pub fn HopscotchMap.crowding(self) -> Crowding { @slots.crowding() }
 // All the memory that the map holds, spare room included, divided by the number of entries, or none
 // if there are none. It's less exact for a copy with a long overflow list, as NOTES.md says.
 //
-// A package can't ask for the size of a type, so pass the bytes that one V takes in a List, as 8
-// for an Int. The figure is for an optimized build, since `stet run` and tests pad small values.
+// A package can't ask for the size of a type, so pass the bytes in one value, padding included, as
+// 8 for an Int or 0 for an empty record. demo/value_size.stet measures that. Both it and the figure
+// are for an optimized build, since `stet run` and tests pad small values more.
+//
+// If the size is 256 or more and a multiple of 32, the figure may be up to 21% too high, as
+// README.md says.
 pub fn HopscotchMap.bytes_per_entry(self, value_size: Size) -> F64? {
   if @size == 0 { none } else { F64(@slots.memory_size(value_size)) / F64(@size) }
 }

@@ -122,29 +122,24 @@ pub fn compare_when_full<V: Plain>(value: V, value_size: Size) {
 // Passes the size that the documentation asks for, and allows just the errors that README.md does.
 pub fn compare_any_value<V: Plain>(value: V) {
   value_size = size_of(value)
-  percent_over = if value_size >= 256 and value_size % 32 == 0 { 21 } else { 3 }
   for expected_size in [1, 300, 3000, 30_000] {
     for overflowed in [0, expected_size / 2] {
       options = Options { expected_size }
-      keys = flood(options, overflowed)
-      compare_within(value, value_size, options, keys.first_items(expected_size), percent_over)
+      compare_filled(value, value_size, options, flood(options, overflowed))
     }
   }
 }
 
-fn compare_within<V: Plain>(
-  value: V,
-  value_size: Size,
-  options: Options,
-  keys: [Int],
-  percent_over: Int,
-) {
+fn compare_filled<V: Plain>(value: V, value_size: Size, options: Options, keys: [Int]) {
   at_first = memory_left()
   var map = HopscotchMap<V>.new(options)
-  for key in keys { map.put(key, value) }
+  for key in keys.first_items(options.expected_size) { map.put(key, value) }
   allocated = at_first - memory_left()
-  is_over = reported_bytes(map, value_size) > allocated
-  compare(map, value_size, allocated, percent: if is_over { percent_over } else { 3 })
+
+  may_be_high = value_size >= 256 and value_size % 32 == 0
+  excess = reported_bytes(map, value_size) - allocated
+  if may_be_high and 0 <= excess <= allocated * 21 / 100 + fixed_cost { return }
+  compare(map, value_size, allocated)
 }
 
 fn with_keys(start: Int, end: Int) -> HopscotchMap<Int> {

@@ -35,6 +35,7 @@ $arrays
     compare_when_full([u8(1); 255], 255)
     compare_when_full([u8(1); 256], 256)
     compare_when_full([1; 33], 264)
+    compare_when_full([1; 36], 288)
     compare_when_full([1; 40], 320)
     compare_when_full([1; 64], 512)
     compare_when_full([1; 128], 1024)
@@ -42,6 +43,7 @@ $arrays
     compare_in_floods(u8(1), 1)
     compare_in_floods(u32(1), 4)
     compare_in_floods([u8(1); 10], 10)
+    compare_in_floods([u8(1); 256], 256)
   })
 }
 END
