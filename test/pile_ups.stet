@@ -43,7 +43,30 @@ fn run_drawn_caches() {
   }
 }
 
+fn with_keys(end: Size) -> HopscotchMap<Int> {
+  var map = HopscotchMap<Int>.new()
+  for key in 0..end { map.put(key, key) }
+  map
+}
+
+// The two maps began with the same keys, so they share a hash.
+fn merge_until_doubling(source: HopscotchMap<Int>, size: Size) {
+  var map = with_keys(size), keys = List.filled_by(size, key => key)
+  for entry in source.entries() {
+    if map.put(entry.key, entry.value) is none { keys.push(entry.key) }
+    if map.capacity() > 1_048_576 { break }
+  }
+
+  check(map.capacity() == 2_097_152, "a merge doubles the table")
+  check(map.size == 943_720 and map.insertions.count == 943_720, "a merge counts its keys")
+  check(keys.all(key => map.get(key) == key), "a merge loses nothing")
+  overflowed = map.crowding().overflow_size
+  check(overflowed < 100, "a doubling ends a pile-up, and doesn't leave {overflowed} keys")
+}
+
 fn main() {
+  source = with_keys(10_000_000)
+  for size in [900_000, 940_000] { merge_until_doubling(source, size) }
   run_drawn_caches()
   run_cache(Options { expected_size: 1_000_000 }, size: 50_000, end: 20_000_000)
   for size in [10_000, 5000, 1000] {
