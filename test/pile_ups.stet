@@ -43,8 +43,8 @@ fn run_drawn_caches() {
   }
 }
 
-fn with_keys(end: Size) -> HopscotchMap<Int> {
-  var map = HopscotchMap<Int>.new()
+fn with_keys(end: Size, options: Options = Options {}) -> HopscotchMap<Int> {
+  var map = HopscotchMap<Int>.new(options)
   for key in 0..end { map.put(key, key) }
   map
 }
@@ -64,7 +64,44 @@ fn merge_until_doubling(source: HopscotchMap<Int>, size: Size) {
   check(overflowed < 100, "a doubling ends a pile-up, and doesn't leave {overflowed} keys")
 }
 
+fn overflow_when_new(map: HopscotchMap<Int>, seed: u64) -> Int {
+  options = Options { expected_size: map.capacity(), grow_at_percent: 100, seed }
+  var fresh = HopscotchMap<Int>.new(options)
+  for entry in map.entries() { fresh.put(entry.key, entry.value) }
+  fresh.crowding().overflow_size
+}
+
+// A map's last keys before a doubling come from the walk of one that began as it did. The same key
+// doubles both, so they share a hash after that, whether or not it's the one that they had.
+fn double_after_drawn_merges() {
+  var rng = random.new(1)
+  for round in 0..36 {
+    expected_size = [1000, 8000, 60_000][round % 3]
+    options = Options { expected_size, grow_at_percent: 50 + rng.below(51), seed: rng.next() }
+    capacity = HopscotchMap<Int>.new(options).capacity() << (round % 2)
+    limit = (capacity * options.grow_at_percent).ceil_div(100)
+    var source = with_keys(limit + 1, options)
+    source.clear()
+    for n in 1..if rng.chance(0.5) { 2 * limit } else { 6 * limit } { source.put(-n, -n) }
+
+    var map = with_keys(limit - (limit >> (1 + rng.below(9))), options)
+    for entry in source.entries() {
+      if map.size < limit { map.put(entry.key, entry.value) }
+    }
+
+    map.put(limit, limit)
+    check(map.capacity() == 2 * capacity and map.size == limit + 1, "a drawn merge doubles once")
+    check(map.entries().all(entry => map.get(entry.key) == entry.key), "a doubling keeps its keys")
+    overflowed = map.crowding().overflow_size
+    check(
+      overflowed <= overflow_when_new(map, rng.next()),
+      "{map.capacity()} homes overflow as they would in a new map, and not by {overflowed} keys",
+    )
+  }
+}
+
 fn main() {
+  double_after_drawn_merges()
   source = with_keys(10_000_000)
   for size in [900_000, 940_000] { merge_until_doubling(source, size) }
   run_drawn_caches()
