@@ -22,6 +22,10 @@ pub fn FixedTable.double(edit self, new_key: Int) {
   split = @hasher.split()
   @rehash(if @keeps_its_hash() { split } else { split.reseeded(new_key) })
   @has_doubled = true
+
+  // No key overflows by chance in a table that's at most half full, so these suit this hash badly.
+  // One more is enough, and keys that were aimed at each in turn mustn't keep the table rehashing.
+  if @overflow.size() > 0 { @reseed(new_key) }
 }
 
 // Spreads the keys over the same homes again, by a hash that depends on a new key.

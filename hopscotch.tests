@@ -864,14 +864,31 @@ test "moves are counted for new keys, even when a shuffle fails" {
   expect map.insertions.moves_per_insertion() == 3.0 / 78.0
 }
 
-// The keys are aimed at the doubled table, where 29 of them fail to shuffle their way in.
+test "a doubling takes another hash if just one key would overflow, and only then" {
+  var map = HopscotchMap<Int>.new(Options { expected_size: 180 })
+  var doubled = copy map.slots
+  doubled.double(-1)
+  colliding = keys_for(doubled, if doubled.address(-1).home < 200 { 399 } else { 0 }, each(31, 32))
+  keys = colliding + one_key_each(doubled, 100, 280 - colliding.size) + [-1]
+  for key in keys { map.put(key, key) }
+
+  expect map.capacity() == 400 and map.crowding().overflow_size == 0
+  expect audit(map.slots) == own_values(keys)
+  expect keys.all(key => map.slots.address(key) == doubled.address(key)) == (colliding.size == 31)
+}
+
+// The keys are aimed at both hashes that the doubling tries. Under the second, which it has to
+// keep, 29 of them fail to shuffle their way in.
 test "a doubling's own shuffles aren't counted" {
   var map = HopscotchMap<Int>.new(Options { expected_size: 180 })
   var doubled = copy map.slots
   doubled.double(-1)
+  first_keys = keys_for(doubled, 0, 32)
+  doubled.reseed(-1)
   first_home = if doubled.address(-1).home < 200 { 210 } else { 0 }
-  keys =
-    keys_for(doubled, first_home, 60) + one_key_each(doubled, first_home + 31, first_home + 151)
+  keys = first_keys
+    + keys_for(doubled, first_home, 60)
+    + one_key_each(doubled, first_home + 31, first_home + 119)
   for key in keys { map.put(key, 0) }
 
   before = map.insertions
