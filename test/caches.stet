@@ -1,0 +1,51 @@
+// Checks that a cache's keys stay out of the overflow list, however roomy its table is.
+import random
+import ../hopscotch { HopscotchMap, Options }
+import ./large { check }
+
+// Stores the keys up to `end`, and keeps `size` of them by evicting a new walk's first entry.
+pub fn run_cache(options: Options, size: Size, end: Size) {
+  var map = HopscotchMap<Int>.new(options), is_evicted = List.filled(end, false)
+  (capacity, limit) = (map.capacity(), max(size / 8, 500))
+
+  // Counting reads the whole table, so it waits until enough shuffles have failed to matter.
+  var safe_failures = limit
+  for key in 0..end {
+    if map.size == size and map.entries().first() is some(entry) {
+      map.remove(entry.key)
+      is_evicted[entry.key] = true
+    }
+
+    map.put(key, key)
+    if map.insertions.failed_shuffles <= safe_failures and key < end - 1 { continue }
+    overflowed = map.crowding().overflow_size
+    check(overflowed <= limit, "few of {size} keys overflow in {capacity} homes, not {overflowed}")
+    safe_failures = map.insertions.failed_shuffles + limit - overflowed
+  }
+
+  check(map.capacity() == capacity, "a cache keeps its capacity")
+  check(map.size == size and map.insertions.count == end, "a cache counts its keys")
+  for key, is_gone in is_evicted {
+    check(map.get(key) == if is_gone { none } else { key }, "a cache has what it didn't evict")
+  }
+}
+
+// A cache fills anything from all of its table to a 64th. Its keys can only pile up once it has had
+// about as many as there are homes.
+fn run_drawn_caches() {
+  var rng = random.new(1)
+  for round in 0..42 {
+    size = 400 + rng.below(6000)
+    expected_size = size << (round % 7)
+    grow_at_percent = if round < 7 { 100 } else { 50 + rng.below(51) }
+    end = 4 * expected_size * 100 / grow_at_percent
+    run_cache(Options { expected_size, grow_at_percent, seed: rng.next() }, size, end)
+  }
+}
+
+fn main() {
+  run_drawn_caches()
+  for size in [10_000, 5000, 1000] {
+    run_cache(Options { expected_size: 100_000 }, size, end: 2_000_000)
+  }
+}
