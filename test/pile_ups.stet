@@ -24,6 +24,20 @@ fn merge_until_doubling(source: HopscotchMap<Int>, size: Size) {
   check(overflowed < 100, "a doubling ends a pile-up, and doesn't leave {overflowed} keys")
 }
 
+// With a smaller source the pile-up fits in the doubled table, so only refilling that shows whether
+// it's gone. A new map has about 300 keys overflowed by then.
+fn refill_after_merge(source_size: Size) {
+  var map = with_keys(880_000)
+  for entry in with_keys(source_size).entries() {
+    if map.capacity() == 1_048_576 { map.put(entry.key, entry.value) }
+  }
+
+  while map.size < 1_887_000 { map.put(-map.size, 0) }
+  overflowed = map.crowding().overflow_size
+  check(map.capacity() == 2_097_152, "a refilled table has doubled once")
+  check(overflowed < 1000, "a pile-up doesn't come back, with {overflowed} keys")
+}
+
 fn overflow_when_new(map: HopscotchMap<Int>, seed: u64) -> Int {
   options = Options { expected_size: map.capacity(), grow_at_percent: 100, seed }
   var fresh = HopscotchMap<Int>.new(options)
@@ -62,6 +76,7 @@ fn double_after_drawn_merges() {
 
 fn main() {
   double_after_drawn_merges()
+  for source_size in [1_200_000, 1_700_000] { refill_after_merge(source_size) }
   source = with_keys(10_000_000)
   for size in [900_000, 940_000] { merge_until_doubling(source, size) }
 }
