@@ -37,8 +37,10 @@
   homes. The list is long if it has more keys than that, or at least 500 and a tenth of the map's.
   That call takes about as long as a doubling, and may briefly need twice the table's memory.
   A pile-up without removals waits for a doubling.
-- A doubling that would leave any key overflowed takes one more new hash, and about four times as
-  long in a large table. It never takes a third, so keys that are aimed at both may stay overflowed.
+- A doubling takes one more new hash if it would leave any key overflowed, or a stretch of 8,192
+  slots over 56% full. In a large table it then takes about three times as long. It does that just
+  once, so keys that are aimed at both hashes may stay overflowed. A pile-up that's too slight for
+  either test may overflow again, in part, as the table fills.
 - The order of entries depends only on the options and the calls that were made, so it's the same
   on every run.
 - Copying or merging a map by walking it doesn't crowd the target, unless the two share a hash.

@@ -14,6 +14,10 @@ const min_pile_up_size = 256
 // One that's shorter than this costs little, however few keys are in the slots.
 const min_share_size = 500
 
+// In a half-full table, this limit is eight standard deviations above a stretch's average.
+const stretch_size = 8192
+const max_stretch_keys = stretch_size / 2 + 512
+
 // Doubles the table for a new key.
 pub fn FixedTable.double(edit self, new_key: Int) {
   claim @home_count() == 2 * (old self).home_count()
@@ -23,9 +27,15 @@ pub fn FixedTable.double(edit self, new_key: Int) {
   @rehash(if @keeps_its_hash() { split } else { split.reseeded(new_key) })
   @has_doubled = true
 
-  // No key overflows by chance in a table that's at most half full, so these suit this hash badly.
-  // One more is enough, and keys that were aimed at each in turn mustn't keep the table rehashing.
-  if @overflow.size() > 0 { @reseed(new_key) }
+  // This happens just once, or keys that were aimed at each hash in turn could keep it going.
+  if @is_still_crowded() { @reseed(new_key) }
+}
+
+// A table that has just doubled is at most half full. So no key overflows by chance, and no long
+// stretch is much fuller than that. The keys of one that is would overflow as the table filled.
+fn FixedTable.is_still_crowded(self) -> Bool {
+  @overflow.size() > 0
+    or @tags.chunks(stretch_size).any(tags => tags.count(tag => tag != free_tag) > max_stretch_keys)
 }
 
 // Spreads the keys over the same homes again, by a hash that depends on a new key.
