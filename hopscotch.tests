@@ -297,6 +297,21 @@ test "maps with different seeds refuse each other's cursors" {
   expect not one.can_resume(other.cursor()) and not other.can_resume(one.cursor())
 }
 
+test "maps that had the same keys refuse each other's cursors if their capacities differ" {
+  large = map_of_range(0, 1000)
+  var small = HopscotchMap<Int>.new()
+  for key in 0..1000 {
+    small.put(key, key)
+    if key >= 10 { small.remove(key) }
+  }
+
+  expect large.capacity() == 2048 and small.capacity() == 32
+  var cursor = large.cursor()
+  first_half = keys_met(large, edit cursor, 500)
+  expect not small.can_resume(cursor) and not large.can_resume(small.cursor())
+  expect (first_half + keys_met(large, edit cursor, 1000)).sorted() == keys_from(0, 1000)
+}
+
 type Call = put(Int) | get_or_insert(Int) | remove(Int)
 
 // Returns the map that these calls make, and the keys that were new to it, in order.
