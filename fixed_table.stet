@@ -46,6 +46,7 @@ pub type FixedTable<V: Plain> {
   // This has no values, so a caller's edit in place can't put it out of date.
   slots_by_key: ProofOnly<SpecMap<Int, Int>> = proof_only(SpecMap<Int, Int>()),
 } where bitmaps.size == tags.size
+  claim @tags.size == @hasher.home_count + window_size - 1
 
 pub fn FixedTable.new(home_count: Size, seed: u64) -> FixedTable<V> {
   require home_count > 0

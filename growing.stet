@@ -172,7 +172,7 @@ fn FixedTable.enlarge(edit self, hasher: Hasher) -> List<u8> {
   @hasher = hasher
   @slots_by_key = proof_only(SpecMap<Int, Int>())
   @overflow = Overflow.new()
-  slot_count = @home_count() + window_size - 1
+  slot_count = hasher.home_count + window_size - 1
   @bitmaps = []  // This frees the old list before the new one is made.
   @bitmaps = List.filled(slot_count, Bitmap.empty())
   @blocks = BlockIndex.listing_all(slot_count)

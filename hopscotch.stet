@@ -427,6 +427,7 @@ fn HopscotchMap.resize(edit self, capacity: Size) {
 }
 
 pub type Entries<V: Plain> { slots: read FixedTable<V>, position: Position }
+  claim @position.fits(@slots.home_count())
 
 pub spec fn Entries.belongs_to(self, map: HopscotchMap<V>) -> Bool { identical(@slots, map.slots) }
 

@@ -364,6 +364,29 @@ test "a cursor is accepted just where the options and the new keys were the same
   }
 }
 
+// The maps get the same keys, but each keeps its own share of them.
+test "a cursor from a map with other removals is refused, or else walks without a panic" (
+  seed: u64,
+  shares: [u8; 2],
+  steps: u8,
+) {
+  var rng = random.new(seed), maps = List.filled(2, HopscotchMap<Int>.new(Options { seed }))
+  for key in 0..200 {
+    for index, share in shares {
+      maps[index].put(key, key)
+      if rng.below(255) < share { maps[index].remove(key) }
+    }
+  }
+
+  var cursor = maps[0].cursor()
+  _ = keys_met(maps[0], edit cursor, steps)
+  if maps[1].can_resume(cursor) {
+    expect keys_met(maps[1], edit cursor, 1000).all(key => maps[1].has(key))
+  }
+
+  expect maps[1].can_resume(cursor) == (maps[0].capacity() == maps[1].capacity())
+}
+
 test "a cache that evicts the first entry of a walk keeps its keys near their homes" {
   var map = HopscotchMap<Int>.new(Options { expected_size: 5000 })
   for key in 0..25_000 {

@@ -164,6 +164,24 @@ fn interrupt<V: Plain>(edit map: HopscotchMap<V>, interruption: Interruption<V>)
   }
 }
 
+// Returns whether one map accepts another's cursor, after some steps there.
+pub fn accepts_cursor_of<V: Plain>(
+  map: HopscotchMap<V>,
+  other: HopscotchMap<V>,
+  steps: Size,
+) -> Bool {
+  claim if result { map.capacity() == other.capacity() }
+
+  var cursor = other.cursor()
+  for _ in 0..steps {
+    invariant other.can_resume(cursor)
+
+    _ = other.next(edit cursor)
+  }
+
+  map.can_resume(cursor)
+}
+
 // A cursor that went on after a new key could miss entries, or meet them twice.
 pub fn resumes_after_storing<V: Plain>(
   edit map: HopscotchMap<V>,
@@ -349,6 +367,7 @@ fn use_each_law<V: Plain>(value: V) {
   _ = look_up(map, 0)
   _ = overwrite(edit map, 0, value, value)
   _ = values_met(map, 0)
+  _ = accepts_cursor_of(map, map, 0)
   _ = walk(edit map, [])
   _ = resumes_after_storing(edit map, map.cursor(), Entry { key: 0, value }, true)
   _ = resize_in_turn(edit map, [])

@@ -20,6 +20,15 @@ spec fn Position.has_yet_to_visit(self, slot: Int) -> Bool {
   slot >= @block_end or has_bit(@unvisited, slot - (@block_end - block_size))
 }
 
+// The slots that it has noted all exist in any table with this many homes.
+pub spec fn Position.fits(self, home_count: Int) -> Bool {
+  every n in 0..64 {
+    if has_bit(@unvisited, n) {
+      0 <= @block_end - block_size + n < home_count + window_size - 1
+    }
+  }
+}
+
 // Whether the table holds a key that a walk has yet to reach.
 pub spec fn FixedTable.is_ahead(self, position: Position, key: Int) -> Bool {
   if @slots_by_key.get(key) is some(slot) {
@@ -76,12 +85,15 @@ inline fn take_highest_bit(edit mask: u64) -> Int {
 
 // Returns the entry at or after a position, and steps past it.
 pub inline fn FixedTable.next(self, edit position: Position) -> Entry<V>? {
+  proved require position.fits(@home_count())
   claim if @is_sound() { @is_step(old position, position, result) }
   claim result is none or @way_left(position) < @way_left(old position)
+  claim position.fits(@home_count())
 
   loop {
     decreases @way_left(position)
     invariant @way_left(position) <= @way_left(old position)
+    invariant position.fits(@home_count())
     invariant every slot: Int {
       if @is_sound() and is_occupied(@tags, slot) {
         position.has_yet_to_visit(slot) == (old position).has_yet_to_visit(slot)
@@ -90,6 +102,7 @@ pub inline fn FixedTable.next(self, edit position: Position) -> Entry<V>? {
 
     if position.unvisited != 0 {
       slot = position.block_end - block_size + take_lowest_bit(edit position.unvisited)
+      prove 0 <= slot < @tags.size  // This holds even if the position came from another table.
       @entries.prefetch(slot + read_ahead)
 
       // It may have been removed since the mask was made.
