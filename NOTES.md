@@ -15,8 +15,9 @@
 5. If I remove entries as I iterate, I still see every other entry exactly once.
 6. The figures that the map reports are true of it.
 7. A map refuses a cursor unless the map that made it had the same options, and the same new keys
-   and resizes in the same order, barring a very rare coincidence. Removals, clearing, changes of
-   value and calls that change nothing never end a walk.
+   and resizes in the same order, barring a very rare coincidence. It always refuses the cursor of
+   one with another capacity, and a step with a cursor that it accepts never panics. Removals,
+   clearing, changes of value and calls that change nothing never end a walk.
 8. Finding a walk's first entry is quick, however much of the table is empty.
 9. Making room or shrinking never loses, adds or changes an entry, and rule 2 still holds after it.
    That goes for a map that shrinks by itself too.

@@ -53,11 +53,12 @@ A value can be of any `Plain` type, such as a number, or an array or a record of
 | `seed` | 0 | The hash function. Pass a random number if strangers pick the keys. |
 | `shrinks_when_sparse` | false | Whether the map [shrinks by itself](#shrinking-by-itself) after removals. |
 
-A map refuses a cursor unless the map that made it had the same options, and the same new keys and
-resizes in the same order. So a copy accepts the original's cursors until either gets a new key or
-is resized. That can't catch every mix-up. Maps that differ only in their removals accept each
-other's cursors, unless they held different keys at a resize, and so may any two by a very rare
-coincidence of their 64-bit fingerprints. The walk may then skip entries without warning, or panic.
+A map refuses a cursor unless the map that made it had the same capacity and options, and the same
+new keys and resizes in the same order. So a copy accepts the original's cursors until either gets a
+new key or is resized. That can't catch every mix-up. Maps of one capacity that differ only in their
+removals accept each other's cursors, unless they held different keys at a resize, and so may any
+two of one capacity by a very rare coincidence of their 64-bit fingerprints. The walk may then skip
+entries without warning, but it doesn't panic.
 
 The hash isn't cryptographic. But keys that are made to collide don't enlarge the table. They go in
 the overflow list, where a lookup uses a standard `Map`, and adding or removing one also takes a
@@ -195,6 +196,8 @@ Proved, for any keys, seed and options, after any series of calls:
 - **Walks.** `entries()` meets each entry once. A cursor meets no key twice, and meets every key
   that's still there at the end, whatever is removed or changed on the way. Storing a new key makes
   `can_resume` false, and no removal or change of a value does.
+- **Other maps' cursors.** A map refuses the cursor of one with another capacity. No cursor that it
+  accepts makes a step look for an entry in a slot that the table doesn't have.
 - **`retain`** offers each entry once, keeps the edits, and removes just those that are rejected. If
   `keep` fails, the answers so far stand, and the entries that weren't offered are left alone.
 - **Reports.** Each figure of `crowding()` is a true count of the bitmaps, the slots or the overflow
@@ -247,7 +250,8 @@ Only tested:
 - Maps of bytes and of wide records give a plain `Map`'s answers too, with keys that collide.
 - The order of entries is the same on every run.
 - A walk starts quickly, whichever entries have been removed or added.
-- A map refuses the cursors of one that had other options, other new keys or other resizes.
+- A map refuses the cursors of one that had other options, other new keys or other resizes. A
+  step with another map's cursor that it does accept doesn't panic in any other way.
 - Few keys overflow after a resize, even if they were left by one stretch of a walk. Resized maps
   with different keys don't crowd each other in a merge.
 - Shrinking and clearing give their memory back, and a resize holds no more than the two tables. It

@@ -108,7 +108,8 @@ pub spec fn HopscotchMap.has_same_layout(self, before: HopscotchMap<V>) -> Bool 
 
 // There's been no new key or resize, so the map accepts the same cursors. It keeps the same room.
 pub spec fn HopscotchMap.has_same_history(self, before: HopscotchMap<V>) -> Bool {
-  @insertions == before.insertions
+  @capacity() == before.capacity()
+    and @insertions == before.insertions
     and @resize_count == before.resize_count
     and @fingerprint == before.fingerprint
     and @room == before.room
@@ -464,7 +465,14 @@ pub fn HopscotchMap.retain<V: Plain, E>(edit self, keep: fn(Int, edit V) -> Bool
 
 // A place in a walk over one map. It doesn't borrow the map, so between steps you may remove any
 // keys and change any values. The walk still meets each entry once, unless that's removed first.
-pub type Cursor { position: Position, insertion_count: Int, resize_count: Int, fingerprint: u64 }
+pub type Cursor {
+  position: Position,
+  capacity: Size,
+  insertion_count: Int,
+  resize_count: Int,
+  fingerprint: u64,
+}
+  claim @position.fits(@capacity)
 
 // Whether the map has a key that the cursor has yet to reach.
 pub spec fn HopscotchMap.is_ahead(self, cursor: Cursor, key: Int) -> Bool {
@@ -491,6 +499,7 @@ pub fn HopscotchMap.cursor(self) -> Cursor {
 
   Cursor {
     position: Position.start(),
+    capacity: @capacity(),
     insertion_count: @insertions.count,
     resize_count: @resize_count,
     fingerprint: @fingerprint,
@@ -498,10 +507,11 @@ pub fn HopscotchMap.cursor(self) -> Cursor {
 }
 
 // A new key ends every walk, since its shuffle may carry entries past a cursor in either direction.
-// So does a resize. A cursor from another map is refused too, unless that had the same options, and
-// the same new keys and resizes in the same order.
+// So does a resize. A cursor from another map is refused too, unless that has the same capacity and
+// options, and had the same new keys and resizes in the same order.
 pub fn HopscotchMap.can_resume(self, cursor: Cursor) -> Bool {
-  cursor.insertion_count == @insertions.count
+  cursor.capacity == @capacity()
+    and cursor.insertion_count == @insertions.count
     and cursor.resize_count == @resize_count
     and cursor.fingerprint == @fingerprint
 }

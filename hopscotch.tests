@@ -339,7 +339,7 @@ type Difference =
   | swap(u8, u8)
 
 // Two maps that were drawn separately would hardly ever be alike, so one is made from the other.
-test "a cursor is accepted just where the options and the new keys were the same" (
+test "a cursor is accepted just where the options, the new keys and the capacity are the same" (
   seed: u64,
   calls: List<Call>,
   differences: List<Difference>,
@@ -358,7 +358,8 @@ test "a cursor is accepted just where the options and the new keys were the same
     }
 
     (other, other_keys) = map_after(options, changed)
-    are_alike = options == Options { seed } and other_keys == new_keys
+    are_alike =
+      options == Options { seed } and other_keys == new_keys and other.capacity() == map.capacity()
     expect other.can_resume(map.cursor()) == are_alike
     expect map.can_resume(other.cursor()) == are_alike
   }
