@@ -753,6 +753,22 @@ test "the room that shrinking leaves is kept until a key is removed" {
   expect map.capacity() == 32
 }
 
+test "a shrink that leaves the capacity alone keeps that room too, and ends no walk" {
+  var map = map_of_range(0, 100_000, shrinking)
+  expect map.capacity() == 131_072
+  remove_range(edit map, 10, 100_000)
+  var cursor = map.cursor()
+  map.shrink(room_for: 500_000)
+  expect map.capacity() == 131_072 and keys_met(map, edit cursor, 100).sorted() == keys_from(0, 10)
+
+  map.put(10, 10)
+  expect map.capacity() == 131_072
+
+  map.remove(0)
+  map.put(11, 11)
+  expect map.size == 11 and map.capacity() == 32
+}
+
 test "shrinking by itself keeps the keys that had overflowed, and counts only the new key" (
   seed: u64,
 ) {

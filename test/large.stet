@@ -366,6 +366,25 @@ fn shrink_to_expected_size() {
   check(map.capacity() == 111_112, "a sparse map shrinks to its expected size")
 }
 
+// From the second round on, the table already has the capacity that's asked for.
+fn clear_and_shrink_for_each_batch() {
+  var map = HopscotchMap<Int>.new(Options { shrinks_when_sparse: true })
+  add_keys(edit map, 0, 1_000_000)
+  for _ in 0..4 {
+    map.clear()
+    map.shrink(room_for: 100_000)
+    check(map.capacity() == 111_112, "shrinking leaves room for a batch")
+    for key in 0..100_000 {
+      map.put(key, key)
+      check(map.capacity() == 111_112, "the room for each batch is kept")
+    }
+  }
+
+  map.clear()
+  map.put(0, 0)
+  check(map.capacity() == 32, "the room for a batch is kept only until it's cleared")
+}
+
 // Each shrinking finds the keys in just the last part of the table, and all of them together have
 // to take about as long as the doublings did.
 fn drain_in_walk_order() {
@@ -465,6 +484,7 @@ fn main() {
   thin_out_after_peak(shrinks_when_sparse: false)
   hover_after_shrinking()
   shrink_to_expected_size()
+  clear_and_shrink_for_each_batch()
   drain_in_walk_order()
   beat_doing_it_by_hand()
   repeat_order_after_resizes(-6_243_137_608_336_851_034)
