@@ -101,6 +101,11 @@ internal spec fn HopscotchMap.given_options(self) -> Options { @options }
 // Whether room that was made still stands for a new key that finds the map at this size.
 internal spec fn HopscotchMap.keeps_room_above(self, size: Int) -> Bool { size < @room.total }
 
+// Whether a key has been removed or cleared that could let the map shrink by itself.
+internal spec fn HopscotchMap.has_lost_keys(self) -> Bool {
+  @insertions.count - @size > @removals_at_resize
+}
+
 // No key has been added, removed or moved.
 pub spec fn HopscotchMap.has_same_layout(self, before: HopscotchMap<V>) -> Bool {
   @slots.has_same_layout(before.slots)
@@ -128,10 +133,9 @@ pub spec fn grew_sparingly<V: Plain>(before: HopscotchMap<V>, after: HopscotchMa
 // The capacity that the next new key will leave.
 pub spec fn HopscotchMap.next_capacity(self) -> Int {
   limit = @capacity() * @options.grow_at_percent
-  has_lost_keys = @insertions.count - @size > @removals_at_resize
   if @size * 100 >= limit {
     2 * @capacity()
-  } else if @shrinks_by_itself() and @size * 400 < limit and has_lost_keys {
+  } else if @shrinks_by_itself() and @size * 400 < limit and @has_lost_keys() {
     fitted = @options.fitted_capacity(max(2 * @size, @options.expected_size))
     min(@capacity(), if @size < @room.total { max(fitted, @room.capacity) } else { fitted })
   } else {

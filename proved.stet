@@ -321,6 +321,36 @@ pub fn first_growth<V: Plain>(edit map: HopscotchMap<V>, total: Size, calls: [Ca
   none
 }
 
+// Asks a map to shrink, and then makes any other calls until one of them removes a key. Returns
+// whether the map shrank by itself meanwhile.
+pub fn shrinks_after_request<V: Plain>(
+  edit map: HopscotchMap<V>,
+  room_for: Size,
+  calls: [Call<V>],
+) -> Bool {
+  claim if (old map).is_valid() { not result }
+
+  map.shrink(room_for)
+  for call in calls {
+    invariant if (old map).is_valid() {
+      map.is_valid() and not (map.shrinks_by_itself() and map.has_lost_keys())
+    }
+
+    (capacity, size) = (map.capacity(), map.size)
+    match call {
+      :put(entry) => map.put(entry.key, entry.value)
+      :get_or_insert(entry) => _ = overwrite(edit map, entry.key, entry.value, entry.value)
+      :make_room(total) => map.make_room(total)
+      :other(interruption) => interrupt(edit map, interruption)
+    }
+
+    if map.capacity() < capacity { return true }
+    if map.size < size { break }
+  }
+
+  false
+}
+
 pub data Changes { has_grown: Bool, has_shrunk: Bool }
 
 // Makes any calls but resizes, for as long as the size is at least `low` and less than twice that.
@@ -373,6 +403,7 @@ fn use_each_law<V: Plain>(value: V) {
   _ = resize_in_turn(edit map, [])
   _ = first_growth(edit map, 0, [])
   _ = store_after_removals(edit map, [], Entry { key: 0, value }, true)
+  _ = shrinks_after_request(edit map, 0, [])
   _ = hover(edit map, 0, [])
   _ = map.crowding()
 }
