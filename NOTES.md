@@ -17,7 +17,8 @@
 7. A map refuses a cursor unless the map that made it had the same options, and the same new keys
    and resizes in the same order, barring a very rare coincidence. It always refuses the cursor of
    one with another capacity, and a step with a cursor that it accepts never panics. Removals,
-   clearing, changes of value and calls that change nothing never end a walk.
+   clearing, changes of value, and making room or shrinking that leaves the capacity alone never end
+   a walk.
 8. Finding a walk's first entry is quick, however much of the table is empty.
 9. Making room or shrinking never loses, adds or changes an entry, and rule 2 still holds after it.
    That goes for a map that shrinks by itself too.
@@ -55,16 +56,16 @@
   the capacity becomes the fitted capacity for n, or doubles if that's more. A request that's too
   large for memory fails as such an expected size does.
 - Shrinking with room for n gives the fitted capacity for the size or n, whichever is more, and
-  frees the memory. It changes nothing if that's no less than the present capacity.
+  frees the memory. It leaves the table alone if that's no less than the present capacity.
 - A map is sparse when its size is under a quarter of its capacity times its growth percentage.
   With `shrinks_when_sparse`, which is off by default, a new key shrinks a sparse map if any key was
-  removed or cleared since the last resize. No other call does, since it would end a walk (rule 7).
+  removed or cleared since the last resize or call of `shrink`. No other call does, since it would
+  end a walk (rule 7).
 - That gives the fitted capacity for twice the size before the new key, or for the expected size if
   that's more. It changes nothing if that's no less than the present capacity.
 - If I make room for n, and that's over the expected size, the map doesn't shrink by itself below
   the capacity that this gave, or below the fitted capacity for n if it had the room already. That
   lasts until a new key takes the map past the largest such n, or `shrink` makes the table smaller.
-- The room that `shrink` leaves lasts only until a key is removed, in a map that shrinks by itself.
 - A resize takes a new hash, which depends on the keys that the map was given and those that it
   still holds. So about as few overflow as in a new map. Two resizes are the same, for rule 7, only
   if they took the same keys to the same capacity.

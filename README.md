@@ -93,7 +93,7 @@ map's `grow_at_percent`.
   capacity, or doubles if that's more, so it's cheap to call before each small batch. A request
   that's too large for memory fails as such an `expected_size` does.
 - `shrink` gives the table the fitted capacity, even below the original `expected_size`, and frees
-  the rest of its memory. It does nothing unless that makes the table smaller.
+  the rest of its memory. It leaves the table alone unless that makes it smaller.
 - `clear` is a quicker way to remove every key, and frees the overflow list. A cursor that was
   accepted still is, and finds nothing more.
 
@@ -113,7 +113,8 @@ from a million keys to 10,000 goes from 44 MB to under 0.5 MB.
   for a long time, call `shrink`.
 - Room from `make_room(n)` is kept until a new key takes the map past n, or `shrink` makes the table
   smaller. So a map that's filled to exactly n keeps that room when it's emptied.
-- Room from `shrink(room_for: n)` is kept only until a key is removed.
+- After `shrink`, whether or not it changed the capacity, the map keeps the room that it has until
+  another key is removed or cleared.
 
 ## Bytes per entry
 Pass `bytes_per_entry` the bytes in one value, padding included, in an optimized build. A record's
@@ -187,7 +188,9 @@ Proved, for any keys, seed and options, after any series of calls:
   first. A resize makes `can_resume` false, even if later ones restore the capacity.
 - **Shrinking by itself** comes to an end, never loses, adds or changes an entry, and doesn't happen
   without the option. Once removals of any kind have left the map sparse, the next new key gives it
-  just the capacity that's described above, unless it's still keeping room from `make_room`.
+  just the capacity that's described above, unless it's still keeping room from `make_room`, or
+  `shrink` was called since. After any `shrink`, it doesn't happen until another key is removed or
+  cleared.
 - **A size that hovers** doesn't make the table shrink and grow by turns. While the size varies by
   less than a factor of two, as from 1,000 to 1,999, insertions and removals may shrink the table or
   grow it, but not both.

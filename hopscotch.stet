@@ -42,7 +42,7 @@ pub type HopscotchMap<V: Plain> {
   options: Options,
   slots: FixedTable<V>,
   removals_at_reseed: Int = 0,
-  removals_at_resize: Int = 0,
+  removals_at_sizing: Int = 0,  // That's the last resize, or request to shrink.
   resize_count: Int = 0,
   room: Room = Room {},  // This stays empty unless the map shrinks by itself.
   // A hash of the options, and of each new key and resize in turn, by which the map knows its own
@@ -63,7 +63,7 @@ pub type HopscotchMap<V: Plain> {
 pub spec fn HopscotchMap.is_valid(self) -> Bool {
   @slots.is_sound()
     and @size == @slots.key_count()
-    and @removals_at_resize <= @insertions.count - @size
+    and @removals_at_sizing <= @insertions.count - @size
 }
 
 // The value that's stored with a key. In a valid map, it's what `get` returns.
@@ -90,8 +90,9 @@ pub spec fn HopscotchMap.is_resize_of(self, before: HopscotchMap<V>) -> Bool {
 
 // Nothing has changed, except that a map that shrinks by itself may have more room to keep.
 pub spec fn HopscotchMap.differs_only_in_room(self, before: HopscotchMap<V>) -> Bool {
-  identical(self, HopscotchMap { ..before, room: @room })
-    and (@shrinks_by_itself() or @room == before.room)
+  identical(self, HopscotchMap { ..before, room: @room, removals_at_sizing: @removals_at_sizing })
+    and (@shrinks_by_itself()
+      or (@room == before.room and @removals_at_sizing == before.removals_at_sizing))
 }
 
 pub spec fn HopscotchMap.shrinks_by_itself(self) -> Bool { @options.shrinks_when_sparse }
@@ -103,7 +104,7 @@ internal spec fn HopscotchMap.keeps_room_above(self, size: Int) -> Bool { size <
 
 // Whether a key has been removed or cleared that could let the map shrink by itself.
 internal spec fn HopscotchMap.has_lost_keys(self) -> Bool {
-  @insertions.count - @size > @removals_at_resize
+  @insertions.count - @size > @removals_at_sizing
 }
 
 // No key has been added, removed or moved.
@@ -118,7 +119,7 @@ pub spec fn HopscotchMap.has_same_history(self, before: HopscotchMap<V>) -> Bool
     and @resize_count == before.resize_count
     and @fingerprint == before.fingerprint
     and @room == before.room
-    and @removals_at_resize == before.removals_at_resize
+    and @removals_at_sizing == before.removals_at_sizing
 }
 
 // Whatever the keys are, one call doubles the table at most once, and only if it was half full. It
@@ -198,6 +199,7 @@ pub inline fn HopscotchMap.put(edit self, key: Int, value: V) -> ignorable V? {
   }
 
   claim @size == old @size + if result is none { 1 } else { 0 }
+  claim if @has_lost_keys() { (old self).has_lost_keys() }
   claim (@capacity() > (old self).capacity())
     == (result is none and old @size * 100 >= (old self).capacity() * @options.grow_at_percent)
   claim @capacity()
@@ -254,6 +256,7 @@ inline fn HopscotchMap.add(edit self, address: Address, key: Int, value: V) {
   }
 
   claim @size == old @size + 1 and @insertions.count == old @insertions.count + 1
+  claim if @has_lost_keys() { (old self).has_lost_keys() }
 
   // A doubling, a shrinking or a new hash makes moves too, which aren't counted.
   claim if @capacity() == (old self).capacity() and not (old self).needs_reseed() {
@@ -323,11 +326,11 @@ fn HopscotchMap.reseed_and_insert(edit self, key: Int, value: V) -> Placement {
 // could double the table again and again.
 fn HopscotchMap.is_full(self) -> Bool { @size * 100 >= @capacity() * @options.grow_at_percent }
 
-// A map that's sparse only because it was resized keeps the room that it was given.
+// A map that has lost no key since it was resized, or asked to shrink, keeps the room that it has.
 inline fn HopscotchMap.needs_shrinking(self) -> Bool {
   @options.shrinks_when_sparse
     and @is_sparse()
-    and @removal_count() > @removals_at_resize
+    and @removal_count() > @removals_at_sizing
     and @capacity_when_sparse() < @capacity()
 }
 
@@ -357,8 +360,9 @@ pub fn HopscotchMap.make_room(edit self, total: Size) {
   claim if (old self).is_valid() { @has_same_entries(old self) }
   claim @has_room_for(total) and @keeps_room_for(total)
   claim @room.total <= max(old @room.total, total)
+  claim if @has_lost_keys() { (old self).has_lost_keys() }
   claim if (old self).has_room_for(total) {
-    @differs_only_in_room(old self)
+    @differs_only_in_room(old self) and @removals_at_sizing == old @removals_at_sizing
   } else {
     @is_resize_of(old self)
       and @capacity() == max(@options.fitted_capacity(total), 2 * (old self).capacity())
@@ -398,7 +402,8 @@ internal spec fn HopscotchMap.keeps_unused_room_of(self, before: HopscotchMap<V>
 }
 
 // Resizes the table to fit its entries, or `room_for` in all if that's more, and frees the rest of
-// its memory, even room that was made. It does nothing unless that makes the table smaller.
+// its memory, even room that was made. It leaves the table alone unless that makes it smaller.
+// Either way, the map then won't shrink by itself until another key is removed or cleared.
 pub fn HopscotchMap.shrink(edit self, room_for: Size = 0) {
   spec fitted = (old @options).fitted_capacity(max(old @size, room_for))
 
@@ -406,9 +411,12 @@ pub fn HopscotchMap.shrink(edit self, room_for: Size = 0) {
   claim if fitted < (old self).capacity() {
     @is_resize_of(old self) and @capacity() == fitted and @room == Room {}
   } else {
-    identical(self, old self)
+    @differs_only_in_room(old self) and @room == old @room
   }
 
+  claim not (@shrinks_by_itself() and @has_lost_keys())
+
+  if @options.shrinks_when_sparse { @removals_at_sizing = @removal_count() }
   capacity = @options.fitted_capacity(max(@size, room_for))
   if capacity >= @capacity() { return }
   @resize(capacity)
@@ -427,7 +435,7 @@ fn HopscotchMap.resize(edit self, capacity: Size) {
   with_capacity = splitmix.mix(@fingerprint +% u64(capacity))
   @fingerprint = splitmix.mix(with_capacity ^ @slots.hash_of_keys(with_capacity))
   @resize_count += 1
-  @removals_at_resize = @removal_count()
+  @removals_at_sizing = @removal_count()
   @slots = @slots.resized(capacity, @options.seed ^ @fingerprint)
 }
 

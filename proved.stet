@@ -29,6 +29,7 @@ pub fn change_in_place<V: Plain>(edit map: HopscotchMap<V>, key: Int, value: V) 
 pub fn overwrite<V: Plain>(edit map: HopscotchMap<V>, key: Int, initial: V, value: V) -> V {
   claim terminates  // No shuffle, doubling or shrinking goes on forever.
   claim grew_sparingly(old map, map)
+  claim if map.has_lost_keys() { (old map).has_lost_keys() }
   claim map.capacity() <= (old map).capacity() or not (old map).has_room_for(map.size)
   claim if (old map).is_valid() {
     map.is_valid()
