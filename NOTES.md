@@ -1,9 +1,7 @@
 # Notes
 
 ## Open questions about the spec
-- Should a map that shrinks by itself give up room that I made and haven't used? Rule 10 says no,
-  so it keeps that room until a new key takes it past n, or I shrink it. But then a program that
-  makes room for exactly each batch keeps its peak's memory until it calls `shrink`.
+None.
 
 ## Rules that must always hold
 1. A key gives back the value that I last stored for it, until I remove it or clear the map. No
@@ -12,8 +10,10 @@
    in the overflow list with its home flagged. So a lookup never searches the table.
 3. A shuffle loses nothing, whether or not it frees a slot.
 4. Unless I make room, the table grows only when it's reasonably full, however my keys collide.
+   Nor can colliding keys make it rearrange itself over and over.
 5. If I remove entries as I iterate, I still see every other entry exactly once.
-6. The figures that the map reports are true of it.
+6. The figures that the map reports are true of it. In an optimized build, bytes per entry is never
+   more than 3%, or 32 KB in all, too low, apart from the limit below for a copy.
 7. A map refuses a cursor unless the map that made it had the same options, and the same new keys
    and resizes in the same order, barring a very rare coincidence. It always refuses the cursor of
    one with another capacity, and a step with a cursor that it accepts never panics. Removals,
@@ -73,7 +73,8 @@
 - A map that has never had a key allocates its entries at its first insertion, even after I make
   room.
 - Clearing is like removing every key, but quicker. In a table that's under about 1% full, the two
-  take about as long. The capacity and the hash stay, and the overflow list gives back its memory.
+  take about as long, and clearing a handful of keys from millions of slots is slower. The capacity
+  and the hash stay, and the overflow list gives back its memory.
 - Bytes per entry is for an optimized build, which packs an entry whose value takes 1 to 4, 9 to 11
   or 17 bytes. Under `stet run` or in a test, those and empty values are padded, and take more.
 - Bytes per entry counts the slots, the index of their blocks, and the overflow list with its index
