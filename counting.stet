@@ -20,8 +20,6 @@ pub simd fn FixedTable.crowding(self) -> Crowding {
   var crowding = Crowding { overflow_size: @overflow.size() }
   var homes_by_bit = [0; 32], start: Size = 0
   while start < @home_count() {
-    invariant start <= @home_count() and start <= @bitmaps.size
-
     chunk = @bitmaps[start..min(start + chunk_size, @home_count())]
     count_keys(chunk, edit crowding.homes_by_key_count)
     count_each_bit(chunk, edit homes_by_bit)

@@ -174,11 +174,7 @@ pub fn accepts_cursor_of<V: Plain>(
   claim if result { map.capacity() == other.capacity() }
 
   var cursor = other.cursor()
-  for _ in 0..steps {
-    invariant other.can_resume(cursor)
-
-    _ = other.next(edit cursor)
-  }
+  for _ in 0..steps { _ = other.next(edit cursor) }
 
   map.can_resume(cursor)
 }

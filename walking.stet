@@ -93,7 +93,6 @@ pub inline fn FixedTable.next(self, edit position: Position) -> Entry<V>? {
   loop {
     decreases @way_left(position)
     invariant @way_left(position) <= @way_left(old position)
-    invariant position.fits(@home_count())
     invariant every slot: Int {
       if @is_sound() and is_occupied(@tags, slot) {
         position.has_yet_to_visit(slot) == (old position).has_yet_to_visit(slot)
