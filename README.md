@@ -249,7 +249,8 @@ Only tested:
   one overflowed key for every eight homes.
 - A cache of steady size that evicts a walk's first entry for each new key never has more than an
   eighth of its keys overflowed, or 500 if that's more, however large its table.
-- A doubling leaves as few keys overflowed as a new map would have, even after a pile-up.
+- A doubling leaves as few keys overflowed as a new map would have, even after a merge has piled
+  them up. NOTES.md says where that stops.
 - Maps of bytes and of wide records give a plain `Map`'s answers too, with keys that collide.
 - The order of entries is the same on every run.
 - A walk starts quickly, whichever entries have been removed or added.
