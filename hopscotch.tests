@@ -997,3 +997,107 @@ test "a table that has doubled in place holds no memory that bytes per entry lea
     <= F64(measured) - (map.bytes_per_entry(8) else 0.0) * 40_000.0
     <= 3.0 * 4096.0 + 1024.0
 }
+
+test "an absent value is stored like any other" {
+  var map = HopscotchMap<Int?>.new()
+  absent: Int? = none
+  map.put(1, absent)
+  expect map.has(1) and not map.has(2) and map.size == 1
+  expect map.get(1) is some(none) and map.get(2) is none
+  expect map.get_or_insert(1, 5) is none
+  expect map.remove(1) is some(none)
+  expect map.remove(1) is none and map.size == 0
+}
+
+data Empty {}
+
+test "a map of empty records serves as a set" {
+  var map = HopscotchMap<Empty>.new()
+  for key in keys_from(0, 1000) + keys_from(0, 1000) { map.put(key, Empty {}) }
+  expect map.size == 1000 and map.insertions.count == 1000 and map.capacity() == 2048
+
+  map.retain((key, edit _) => key % 2 == 0)
+  map.shrink()
+  expect map.capacity() == 556
+  expect map.entries().map(entry => entry.key).sorted() == List.filled_by(500, n => 2 * n)
+}
+
+test "calls that remove nothing don't give up the room that shrinking left" {
+  var map = map_of_range(0, 1000, shrinking)
+  map.clear()
+  map.shrink(room_for: 900)
+  map.clear()
+  map.put(1, 1)
+  expect map.capacity() == 1000
+
+  map.retain((_, edit value) => {
+    value += 1
+    true
+  })
+
+  map.remove(7)
+  map.put(2, 2)
+  expect map.capacity() == 1000
+
+  map.retain((key, edit _) => key != 2)
+  map.put(3, 3)
+  expect map.capacity() == 32 and map.size == 2 and map.get(1) == 2
+}
+
+test "the removals of a retain that fails let a map shrink by itself" {
+  var map = map_of_range(0, 1000, shrinking), calls = 0
+  expect map.retain((_, edit _) => {
+    calls += 1
+    if calls > 900 { fail Stop {} }
+    false
+  }) fails Stop {}
+
+  expect map.size == 100 and map.capacity() == 2048
+  map.put(1000, 1000)
+  expect map.size == 101 and map.capacity() == 223
+}
+
+test "each copy of a map has its own hold on the room that was made" {
+  var map = HopscotchMap<Int>.new(shrinking)
+  map.make_room(900)
+  for key in 0..10 { map.put(key, key) }
+  var shrunk = copy map, cleared = copy map
+
+  shrunk.shrink()
+  expect shrunk.size == 10 and shrunk.capacity() == 32
+
+  cleared.clear()
+  cleared.put(20, 20)
+  expect cleared.size == 1 and cleared.capacity() == 1000
+
+  expect audit(map.slots) == own_values(keys_from(0, 10))
+  map.remove(0)
+  map.put(10, 10)
+  expect map.capacity() == 1000
+}
+
+test "a cursor skips the keys that were removed in another's walk" {
+  var map = map_of_range(0, 1000), first = map.cursor(), second = map.cursor(), met = List<Int>()
+  _ = keys_met(map, edit first, 500)
+  while map.next(edit second) is some(entry) {
+    met.push(entry.key)
+    if entry.key % 2 != 0 { map.remove(entry.key) }
+  }
+
+  expect met.sorted() == keys_from(0, 1000)
+  expect keys_met(map, edit first, 1000) == met[500..].filter(key => key % 2 == 0)
+  expect map.next(edit first) is none and map.can_resume(first)
+
+  map.put(1, 1)
+  expect not map.can_resume(first) and not map.can_resume(second)
+}
+
+test "the order is as recorded, before and after a map shrinks by itself" {
+  var map = map_of_range(0, 1000, shrinking)
+  remove_range(edit map, 8, 1000)
+  expect map.entries().map(entry => entry.key) == [4, 5, 1, 3, 6, 2, 0, 7]
+
+  map.put(8, 8)
+  expect map.capacity() == 32
+  expect map.entries().map(entry => entry.key) == [7, 2, 8, 3, 1, 6, 0, 5, 4]
+}

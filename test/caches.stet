@@ -1,10 +1,10 @@
 // Checks that a cache's keys stay out of the overflow list, however roomy its table is.
 import random
-import ../hopscotch { HopscotchMap, Options }
+import ../hopscotch { HopscotchMap, Insertions, Options }
 import ./large { check }
 
 // Stores the keys up to `end`, and keeps `size` of them by evicting a new walk's first entry.
-pub fn run_cache(options: Options, size: Size, end: Size) {
+pub fn run_cache(options: Options, size: Size, end: Size) -> ignorable HopscotchMap<Int> {
   var map = HopscotchMap<Int>.new(options), is_evicted = List.filled(end, false)
   (capacity, limit) = (map.capacity(), max(size / 8, 500))
 
@@ -28,6 +28,8 @@ pub fn run_cache(options: Options, size: Size, end: Size) {
   for key, is_gone in is_evicted {
     check(map.get(key) == if is_gone { none } else { key }, "a cache has what it didn't evict")
   }
+
+  map
 }
 
 // A cache fills anything from all of its table to a 64th. Its keys can only pile up once it has had
@@ -43,9 +45,20 @@ fn run_drawn_caches() {
   }
 }
 
+// A new hash that came one key sooner or later would change these figures.
+fn repeat_recorded_cache() {
+  map = run_cache(Options { expected_size: 100_000 }, size: 5000, end: 2_000_000)
+  walk = map.entries().map(entry => entry.key)
+  check(walk[..3] == [1_999_999, 1_952_622, 1_955_496], "a cache's order is as recorded")
+  check(map.crowding().overflow_size == 1, "a cache's overflow list is as recorded")
+  totals = Insertions { count: 2_000_000, moves: 55_163, most_moves: 94, failed_shuffles: 8001 }
+  check(map.insertions == totals, "a cache's totals are as recorded")
+}
+
 fn main() {
   run_drawn_caches()
-  for size in [10_000, 5000, 1000] {
+  repeat_recorded_cache()
+  for size in [10_000, 1000] {
     run_cache(Options { expected_size: 100_000 }, size, end: 2_000_000)
   }
 }
