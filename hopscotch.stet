@@ -6,6 +6,8 @@
 
 pub module
 
+part specs
+
 import splitmix
 import ./fixed_table { FixedTable, Placement, Position }
 import ./hashing { Address, fold }
@@ -57,92 +59,6 @@ pub type HopscotchMap<V: Plain> {
   claim every pub method except [get, get_or_insert] {
     if (old self).is_valid() { @is_valid() }
   }
-
-// Every key is stored once, in its home's marked neighborhood or else in the overflow list with its
-// home flagged, and `size` counts them. A new map is valid, and every call leaves it so.
-pub spec fn HopscotchMap.is_valid(self) -> Bool {
-  @slots.is_sound()
-    and @size == @slots.key_count()
-    and @removals_at_sizing <= @insertions.count - @size
-}
-
-// The value that's stored with a key. In a valid map, it's what `get` returns.
-pub spec fn HopscotchMap.value_of(self, key: Int) -> V? { @slots.value_of(key) }
-
-pub spec fn HopscotchMap.differs_only_at(self, key: Int, before: HopscotchMap<V>) -> Bool {
-  every other: Int {
-    other == key or identical(@value_of(other), before.value_of(other))
-  }
-}
-
-// The keys and values are the same, though they may have moved.
-pub spec fn HopscotchMap.has_same_entries(self, before: HopscotchMap<V>) -> Bool {
-  @size == before.size and every key: Int { identical(@value_of(key), before.value_of(key)) }
-}
-
-// There's been a resize, but the options, the insertion totals and the size are the same.
-pub spec fn HopscotchMap.is_resize_of(self, before: HopscotchMap<V>) -> Bool {
-  @resize_count > before.resize_count
-    and @options == before.options
-    and @insertions == before.insertions
-    and @size == before.size
-}
-
-// Nothing has changed, except that a map that shrinks by itself may have more room to keep.
-pub spec fn HopscotchMap.differs_only_in_room(self, before: HopscotchMap<V>) -> Bool {
-  identical(self, HopscotchMap { ..before, room: @room, removals_at_sizing: @removals_at_sizing })
-    and (@shrinks_by_itself()
-      or (@room == before.room and @removals_at_sizing == before.removals_at_sizing))
-}
-
-pub spec fn HopscotchMap.shrinks_by_itself(self) -> Bool { @options.shrinks_when_sparse }
-
-internal spec fn HopscotchMap.given_options(self) -> Options { @options }
-
-// Whether room that was made still stands for a new key that finds the map at this size.
-internal spec fn HopscotchMap.keeps_room_above(self, size: Int) -> Bool { size < @room.total }
-
-// Whether a key has been removed or cleared that could let the map shrink by itself.
-internal spec fn HopscotchMap.has_lost_keys(self) -> Bool {
-  @insertions.count - @size > @removals_at_sizing
-}
-
-// No key has been added, removed or moved.
-pub spec fn HopscotchMap.has_same_layout(self, before: HopscotchMap<V>) -> Bool {
-  @slots.has_same_layout(before.slots)
-}
-
-// There's been no new key or resize, so the map accepts the same cursors. It keeps the same room.
-pub spec fn HopscotchMap.has_same_history(self, before: HopscotchMap<V>) -> Bool {
-  @capacity() == before.capacity()
-    and @insertions == before.insertions
-    and @resize_count == before.resize_count
-    and @fingerprint == before.fingerprint
-    and @room == before.room
-    and @removals_at_sizing == before.removals_at_sizing
-}
-
-// Whatever the keys are, one call doubles the table at most once, and only if it was half full. It
-// shrinks it only with the option. No call changes the options that say when.
-pub spec fn grew_sparingly<V: Plain>(before: HopscotchMap<V>, after: HopscotchMap<V>) -> Bool {
-  after.options == before.options
-    and (after.capacity() == before.capacity()
-      or (after.capacity() == 2 * before.capacity() and 2 * before.size >= before.capacity())
-      or (after.capacity() < before.capacity() and before.shrinks_by_itself()))
-}
-
-// The capacity that the next new key will leave.
-pub spec fn HopscotchMap.next_capacity(self) -> Int {
-  limit = @capacity() * @options.grow_at_percent
-  if @size * 100 >= limit {
-    2 * @capacity()
-  } else if @shrinks_by_itself() and @size * 400 < limit and @has_lost_keys() {
-    fitted = @options.fitted_capacity(max(2 * @size, @options.expected_size))
-    min(@capacity(), if @size < @room.total { max(fitted, @room.capacity) } else { fitted })
-  } else {
-    @capacity()
-  }
-}
 
 pub fn HopscotchMap.new(options: Options = Options {}) -> HopscotchMap<V> {
   claim result.size == 0 and result.is_valid()
@@ -389,18 +305,6 @@ internal fn HopscotchMap.has_room_for(self, total: Size) -> Bool {
   (total - 1) * 100 < @capacity() * @options.grow_at_percent
 }
 
-// Whether the map can reach `total` entries without growing, even if it shrinks by itself first.
-internal spec fn HopscotchMap.keeps_room_for(self, total: Size) -> Bool {
-  @has_room_for(total)
-    and (not @shrinks_by_itself()
-      or total <= @options.expected_size
-      or (total <= @room.total and total * 100 <= @room.capacity * @options.grow_at_percent))
-}
-
-internal spec fn HopscotchMap.keeps_unused_room_of(self, before: HopscotchMap<V>) -> Bool {
-  @room == if @shrinks_by_itself() and @size > before.room.total { Room {} } else { before.room }
-}
-
 // Resizes the table to fit its entries, or `room_for` in all if that's more, and frees the rest of
 // its memory, even room that was made. It leaves the table alone unless that makes it smaller.
 // Either way, the map then won't shrink by itself until another key is removed or cleared.
@@ -442,10 +346,6 @@ fn HopscotchMap.resize(edit self, capacity: Size) {
 pub type Entries<V: Plain> { slots: read FixedTable<V>, position: Position }
   claim @position.fits(@slots.home_count())
 
-pub spec fn Entries.belongs_to(self, map: HopscotchMap<V>) -> Bool { identical(@slots, map.slots) }
-
-pub spec fn Entries.is_ahead(self, key: Int) -> Bool { @slots.is_ahead(@position, key) }
-
 pub Entries<V> is Iterator {
   fn next(edit self) -> Entry<V>? {
     claim identical(@slots, old @slots)
@@ -485,23 +385,6 @@ pub type Cursor {
   fingerprint: u64,
 }
   claim @position.fits(@capacity)
-
-// Whether the map has a key that the cursor has yet to reach.
-pub spec fn HopscotchMap.is_ahead(self, cursor: Cursor, key: Int) -> Bool {
-  @slots.is_ahead(cursor.position, key)
-}
-
-// No key is new, and every cursor has the same keys ahead of it, apart from those that are gone.
-pub spec fn HopscotchMap.keeps_walks_of(self, before: HopscotchMap<V>) -> Bool {
-  @has_same_history(before)
-    and @size <= before.size
-    and (every key: Int { @value_of(key) is none or before.value_of(key) is not none })
-    and every key: Int {
-      every cursor: Cursor {
-        @is_ahead(cursor, key) == (before.is_ahead(cursor, key) and @value_of(key) is not none)
-      }
-    }
-}
 
 pub fn HopscotchMap.cursor(self) -> Cursor {
   claim @can_resume(result)
