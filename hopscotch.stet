@@ -3,17 +3,18 @@
 // Each key is kept within 30 slots of its home slot, and the home has a bitmap of the neighbors
 // that hold its keys. A key that can't be brought that close goes in an overflow list, and its home
 // is flagged.
+//
+// This file has the calls. adding.stet says what a new key sets off, sizing.stet how large the
+// table gets, and specs.stet what the terms in the claims mean.
 
 pub module
 
-part specs
+part adding, sizing, specs
 
 import splitmix
 import ./fixed_table { FixedTable, Placement, Position }
 import ./hashing { Address, fold }
 import ./reports
-
-const min_capacity = 32
 
 pub type Entry<V: Plain> = fixed_table.Entry<V>
 pub type Crowding = reports.Crowding
@@ -69,22 +70,6 @@ pub fn HopscotchMap.new(options: Options = Options {}) -> HopscotchMap<V> {
 
   slots = FixedTable<V>.new(options.fitted_capacity(options.expected_size), options.seed)
   HopscotchMap { options, slots, fingerprint: options.fingerprint() }
-}
-
-fn Options.fitted_capacity(self, count: Size) -> Int {
-  claim result >= min_capacity and result * @grow_at_percent >= count * 100
-  claim result == min_capacity or (result - 1) * @grow_at_percent < count * 100
-
-  max(min_capacity, (count * 100).ceil_div(@grow_at_percent))
-}
-
-// The quicker `fold` will do for the keys, but it gives some regular seeds the same answer.
-//
-// A resize takes its hash from the fingerprint. So an option that's off has to add nothing here, or
-// old programs would get another order of entries.
-fn Options.fingerprint(self) -> u64 {
-  with_size = splitmix.mix(splitmix.mix(@seed) ^ u64(@expected_size))
-  splitmix.mix(with_size ^ u64(@grow_at_percent + 256 * Int(@shrinks_when_sparse)))
 }
 
 // The number of home slots. The map is `size / capacity()` full.
@@ -163,112 +148,6 @@ pub fn HopscotchMap.clear(edit self) {
   @size = 0
 }
 
-// Every new key comes through here. Apart from `make_room`, only this makes the table grow.
-inline fn HopscotchMap.add(edit self, address: Address, key: Int, value: V) {
-  claim if (old @slots).can_add(key) and (old @slots).is_address_of(key, address) {
-    @slots.has_gained(old @slots, key, value)
-      and @insertions.failed_shuffles
-        == old @insertions.failed_shuffles + Int(@slots.has_overflowed(key))
-  }
-
-  claim @size == old @size + 1 and @insertions.count == old @insertions.count + 1
-  claim if @has_lost_keys() { (old self).has_lost_keys() }
-
-  // A doubling, a shrinking or a new hash makes moves too, which aren't counted.
-  claim if @capacity() == (old self).capacity() and not (old self).needs_reseed() {
-    moves = FixedTable.move_into.calls.size
-    @insertions.moves == old @insertions.moves + moves
-      and max(@insertions.most_moves, 0) == max(old @insertions.most_moves, moves)
-  }
-
-  claim @capacity() == (old self).next_capacity() and @keeps_unused_room_of(old self)
-
-  if @options.shrinks_when_sparse and @size >= @room.total { @room = Room {} }
-  placement = if @is_full() {
-    @grow_and_insert(key, value)
-  } else if @needs_shrinking() {
-    @shrink_and_insert(key, value)
-  } else if @needs_reseed() {
-    @reseed_and_insert(key, value)
-  } else {
-    @slots.insert(address, key, value)
-  }
-
-  @fingerprint = fold(@fingerprint ^ u64.wrap(key))
-  @size += 1
-  @insertions.count += 1
-  if placement.moves != 0 or placement.overflowed {
-    @insertions.moves += placement.moves
-    @insertions.most_moves = max(@insertions.most_moves, placement.moves)
-    @insertions.failed_shuffles += Int(placement.overflowed)
-  }
-}
-
-fn HopscotchMap.grow_and_insert(edit self, key: Int, value: V) -> Placement {
-  claim if (old @slots).can_add(key) {
-    @slots.has_gained(old @slots, key, value) and result.overflowed == @slots.has_overflowed(key)
-  }
-
-  claim @capacity() == 2 * (old self).capacity()
-
-  @slots.double(key)
-  @slots.insert(@slots.address(key), key, value)
-}
-
-fn HopscotchMap.shrink_and_insert(edit self, key: Int, value: V) -> Placement {
-  claim if (old @slots).can_add(key) {
-    @slots.has_gained(old @slots, key, value) and result.overflowed == @slots.has_overflowed(key)
-  }
-
-  claim @capacity() == (old self).capacity_when_sparse()
-
-  @resize(@capacity_when_sparse())
-  @slots.insert(@slots.address(key), key, value)
-}
-
-fn HopscotchMap.reseed_and_insert(edit self, key: Int, value: V) -> Placement {
-  claim if (old @slots).can_add(key) {
-    @slots.has_gained(old @slots, key, value) and result.overflowed == @slots.has_overflowed(key)
-  }
-
-  claim @capacity() == (old self).capacity()
-
-  @slots.reseed(key)
-  @removals_at_reseed = @removal_count()
-  @slots.insert(@slots.address(key), key, value)
-}
-
-// This goes by the number of keys alone. If a failed shuffle counted too, a few keys that collide
-// could double the table again and again.
-fn HopscotchMap.is_full(self) -> Bool { @size * 100 >= @capacity() * @options.grow_at_percent }
-
-// A map that has lost no key since it was resized, or asked to shrink, keeps the room that it has.
-inline fn HopscotchMap.needs_shrinking(self) -> Bool {
-  @options.shrinks_when_sparse
-    and @is_sparse()
-    and @removal_count() > @removals_at_sizing
-    and @capacity_when_sparse() < @capacity()
-}
-
-fn HopscotchMap.is_sparse(self) -> Bool { 4 * @size * 100 < @capacity() * @options.grow_at_percent }
-
-// The size then has to double before the table grows, or halve before it shrinks again.
-fn HopscotchMap.capacity_when_sparse(self) -> Int {
-  max(@options.fitted_capacity(max(2 * @size, @options.expected_size)), @room.capacity)
-}
-
-// A walk goes in the order of the hash. So a cache that evicts the first keys that it meets empties
-// the front of the table and overfills the rest, and never gets a doubling to clear that up.
-//
-// Each new hash has to be earned by removals, so colliding keys can't bring on one after another.
-// Its cost goes by the table's size and not by the keys, and so does the number of removals.
-inline fn HopscotchMap.needs_reseed(self) -> Bool {
-  (@slots.has_piled_up() or @slots.has_overflowed_share_of(@size))
-    and @removal_count() - @removals_at_reseed > @slots.pile_up_size()
-}
-
-fn HopscotchMap.removal_count(self) -> Int { @insertions.count - @size }
-
 // Lets the map reach `total` entries in all without growing. If it can't already, the table is
 // resized to fit them, and at least doubles, so that making room for each small batch stays cheap.
 // A map that shrinks by itself keeps the room until a new key takes it past `total`.
@@ -297,14 +176,6 @@ pub fn HopscotchMap.make_room(edit self, total: Size) {
   }
 }
 
-// Whether the map can reach `total` entries without growing.
-internal fn HopscotchMap.has_room_for(self, total: Size) -> Bool {
-  // No new key on the way finds the table full enough to double.
-  claim result == every size in 0..total { size * 100 < @capacity() * @options.grow_at_percent }
-
-  (total - 1) * 100 < @capacity() * @options.grow_at_percent
-}
-
 // Resizes the table to fit its entries, or `room_for` in all if that's more, and frees the rest of
 // its memory, even room that was made. It leaves the table alone unless that makes it smaller.
 // Either way, the map then won't shrink by itself until another key is removed or cleared.
@@ -325,22 +196,6 @@ pub fn HopscotchMap.shrink(edit self, room_for: Size = 0) {
   if capacity >= @capacity() { return }
   @resize(capacity)
   @room = Room {}
-}
-
-// The new hash depends on the keys. With the old hash, what's left of one stretch of a walk would
-// pile up. With that of a new map, two resized maps would crowd each other in a merge. The keys
-// that remain count too, since copies of one map may have kept different ones.
-fn HopscotchMap.resize(edit self, capacity: Size) {
-  require capacity > 0
-  claim @capacity() == capacity and @is_resize_of(old self)
-  claim if (old self).is_valid() { @is_valid() and @has_same_entries(old self) }
-  claim if (old @slots).is_sound() { @slots.has_kept(old @slots) }
-
-  with_capacity = splitmix.mix(@fingerprint +% u64(capacity))
-  @fingerprint = splitmix.mix(with_capacity ^ @slots.hash_of_keys(with_capacity))
-  @resize_count += 1
-  @removals_at_sizing = @removal_count()
-  @slots = @slots.resized(capacity, @options.seed ^ @fingerprint)
 }
 
 pub type Entries<V: Plain> { slots: read FixedTable<V>, position: Position }
@@ -434,4 +289,13 @@ pub fn HopscotchMap.crowding(self) -> Crowding { @slots.crowding() }
 // README.md says.
 pub fn HopscotchMap.bytes_per_entry(self, value_size: Size) -> F64? {
   if @size == 0 { none } else { F64(@slots.memory_size(value_size)) / F64(@size) }
+}
+
+// The quicker `fold` will do for the keys, but it gives some regular seeds the same answer.
+//
+// A resize takes its hash from the fingerprint. So an option that's off has to add nothing here, or
+// old programs would get another order of entries.
+fn Options.fingerprint(self) -> u64 {
+  with_size = splitmix.mix(splitmix.mix(@seed) ^ u64(@expected_size))
+  splitmix.mix(with_size ^ u64(@grow_at_percent + 256 * Int(@shrinks_when_sparse)))
 }

@@ -1,0 +1,90 @@
+// Stores a new key. That's the only time that a map rearranges its table without being asked.
+
+part of hopscotch
+
+// Every new key comes through here. Apart from `make_room`, only this makes the table grow.
+inline fn HopscotchMap.add(edit self, address: Address, key: Int, value: V) {
+  claim if (old @slots).can_add(key) and (old @slots).is_address_of(key, address) {
+    @slots.has_gained(old @slots, key, value)
+      and @insertions.failed_shuffles
+        == old @insertions.failed_shuffles + Int(@slots.has_overflowed(key))
+  }
+
+  claim @size == old @size + 1 and @insertions.count == old @insertions.count + 1
+  claim if @has_lost_keys() { (old self).has_lost_keys() }
+
+  // A doubling, a shrinking or a new hash makes moves too, which aren't counted.
+  claim if @capacity() == (old self).capacity() and not (old self).needs_reseed() {
+    moves = FixedTable.move_into.calls.size
+    @insertions.moves == old @insertions.moves + moves
+      and max(@insertions.most_moves, 0) == max(old @insertions.most_moves, moves)
+  }
+
+  claim @capacity() == (old self).next_capacity() and @keeps_unused_room_of(old self)
+
+  if @options.shrinks_when_sparse and @size >= @room.total { @room = Room {} }
+  placement = if @is_full() {
+    @grow_and_insert(key, value)
+  } else if @needs_shrinking() {
+    @shrink_and_insert(key, value)
+  } else if @needs_reseed() {
+    @reseed_and_insert(key, value)
+  } else {
+    @slots.insert(address, key, value)
+  }
+
+  @fingerprint = fold(@fingerprint ^ u64.wrap(key))
+  @size += 1
+  @insertions.count += 1
+  if placement.moves != 0 or placement.overflowed {
+    @insertions.moves += placement.moves
+    @insertions.most_moves = max(@insertions.most_moves, placement.moves)
+    @insertions.failed_shuffles += Int(placement.overflowed)
+  }
+}
+
+fn HopscotchMap.grow_and_insert(edit self, key: Int, value: V) -> Placement {
+  claim if (old @slots).can_add(key) {
+    @slots.has_gained(old @slots, key, value) and result.overflowed == @slots.has_overflowed(key)
+  }
+
+  claim @capacity() == 2 * (old self).capacity()
+
+  @slots.double(key)
+  @slots.insert(@slots.address(key), key, value)
+}
+
+fn HopscotchMap.shrink_and_insert(edit self, key: Int, value: V) -> Placement {
+  claim if (old @slots).can_add(key) {
+    @slots.has_gained(old @slots, key, value) and result.overflowed == @slots.has_overflowed(key)
+  }
+
+  claim @capacity() == (old self).capacity_when_sparse()
+
+  @resize(@capacity_when_sparse())
+  @slots.insert(@slots.address(key), key, value)
+}
+
+fn HopscotchMap.reseed_and_insert(edit self, key: Int, value: V) -> Placement {
+  claim if (old @slots).can_add(key) {
+    @slots.has_gained(old @slots, key, value) and result.overflowed == @slots.has_overflowed(key)
+  }
+
+  claim @capacity() == (old self).capacity()
+
+  @slots.reseed(key)
+  @removals_at_reseed = @removal_count()
+  @slots.insert(@slots.address(key), key, value)
+}
+
+// A walk goes in the order of the hash. So a cache that evicts the first keys that it meets empties
+// the front of the table and overfills the rest, and never gets a doubling to clear that up.
+//
+// Each new hash has to be earned by removals, so colliding keys can't bring on one after another.
+// Its cost goes by the table's size and not by the keys, and so does the number of removals.
+inline fn HopscotchMap.needs_reseed(self) -> Bool {
+  (@slots.has_piled_up() or @slots.has_overflowed_share_of(@size))
+    and @removal_count() - @removals_at_reseed > @slots.pile_up_size()
+}
+
+fn HopscotchMap.removal_count(self) -> Int { @insertions.count - @size }
