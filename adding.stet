@@ -23,12 +23,19 @@ inline fn HopscotchMap.add(edit self, address: Address, key: Int, value: V) {
   claim @capacity() == (old self).next_capacity() and @keeps_unused_room_of(old self)
 
   if @options.shrinks_when_sparse and @size >= @room.total { @room = Room {} }
+
+  // Rearranging the table makes `address` stale. Each such branch has its own insertion, since one
+  // that they shared measured a tenth more instructions for an ordinary key.
   placement = if @is_full() {
-    @grow_and_insert(key, value)
+    @slots.double(key)
+    @slots.insert_slowly(key, value)
   } else if @needs_shrinking() {
-    @shrink_and_insert(key, value)
+    @resize(@capacity_when_sparse())
+    @slots.insert_slowly(key, value)
   } else if @needs_reseed() {
-    @reseed_and_insert(key, value)
+    @slots.reseed(key)
+    @removals_at_reseed = @removal_count()
+    @slots.insert_slowly(key, value)
   } else {
     @slots.insert(address, key, value)
   }
@@ -41,40 +48,6 @@ inline fn HopscotchMap.add(edit self, address: Address, key: Int, value: V) {
     @insertions.most_moves = max(@insertions.most_moves, placement.moves)
     @insertions.failed_shuffles += Int(placement.overflowed)
   }
-}
-
-fn HopscotchMap.grow_and_insert(edit self, key: Int, value: V) -> Placement {
-  claim if (old @slots).can_add(key) {
-    @slots.has_gained(old @slots, key, value) and result.overflowed == @slots.has_overflowed(key)
-  }
-
-  claim @capacity() == 2 * (old self).capacity()
-
-  @slots.double(key)
-  @slots.insert(@slots.address(key), key, value)
-}
-
-fn HopscotchMap.shrink_and_insert(edit self, key: Int, value: V) -> Placement {
-  claim if (old @slots).can_add(key) {
-    @slots.has_gained(old @slots, key, value) and result.overflowed == @slots.has_overflowed(key)
-  }
-
-  claim @capacity() == (old self).capacity_when_sparse()
-
-  @resize(@capacity_when_sparse())
-  @slots.insert(@slots.address(key), key, value)
-}
-
-fn HopscotchMap.reseed_and_insert(edit self, key: Int, value: V) -> Placement {
-  claim if (old @slots).can_add(key) {
-    @slots.has_gained(old @slots, key, value) and result.overflowed == @slots.has_overflowed(key)
-  }
-
-  claim @capacity() == (old self).capacity()
-
-  @slots.reseed(key)
-  @removals_at_reseed = @removal_count()
-  @slots.insert(@slots.address(key), key, value)
 }
 
 // A walk goes in the order of the hash. So a cache that evicts the first keys that it meets empties

@@ -172,7 +172,8 @@ pub inline fn FixedTable.insert(edit self, address: Address, key: Int, value: V)
   Placement { moves: 0, overflowed: false }
 }
 
-fn FixedTable.insert_slowly(edit self, key: Int, value: V) -> Placement {
+// Puts the key just where `insert` would. It works out the address itself, and can shuffle.
+pub fn FixedTable.insert_slowly(edit self, key: Int, value: V) -> Placement {
   claim result.moves == FixedTable.move_into.calls.size
 
   claim if (old self).can_add(key) {

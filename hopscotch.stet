@@ -12,7 +12,7 @@ pub module
 part adding, sizing, specs
 
 import splitmix
-import ./fixed_table { FixedTable, Placement, Position }
+import ./fixed_table { FixedTable, Position }
 import ./hashing { Address, fold }
 import ./reports
 
