@@ -1,7 +1,7 @@
 // Checks that a cache's keys stay out of the overflow list, however roomy its table is.
 import random
 import ../hopscotch { HopscotchMap, Insertions, Options }
-import ./large { check }
+import ./helpers { check }
 
 // Stores the keys up to `end`, and keeps `size` of them by evicting a new walk's first entry.
 pub fn run_cache(options: Options, size: Size, end: Size) -> ignorable HopscotchMap<Int> {

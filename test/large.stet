@@ -1,22 +1,10 @@
 // Runs large maps through the loads that hurt hash tables. Work that grew with the square of the
 // size would take hours here.
 import random
-import ../hashing { Hasher }
 import ../hopscotch { HopscotchMap, Options }
+import ./helpers { add_range, aimed_keys, check, keys_from, map_of_range, merge, time_of }
 
 const size = 2_000_000
-
-data Unmet { expectation: Text }
-
-pub fn check(holds: Bool, expectation: Str) {
-  if not holds { fail Unmet { expectation } }
-}
-
-fn filled(start: Int, count: Size, options: Options) -> HopscotchMap<Int> {
-  var map = HopscotchMap<Int>.new(options)
-  for key in start..start + count { map.put(key, ~key) }
-  map
-}
 
 fn holds_range(map: HopscotchMap<Int>, start: Int, end: Int) -> Bool {
   for key in start..end {
@@ -30,7 +18,8 @@ fn holds_range(map: HopscotchMap<Int>, start: Int, end: Int) -> Bool {
 }
 
 fn turn_over(percent: hopscotch.GrowthPercent, most_overflow: Int) {
-  var map = filled(0, size, Options { expected_size: size, grow_at_percent: percent })
+  var map =
+    map_of_range(0, size, Options { expected_size: size, grow_at_percent: percent }, :complements)
   capacity = map.capacity()
   for key in size..2 * size {
     map.remove(key - size)
@@ -45,7 +34,7 @@ fn turn_over(percent: hopscotch.GrowthPercent, most_overflow: Int) {
 // A cache makes room by dropping the first tenth of a walk, which is all at the table's front.
 fn evict_in_walk_order() {
   cache_size = size / 8
-  var map = filled(0, cache_size, Options { expected_size: cache_size })
+  var map = map_of_range(0, cache_size, Options { expected_size: cache_size }, :complements)
   capacity = map.capacity()
   for key in cache_size..3 * cache_size {
     if map.size == cache_size {
@@ -61,12 +50,6 @@ fn evict_in_walk_order() {
   check(map.entries().all(entry => map.get(entry.key) == ~entry.key), "a cache finds its keys")
 }
 
-fn time_of<E>(work: fn() fails E) -> Duration fails E {
-  start = Clock.monotonic()
-  work()
-  Clock.monotonic() - start
-}
-
 fn first_key(map: HopscotchMap<Int>, uses_cursor: Bool) -> Int? {
   if not uses_cursor { return map.entries().first()?.key }
   var cursor = map.cursor()
@@ -78,7 +61,7 @@ fn first_key(map: HopscotchMap<Int>, uses_cursor: Bool) -> Int? {
 fn empty_work_list(added: Size) {
   count = 800_000
   var map = HopscotchMap<Int>.new()
-  filling = time_of(() => map = filled(0, count, Options {}))
+  filling = time_of(() => map = map_of_range(0, count, values: :complements))
   walk = map.entries().map(entry => entry.key)
 
   deadline = Clock.monotonic() + filling * 20
@@ -97,7 +80,7 @@ fn empty_work_list(added: Size) {
   }
 
   check(added > 0 or taken == walk, "a work list gives its keys in the order of one walk")
-  check(taken.sorted() == List.filled_by(count + added, key => key), "each key is taken once")
+  check(taken.sorted() == keys_from(0, count + added), "each key is taken once")
 }
 
 // The best of several tries leaves out the machine's other work.
@@ -117,8 +100,8 @@ fn time_to_start(map: HopscotchMap<Int>, expected: Int?) -> Duration {
 // Each round clears a drawn part of a walk, in one of the two ways that entries can go, and then
 // adds a few keys. The last rounds leave a table that's wholly or nearly empty.
 fn start_walks_anywhere(expected_size: Size, count: Size) {
-  var rng = random.new(count), map = filled(0, count, Options { expected_size })
-  limit = time_to_start(filled(0, 1, Options {}), 0) * 20
+  var rng = random.new(count), map = map_of_range(0, count, Options { expected_size }, :complements)
+  limit = time_to_start(map_of_range(0, 1, values: :complements), 0) * 20
   for round in 1..=12 {
     walk = map.entries().map(entry => entry.key)
     kept = if round % 6 == 0 { 0 } else { rng.below(walk.size / 2 + 1) }
@@ -136,9 +119,9 @@ fn start_walks_anywhere(expected_size: Size, count: Size) {
 
 // A walk meets the keys in the order of their hashes.
 fn copy_in_walk_order() {
-  source = filled(0, size, Options {})
+  source = map_of_range(0, size, values: :complements)
   var copied = HopscotchMap<Int>.new()
-  for entry in source.entries() { copied.put(entry.key, entry.value) }
+  merge(edit copied, source)
   check(holds_range(copied, 0, size), "a copy has every key")
   check(copied.insertions.failed_shuffles < size / 1000, "a copy's keys don't pile up")
 }
@@ -147,16 +130,16 @@ fn copy_in_walk_order() {
 fn copy_into_sized_map() {
   options = Options { expected_size: size / 16 }
   var copied = HopscotchMap<Int>.new(options)
-  for entry in filled(0, size, options).entries() { copied.put(entry.key, entry.value) }
+  merge(edit copied, map_of_range(0, size, options, :complements))
   check(holds_range(copied, 0, size), "a sized copy has every key")
   check(copied.insertions.failed_shuffles < size / 1000, "a sized copy's keys don't pile up")
 }
 
 // Maps that began with the same keys share a hash, so new keys pile up until the next doubling.
 fn merge_into_own_beginning() {
-  var merged = filled(0, size / 16, Options {})
+  var merged = map_of_range(0, size / 16, values: :complements)
   room = merged.capacity() - merged.size
-  for entry in filled(0, size, Options {}).entries() { merged.put(entry.key, entry.value) }
+  merge(edit merged, map_of_range(0, size, values: :complements))
   check(holds_range(merged, 0, size), "a merge into its own beginning has every key")
   check(merged.insertions.failed_shuffles < room, "one doubling ends a pile-up")
   check(merged.crowding().overflow_size < size / 1000, "a doubling clears a pile-up away")
@@ -165,27 +148,16 @@ fn merge_into_own_beginning() {
 // Here the two tables do share a hash, so the front of one is overfull until it grows.
 fn merge_equal_tables() {
   options = Options { expected_size: size / 2 + size / 8 }
-  var merged = filled(0, size / 2, options)
-  for entry in filled(size / 2, size / 2, options).entries() { merged.put(entry.key, entry.value) }
+  var merged = map_of_range(0, size / 2, options, :complements)
+  merge(edit merged, map_of_range(size / 2, size, options, :complements))
   check(holds_range(merged, 0, size), "a merge has every key")
 }
 
-// An attacker who knows the seed aims every key at the first few homes.
-fn aimed_keys(capacity: Size, home_count: Int, count: Int) -> List<Int> {
-  hasher = Hasher(capacity, 0)
-  var keys = List<Int>(), candidate = 0
-  while keys.size < count {
-    if hasher.address(candidate).home < home_count { keys.push(candidate) }
-    candidate += 1
-  }
-
-  keys
-}
-
 fn flood() {
-  var map = HopscotchMap<Int>.new(Options { expected_size: 200_000 })
+  options = Options { expected_size: 200_000 }
+  var map = HopscotchMap<Int>.new(options)
   capacity = map.capacity()
-  keys = aimed_keys(capacity, 500, 200_000)
+  keys = aimed_keys(options, 500, 200_000)
   for key in keys { map.put(key, ~key) }
   check(map.capacity() == capacity, "a flood doesn't grow the table")
   check(map.crowding().overflow_size == 200_000 - 530, "a flood fills just the slots in reach")
@@ -198,8 +170,9 @@ fn flood() {
 // A rehash reads the overflow list from a Map, whose hash has a new seed in each run of this
 // script. If you change where keys are placed, record the new checksums.
 fn repeat_order(removal_stride: Int, recorded: Int) {
-  var map = HopscotchMap<Int>.new(Options { expected_size: 20_000 })
-  keys = aimed_keys(map.capacity(), 500, 15_000)
+  options = Options { expected_size: 20_000 }
+  var map = HopscotchMap<Int>.new(options)
+  keys = aimed_keys(options, 500, 15_000)
   for key in keys { map.put(key, 0) }
   for index in 0..keys.size by removal_stride { map.remove(keys[index]) }
   check(map.crowding().overflow_size > 9000, "the first rehash has a long overflow list to read")
@@ -216,22 +189,11 @@ fn repeat_order(removal_stride: Int, recorded: Int) {
   check(checksum == recorded, "the order is as recorded, and not {checksum}")
 }
 
-// In these maps each key is its own value.
-fn add_keys(edit map: HopscotchMap<Int>, start: Int, end: Int) {
-  for key in start..end { map.put(key, key) }
-}
-
-fn with_keys(start: Int, end: Int, expected_size: Size = 0) -> HopscotchMap<Int> {
-  var map = HopscotchMap<Int>.new(Options { expected_size })
-  add_keys(edit map, start, end)
-  map
-}
-
 fn make_room_for_import() {
-  var map = with_keys(0, 1000)
+  var map = map_of_range(0, 1000)
   map.make_room(1_000_000)
   check(map.capacity() == 1_111_112, "making room gives the fitted capacity")
-  add_keys(edit map, 1000, 1_000_000)
+  add_range(edit map, 1000, 1_000_000)
   check(map.capacity() == 1_111_112, "the room is enough")
 
   cursor = map.cursor()
@@ -254,7 +216,7 @@ fn make_room_for_each_key() {
 }
 
 fn shrink_after_peak() {
-  var map = with_keys(0, 1_000_000)
+  var map = map_of_range(0, 1_000_000)
   check(map.capacity() == 2_097_152, "a million keys double the table to this size")
   totals = map.insertions
   map.retain((key, edit _) => key % 100 == 0)
@@ -272,7 +234,7 @@ fn shrink_after_peak() {
 }
 
 fn shrink_to_end_of_walk() {
-  var map = with_keys(0, 1_000_000)
+  var map = map_of_range(0, 1_000_000)
   walk = map.entries().map(entry => entry.key)
   for key in walk[..990_000] { map.remove(key) }
   map.shrink()
@@ -281,25 +243,21 @@ fn shrink_to_end_of_walk() {
   check(map.crowding().overflow_size <= 100, "the end of a walk doesn't pile up")
 }
 
-fn fill_to_a_million(edit map: HopscotchMap<Int>, source: HopscotchMap<Int>) {
-  for entry in source.entries() {
-    if map.size < 1_000_000 { map.put(entry.key, entry.value) }
-  }
-}
-
 fn merge_shrunk_tables() {
-  var map = with_keys(0, 700_000, 2_000_000), other = with_keys(700_000, 1_400_000, 2_000_000)
+  options = Options { expected_size: 2_000_000 }
+  var map = map_of_range(0, 700_000, options), other = map_of_range(700_000, 1_400_000, options)
   map.shrink(room_for: 1_000_000)
   other.shrink(room_for: 1_000_000)
   check(map.capacity() == 1_111_112 and other.capacity() == 1_111_112, "shrinking keeps room")
-  fill_to_a_million(edit map, other)
+  merge(edit map, other, up_to: 1_000_000)
   check(map.size == 1_000_000 and map.capacity() == 1_111_112, "the room that was kept is enough")
   check(map.crowding().overflow_size < 1000, "shrunk tables don't crowd each other")
 }
 
 fn resize_and_clear_pile_up() {
-  var map = with_keys(0, 700_000, 1_000_000)
-  fill_to_a_million(edit map, with_keys(700_000, 1_400_000, 1_000_000))
+  options = Options { expected_size: 1_000_000 }
+  var map = map_of_range(0, 700_000, options)
+  merge(edit map, map_of_range(700_000, 1_400_000, options), up_to: 1_000_000)
   check(map.crowding().overflow_size == 124_432, "tables that share a hash crowd each other")
   (keys, totals) = (map.entries().map(entry => entry.key), map.insertions)
 
@@ -320,8 +278,7 @@ fn resize_and_clear_pile_up() {
 }
 
 fn thin_out_after_peak(shrinks_when_sparse: Bool) {
-  var map = HopscotchMap<Int>.new(Options { shrinks_when_sparse })
-  add_keys(edit map, 0, 1_000_000)
+  var map = map_of_range(0, 1_000_000, Options { shrinks_when_sparse })
   check(map.capacity() == 2_097_152, "the option doesn't change how a table grows")
   for key in 0..1_000_000 {
     if key % 100 != 0 { map.remove(key) }
@@ -339,8 +296,7 @@ fn thin_out_after_peak(shrinks_when_sparse: Bool) {
 }
 
 fn hover_after_shrinking() {
-  var map = HopscotchMap<Int>.new(Options { shrinks_when_sparse: true })
-  add_keys(edit map, 0, 1000)
+  var map = map_of_range(0, 1000, Options { shrinks_when_sparse: true })
   for key in 0..=538 { map.remove(key) }
   map.put(1000, 1000)
   for key in 539..=541 { map.remove(key) }
@@ -359,7 +315,7 @@ fn shrink_to_expected_size() {
   var map = HopscotchMap<Int>.new(Options { expected_size: 100_000, shrinks_when_sparse: true })
   map.put(0, 0)
   check(map.capacity() == 111_112, "a new map keeps its expected size")
-  add_keys(edit map, 1, 300_000)
+  add_range(edit map, 1, 300_000)
   check(map.capacity() == 444_448, "a map outgrows its expected size")
   for key in 0..299_990 { map.remove(key) }
   map.put(0, 0)
@@ -368,8 +324,7 @@ fn shrink_to_expected_size() {
 
 // From the second round on, the table already has the capacity that's asked for.
 fn clear_and_shrink_for_each_batch() {
-  var map = HopscotchMap<Int>.new(Options { shrinks_when_sparse: true })
-  add_keys(edit map, 0, 1_000_000)
+  var map = map_of_range(0, 1_000_000, Options { shrinks_when_sparse: true })
   for _ in 0..4 {
     map.clear()
     map.shrink(room_for: 100_000)
@@ -389,7 +344,7 @@ fn clear_and_shrink_for_each_batch() {
 // to take about as long as the doublings did.
 fn drain_in_walk_order() {
   var map = HopscotchMap<Int>.new(Options { shrinks_when_sparse: true })
-  filling = time_of(() => add_keys(edit map, 0, size))
+  filling = time_of(() => add_range(edit map, 0, size))
   deadline = Clock.monotonic() + filling * 20
   var shrinkings = 0
   while map.entries().first() is some(entry) {
@@ -426,7 +381,7 @@ fn rebuild_by_hand(edit map: HopscotchMap<Int>, expected_size: Size) {
 // A resize is allowed twice the time, since the machine may be noisy.
 fn beat_doing_it_by_hand() {
   count = 100_000
-  map = with_keys(0, count, expected_size: 2 * count)
+  map = map_of_range(0, count, Options { expected_size: 2 * count })
   growing = time_to_change(map, (edit copied) => copied.make_room(4 * count))
   growing_by_hand = time_to_change(map, (edit copied) => rebuild_by_hand(edit copied, 4 * count))
   check(growing < growing_by_hand * 2, "making room takes about as long as rebuilding")
@@ -440,7 +395,7 @@ fn beat_doing_it_by_hand() {
   check(clearing < removing, "clearing is quicker than removing every key")
 
   // This table has ten times the slots, so wiping them all would take longer.
-  sparse = with_keys(0, 10, expected_size: 20 * count)
+  sparse = map_of_range(0, 10, Options { expected_size: 20 * count })
   check(
     time_to_change(sparse, (edit copied) => copied.clear()) < clearing,
     "few keys clear quickly",
@@ -449,8 +404,9 @@ fn beat_doing_it_by_hand() {
 
 // As in `repeat_order`, the overflow list is long, and its Map has a new seed in each run.
 fn repeat_order_after_resizes(recorded: Int) {
-  var map = HopscotchMap<Int>.new(Options { expected_size: 20_000 })
-  for key in aimed_keys(map.capacity(), 500, 15_000) { map.put(key, 0) }
+  options = Options { expected_size: 20_000 }
+  var map = HopscotchMap<Int>.new(options)
+  for key in aimed_keys(options, 500, 15_000) { map.put(key, 0) }
 
   var checksum = 0
   map.shrink()

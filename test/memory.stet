@@ -3,14 +3,13 @@
 import random
 import tasks
 import ../demo/value_size { memory_left, size_of }
-import ../hashing { Hasher }
 import ../hopscotch { HopscotchMap, Options }
+import ./helpers { aimed_keys, check, first_hasher, map_of_range, merge }
 
 // The allocator rounds its blocks up, and its count lags by a few KB either way.
 const fixed_cost = 32 * 1024
 
 data Misreported { value_size: Size, reported: Int, allocated: Int, overflow_size: Int }
-data Unmet { expectation: Text }
 
 fn reported_bytes<V: Plain>(map: HopscotchMap<V>, value_size: Size) -> Int {
   per_entry = map.bytes_per_entry(value_size) else panic("the map is empty")
@@ -28,14 +27,7 @@ fn compare<V: Plain>(map: HopscotchMap<V>, value_size: Size, allocated: Int, per
 
 // Returns keys for the first 1,000 homes, which have 1,030 slots in reach.
 fn flood(options: Options, overflowed: Size) -> List<Int> {
-  hasher = Hasher(HopscotchMap<Int>.new(options).capacity(), options.seed)
-  var keys = List<Int>(), candidate = 0
-  while keys.size < 1030 + overflowed {
-    if hasher.address(candidate).home < 1000 { keys.push(candidate) }
-    candidate += 1
-  }
-
-  keys
+  aimed_keys(options, home_count: 1000, count: 1030 + overflowed)
 }
 
 // The keys are the caller's, so that only the map allocates or frees here.
@@ -103,7 +95,7 @@ fn compare_in_churns() {
   for round in 0..24 {
     count = 1000 + rng.below(40_000)
     options = Options { expected_size: 2 * (1030 + count) * (1 + rng.below(4)), seed: rng.next() }
-    hasher = Hasher(HopscotchMap<Int>.new(options).capacity(), options.seed)
+    hasher = first_hasher(options)
     var keys = flood(options, count)
     if round % 3 > 0 { keys.sort_by_int(key => hasher.address(key).home) }
     if round % 3 > 1 { keys.reverse() }
@@ -142,23 +134,18 @@ fn compare_filled<V: Plain>(value: V, value_size: Size, options: Options, keys: 
   compare(map, value_size, allocated)
 }
 
-fn with_keys(start: Int, end: Int) -> HopscotchMap<Int> {
-  var map = HopscotchMap<Int>.new(Options { expected_size: 1_000_000 })
-  for key in start..end { map.put(key, key) }
-  map
-}
+const for_a_million = Options { expected_size: 1_000_000 }
 
 // Two maps of the same size share a hash, so an eighth of the merged keys overflow.
-pub fn compare_after_merge() { merge_and_thin(with_keys(700_000, 1_400_000)) }
+pub fn compare_after_merge() {
+  merge_and_thin(map_of_range(700_000, 1_400_000, for_a_million))
+}
 
 fn merge_and_thin(other: HopscotchMap<Int>) {
   at_first = memory_left()
-  var map = with_keys(0, 700_000)
-  for entry in other.entries() {
-    if map.size < 1_000_000 { map.put(entry.key, entry.value) }
-  }
-
-  if map.crowding().overflow_size != 124_432 { fail Unmet { expectation: "an eighth overflow" } }
+  var map = map_of_range(0, 700_000, for_a_million)
+  merge(edit map, other, up_to: 1_000_000)
+  check(map.crowding().overflow_size == 124_432, "an eighth overflow")
   compare(map, 8, at_first - memory_left())
 
   for key in 0..1_400_000 by 3 { map.remove(key) }
@@ -167,29 +154,26 @@ fn merge_and_thin(other: HopscotchMap<Int>) {
 
 pub fn compare_million_keys() {
   at_first = memory_left()
-  map = with_keys(0, 1_000_000)
+  map = map_of_range(0, 1_000_000, for_a_million)
   compare(map, 8, at_first - memory_left())
-  if not (23_300_000 <= reported_bytes(map, 8) <= 23_600_000) {
-    fail Unmet { expectation: "a million keys take 23.3 to 23.6 bytes each" }
-  }
+  check(
+    23_300_000 <= reported_bytes(map, 8) <= 23_600_000,
+    "a million keys take 23.3 to 23.6 bytes each",
+  )
 }
 
 pub fn compare_after_shrinking() {
   at_first = memory_left()
-  var map = HopscotchMap<Int>.new()
-  for key in 0..1_000_000 { map.put(key, key) }
+  var map = map_of_range(0, 1_000_000)
   map.retain((key, edit _) => key % 100 == 0)
   map.shrink()
   compare(map, 8, at_first - memory_left(), percent: 0)
-  if not (230_000 <= reported_bytes(map, 8) <= 250_000) {
-    fail Unmet { expectation: "a shrunk map takes 23 to 25 bytes an entry" }
-  }
+  check(230_000 <= reported_bytes(map, 8) <= 250_000, "a shrunk map takes 23 to 25 bytes an entry")
 }
 
 pub fn compare_after_shrinking_by_itself() {
   at_first = memory_left()
-  var map = HopscotchMap<Int>.new(Options { shrinks_when_sparse: true })
-  for key in 0..1_000_000 { map.put(key, key) }
+  var map = map_of_range(0, 1_000_000, Options { shrinks_when_sparse: true })
   for key in 0..1_000_000 {
     if key % 100 != 0 { map.remove(key) }
   }
@@ -197,26 +181,32 @@ pub fn compare_after_shrinking_by_itself() {
   map.put(1, 1)
   allocated = at_first - memory_left()
   compare(map, 8, allocated, percent: 0)
-  if allocated >= 1_000_000 {
-    fail Unmet { expectation: "a thinned map holds less than 1 MB" }
-  }
+  check(allocated < 1_000_000, "a thinned map holds less than 1 MB")
 }
 
 // Each of these calls does away with a long overflow list, so nothing of it may be left.
+type FloodEnding = make_room | shrink | clear
+
 pub fn compare_after_each_call<V: Plain>(value: V, value_size: Size) {
   options = Options { expected_size: 100_000 }
   keys = flood(options, 40_000)
-  for call in 0..3 { end_flood(value, value_size, options, keys, call) }
+  for call in FloodEnding.all { end_flood(value, value_size, options, keys, call) }
 }
 
-fn end_flood<V: Plain>(value: V, value_size: Size, options: Options, keys: [Int], call: Int) {
+fn end_flood<V: Plain>(
+  value: V,
+  value_size: Size,
+  options: Options,
+  keys: [Int],
+  call: FloodEnding,
+) {
   at_first = memory_left()
   var map = HopscotchMap<V>.new(options)
   for key in keys { map.put(key, value) }
   match call {
-    0 => map.make_room(300_000)
-    1 => map.shrink()
-    else => map.clear()
+    :make_room => map.make_room(300_000)
+    :shrink => map.shrink()
+    :clear => map.clear()
   }
 
   map.put(-1, value)  // An empty map has no figure.
@@ -227,11 +217,10 @@ fn end_flood<V: Plain>(value: V, value_size: Size, options: Options, keys: [Int]
 fn resize_within_both_tables(capacity: Size, new_capacity: Size, room: Size) {
   memory = 21 * (capacity + new_capacity) * 102 / 100
   tasks.isolated(limits: tasks.Limits { memory }, () => {
-    var map = HopscotchMap<Int>.new(Options { expected_size: capacity * 9 / 10 })
-    for key in 0..900_000 { map.put(key, key) }
+    var map = map_of_range(0, 900_000, Options { expected_size: capacity * 9 / 10 })
     map.make_room(room)
     map.shrink(room_for: room)
-    if map.capacity() != new_capacity { fail Unmet { expectation: "the map is resized" } }
+    check(map.capacity() == new_capacity, "the map is resized")
   })
 }
 
@@ -250,9 +239,10 @@ fn stop_reason(total: Size, makes_room: Bool) -> tasks.StopReason? {
 fn ask_for_too_much() {
   for total in [1 << 40, Size.largest()] {
     reason = stop_reason(total, makes_room: true)
-    if reason is none or reason != stop_reason(total, makes_room: false) {
-      fail Unmet { expectation: "too much room fails as such an expected size does" }
-    }
+    check(
+      reason is not none and reason == stop_reason(total, makes_room: false),
+      "too much room fails as such an expected size does",
+    )
   }
 }
 

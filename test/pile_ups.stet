@@ -1,17 +1,11 @@
 // Checks that a doubling ends the pile-up from a merge of two maps that share a hash.
 import random
 import ../hopscotch { HopscotchMap, Options }
-import ./large { check }
-
-fn with_keys(end: Size, options: Options = Options {}) -> HopscotchMap<Int> {
-  var map = HopscotchMap<Int>.new(options)
-  for key in 0..end { map.put(key, key) }
-  map
-}
+import ./helpers { check, keys_from, map_of_range, merge }
 
 // The two maps began with the same keys, so they share a hash.
 fn merge_until_doubling(source: HopscotchMap<Int>, size: Size) {
-  var map = with_keys(size), keys = List.filled_by(size, key => key)
+  var map = map_of_range(0, size), keys = keys_from(0, size)
   for entry in source.entries() {
     if map.put(entry.key, entry.value) is none { keys.push(entry.key) }
     if map.capacity() > 1_048_576 { break }
@@ -27,8 +21,8 @@ fn merge_until_doubling(source: HopscotchMap<Int>, size: Size) {
 // With a smaller source the pile-up fits in the doubled table, so only refilling that shows whether
 // it's gone. A new map has about 300 keys overflowed by then.
 fn refill_after_merge(source_size: Size) {
-  var map = with_keys(880_000)
-  for entry in with_keys(source_size).entries() {
+  var map = map_of_range(0, 880_000)
+  for entry in map_of_range(0, source_size).entries() {
     if map.capacity() == 1_048_576 { map.put(entry.key, entry.value) }
   }
 
@@ -41,7 +35,7 @@ fn refill_after_merge(source_size: Size) {
 fn overflow_when_new(map: HopscotchMap<Int>, seed: u64) -> Int {
   options = Options { expected_size: map.capacity(), grow_at_percent: 100, seed }
   var fresh = HopscotchMap<Int>.new(options)
-  for entry in map.entries() { fresh.put(entry.key, entry.value) }
+  merge(edit fresh, map)
   fresh.crowding().overflow_size
 }
 
@@ -54,15 +48,12 @@ fn double_after_drawn_merges() {
     options = Options { expected_size, grow_at_percent: 50 + rng.below(51), seed: rng.next() }
     capacity = HopscotchMap<Int>.new(options).capacity() << (round % 2)
     limit = (capacity * options.grow_at_percent).ceil_div(100)
-    var source = with_keys(limit + 1, options)
+    var source = map_of_range(0, limit + 1, options)
     source.clear()
     for n in 1..if rng.chance(0.5) { 2 * limit } else { 6 * limit } { source.put(-n, -n) }
 
-    var map = with_keys(limit - (limit >> (1 + rng.below(9))), options)
-    for entry in source.entries() {
-      if map.size < limit { map.put(entry.key, entry.value) }
-    }
-
+    var map = map_of_range(0, limit - (limit >> (1 + rng.below(9))), options)
+    merge(edit map, source, up_to: limit)
     map.put(limit, limit)
     check(map.capacity() == 2 * capacity and map.size == limit + 1, "a drawn merge doubles once")
     check(map.entries().all(entry => map.get(entry.key) == entry.key), "a doubling keeps its keys")
@@ -77,6 +68,6 @@ fn double_after_drawn_merges() {
 fn main() {
   double_after_drawn_merges()
   for source_size in [1_200_000, 1_700_000] { refill_after_merge(source_size) }
-  source = with_keys(10_000_000)
+  source = map_of_range(0, 10_000_000)
   for size in [900_000, 940_000] { merge_until_doubling(source, size) }
 }
