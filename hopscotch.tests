@@ -3,6 +3,13 @@ import random
 import sim
 import tasks
 import ./fixed_table { audit, keys_for, one_key_each }
+import ./test/helpers {
+  Point, Stop, Track, add_range, crowded_keys, crowded_map, fitted_capacity, grows_before,
+  keys_from, keys_met, map_of_range, own_values, remove_range, shrinking, track_at,
+}
+
+// Lets the tests in test/ audit a map's table, and aim keys at its hash.
+pub fn table_of<V: Plain>(map: HopscotchMap<V>) -> read FixedTable<V> { map.slots }
 
 test "a key gives back the value that was last stored" {
   var map = HopscotchMap<Int>.new()
@@ -11,8 +18,6 @@ test "a key gives back the value that was last stored" {
   expect map.put(7, 2) == 1
   expect map.get(7) == 2 and map.has(7) and map.size == 1
 }
-
-data Point { x: F32, y: F32 }
 
 test "a value can be changed in place" {
   var map = HopscotchMap<Point>.new()
@@ -24,20 +29,19 @@ test "a value can be changed in place" {
 
 test "the table doubles for the first new key that finds it full enough" {
   percent = each(50, 90, 100)
-  var map = HopscotchMap<Int>.new(Options { expected_size: percent, grow_at_percent: percent })
-  for key in 0..percent { map.put(key, key) }
+  var map = map_of_range(0, percent, Options { expected_size: percent, grow_at_percent: percent })
   map.put(0, 0)
   expect map.capacity() == 100
 
   map.put(percent, percent)
   expect map.capacity() == 200
-  expect audit(map.slots) == Map.of_pairs(List.filled_by(percent + 1, key => (key, key)))
+  expect audit(map.slots) == own_values(keys_from(0, percent + 1))
 }
 
 test "a map holds its expected size without growing" (count: u8, percent: GrowthPercent) {
   var map = HopscotchMap<Int>.new(Options { expected_size: count, grow_at_percent: percent })
   capacity = map.capacity()
-  for key in 0..count { map.put(key, key) }
+  add_range(edit map, 0, count)
   expect map.capacity() == capacity
 }
 
@@ -46,7 +50,7 @@ test "colliding keys don't make the table grow" {
   keys = keys_for(map.slots, 9, 180)
   for key in keys { map.put(key, key) }
   expect map.capacity() == 200
-  expect audit(map.slots) == Map.of(keys, key => (key, key))
+  expect audit(map.slots) == own_values(keys)
 }
 
 test "keys that are aimed at one home after every doubling get no more memory than others" {
@@ -72,12 +76,6 @@ test "a removed key is gone, and can be stored again" {
   expect map.remove(7) == 1 and map.remove(7) is none
   expect map.get(7) is none and map.size == 0
   expect map.put(7, 2) is none and map.get(7) == 2
-}
-
-// Half of these keys share a few homes, so that most runs have shuffles that fail.
-fn crowded_keys<V: Plain>(map: HopscotchMap<V>) -> List<Int> {
-  [0, 20, 45, map.capacity() - 1].flat_map(home => keys_for(map.slots, home, 40))
-    + List.filled_by(160, n => n - 80)
 }
 
 // Generated lists of steps are too short to fill a neighborhood, so a seed chooses the steps.
@@ -131,23 +129,8 @@ test "it behaves like a Map of bytes" (seed: u64, percent: GrowthPercent) {
   compare_with_map<u8>(seed, percent, step => u8.wrap(step), (edit byte) => byte = byte +% 1)
 }
 
-// This has padding, and its entry is wider than a cache line.
-data Track { is_live: Bool, position: Point, history: [Int; 7] }
-
-fn track_at(step: Int) -> Track {
-  Track { is_live: step % 2 == 0, position: Point { x: F32(step), y: 0.5 }, history: [~step; 7] }
-}
-
 test "it behaves like a Map of wide records" (seed: u64, percent: GrowthPercent) {
   compare_with_map<Track>(seed, percent, track_at, (edit track) => track.history[6] += 1)
-}
-
-// A map with keys both in its slots and in its overflow list, and a Map with the same entries.
-fn crowded_map(seed: u64) -> (HopscotchMap<Int>, Map<Int, Int>) {
-  var map = HopscotchMap<Int>.new(Options { expected_size: 330, seed })
-  model = Map.of(crowded_keys(map) + [Int.min_value(), Int.max_value()], key => (key, key / 3))
-  for key, value in model { map.put(key, value) }
-  (map, model)
 }
 
 test "an empty map has no entries" {
@@ -176,8 +159,6 @@ test "retain visits each entry once, and keeps its changes" (seed: u64, modulus:
   expect audit(map.slots) == Map.of_pairs(model.map((key, value) => (key, value + 1)))
   expect map.size == model.size
 }
-
-data Stop {}
 
 test "retain leaves a sound map if its closure fails" {
   var (map, model) = crowded_map(0)
@@ -253,19 +234,6 @@ test "get_or_insert ends a walk only if its key is new" {
   expect not map.can_resume(cursor) and map.insertions.count == 2
 }
 
-fn map_of_range(start: Int, end: Int, options: Options = Options {}) -> HopscotchMap<Int> {
-  var map = HopscotchMap<Int>.new(options)
-  for key in start..end { map.put(key, key) }
-  map
-}
-
-// Takes up to `count` steps, and returns the keys that it meets.
-fn keys_met(map: HopscotchMap<Int>, edit cursor: Cursor, count: Int) -> List<Int> {
-  var keys = List<Int>()
-  while keys.size < count and map.next(edit cursor) is some(entry) { keys.push(entry.key) }
-  keys
-}
-
 test "a map with as many other keys refuses a cursor" {
   (map, other) = (map_of_range(0, 1000), map_of_range(1000, 2000))
   var cursor = map.cursor()
@@ -277,14 +245,14 @@ test "a map with as many other keys refuses a cursor" {
     other.next(edit stray)
   }) fails tasks.StopReport { .. }
 
-  expect (first_half + keys_met(map, edit cursor, 1000)).sorted() == List.filled_by(1000, n => n)
+  expect (first_half + keys_met(map, edit cursor, 1000)).sorted() == keys_from(0, 1000)
 }
 
 test "a copy accepts the original's cursors until either gets a new key" {
   var map = map_of_range(0, 1000)
   var copied = copy map, cursor = map.cursor()
   first_half = keys_met(map, edit cursor, 500)
-  expect (first_half + keys_met(copied, edit cursor, 1000)).sorted() == List.filled_by(1000, n => n)
+  expect (first_half + keys_met(copied, edit cursor, 1000)).sorted() == keys_from(0, 1000)
 
   map.put(5000, 0)
   copied.put(6000, 0)
@@ -482,17 +450,6 @@ test "making room keeps every entry and the totals, and empties the overflow lis
   expect audit(map.slots) == model and map.size == model.size and map.insertions == before
 }
 
-fn fitted_capacity(count: Size, percent: GrowthPercent) -> Int {
-  HopscotchMap<Int>.new(Options { expected_size: count, grow_at_percent: percent }).capacity()
-}
-
-// Finds out by trying it on a copy. The map mustn't have negative keys.
-fn grows_before(take map: HopscotchMap<Int>, total: Int) -> Bool {
-  capacity = map.capacity()
-  while map.size < total { map.put(~map.size, 0) }
-  map.capacity() != capacity
-}
-
 test "room is made just when the map would otherwise grow, and is then enough" (
   count: u8,
   percent: GrowthPercent,
@@ -520,7 +477,7 @@ test "a resized copy and its original refuse each other's cursors" {
   copied.make_room(5000)
   expect copied.capacity() == 5556 and map.capacity() == 2048
   expect not copied.can_resume(cursor) and not map.can_resume(copied.cursor())
-  expect (first_half + keys_met(map, edit cursor, 1000)).sorted() == List.filled_by(1000, n => n)
+  expect (first_half + keys_met(map, edit cursor, 1000)).sorted() == keys_from(0, 1000)
 }
 
 test "copies accept each other's cursors only if they took the same keys to the same capacity" {
@@ -562,7 +519,7 @@ test "shrinking gives the fitted capacity, from which the table doubles as usual
   map.shrink(room_for)
   capacity = min(before, fitted_capacity(max(count, room_for), percent))
   expect map.capacity() == capacity and map.insertions == totals
-  expect audit(map.slots) == Map.of_pairs(List.filled_by(count, key => (key, key)))
+  expect audit(map.slots) == own_values(keys_from(0, count))
 
   limit = (capacity * percent).ceil_div(100)
   expect not grows_before(map, limit) and grows_before(map, limit + 1)
@@ -581,7 +538,7 @@ test "keys that overflow during a resize are kept, and aren't counted as inserti
   before = map.insertions
   map.shrink()
   expect map.capacity() == 5000 and map.crowding().overflow_size > 0 and map.insertions == before
-  expect audit(map.slots) == Map.of_pairs(List.filled_by(5000, key => (key, key)))
+  expect audit(map.slots) == own_values(keys_from(0, 5000))
 }
 
 // The later rounds return to a capacity that the map has had before, with no new key in between.
@@ -672,16 +629,6 @@ test "it behaves like a Map as it's resized and cleared" (seed: u64, percent: Gr
   }
 }
 
-const shrinking = Options { shrinks_when_sparse: true }
-
-fn remove_range(edit map: HopscotchMap<Int>, start: Int, end: Int) {
-  for key in start..end { expect map.remove(key) == key }
-}
-
-fn own_values(keys: [Int]) -> Map<Int, Int> { Map.of(keys, key => (key, key)) }
-
-fn keys_from(start: Int, end: Int) -> List<Int> { List.filled_by(end - start, n => start + n) }
-
 test "a map shrinks by itself once it's under a quarter as full as it may get" {
   var map = map_of_range(0, 1000, shrinking)
   remove_range(edit map, 0, 539)
@@ -709,7 +656,7 @@ test "a cleared map shrinks by itself, and then doubles as usual" {
   map.put(5, 5)
   expect map.size == 1 and map.capacity() == 32 and map.insertions.count == 10_001
 
-  for key in 6..=20 { map.put(key, key) }
+  add_range(edit map, 6, 21)
   expect map.capacity() == 32
   map.put(21, 21)
   expect map.capacity() == 64 and audit(map.slots) == own_values(keys_from(5, 22))
@@ -990,8 +937,7 @@ test "bytes per entry agrees with the runtime, for values of several sizes" {
 }
 
 test "a table that has doubled in place holds no memory that bytes per entry leaves out" {
-  var map = HopscotchMap<Int>.new()
-  for key in 0..40_000 { map.put(key, key) }
+  map = map_of_range(0, 40_000)
   measured = bytes.memory_size(map) else 0
   expect 0.0
     <= F64(measured) - (map.bytes_per_entry(8) else 0.0) * 40_000.0
@@ -1060,7 +1006,7 @@ test "the removals of a retain that fails let a map shrink by itself" {
 test "each copy of a map has its own hold on the room that was made" {
   var map = HopscotchMap<Int>.new(shrinking)
   map.make_room(900)
-  for key in 0..10 { map.put(key, key) }
+  add_range(edit map, 0, 10)
   var shrunk = copy map, cleared = copy map
 
   shrunk.shrink()
