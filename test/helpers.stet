@@ -2,6 +2,9 @@
 import ../hashing { Hasher }
 import ../hopscotch { HopscotchMap, Options }
 
+// Work that grew with the square of this size would take hours.
+pub const large_size = 2_000_000
+
 data Unmet { expectation: Text }
 
 // Scripts can't use `expect`.
@@ -35,6 +38,18 @@ pub fn map_of_range(
   var map = HopscotchMap<Int>.new(options)
   add_range(edit map, start, end, values)
   map
+}
+
+// Whether a map has just these keys, each with its complement.
+pub fn holds_range(map: HopscotchMap<Int>, start: Int, end: Int) -> Bool {
+  for key in start..end {
+    if map.get(key) != ~key { return false }
+  }
+
+  map.size == end - start
+    and map.entries().count() == map.size
+    and not map.has(start - 1)
+    and not map.has(end)
 }
 
 // Merges in a walk's order, until the map has `up_to` keys or the walk ends.

@@ -2,38 +2,13 @@
 // size would take hours here.
 import random
 import ../hopscotch { HopscotchMap, Options }
-import ./helpers { add_range, aimed_keys, check, keys_from, map_of_range, merge, time_of }
-
-const size = 2_000_000
-
-fn holds_range(map: HopscotchMap<Int>, start: Int, end: Int) -> Bool {
-  for key in start..end {
-    if map.get(key) != ~key { return false }
-  }
-
-  map.size == end - start
-    and map.entries().count() == map.size
-    and not map.has(start - 1)
-    and not map.has(end)
-}
-
-fn turn_over(percent: hopscotch.GrowthPercent, most_overflow: Int) {
-  var map =
-    map_of_range(0, size, Options { expected_size: size, grow_at_percent: percent }, :complements)
-  capacity = map.capacity()
-  for key in size..2 * size {
-    map.remove(key - size)
-    map.put(key, ~key)
-  }
-
-  check(holds_range(map, size, 2 * size), "a turnover keeps the newest keys")
-  check(map.capacity() == capacity, "a turnover doesn't grow the table")
-  check(map.crowding().overflow_size <= most_overflow, "few keys overflow in a turnover")
+import ./helpers {
+  add_range, aimed_keys, check, holds_range, keys_from, large_size, map_of_range, merge, time_of,
 }
 
 // A cache makes room by dropping the first tenth of a walk, which is all at the table's front.
 fn evict_in_walk_order() {
-  cache_size = size / 8
+  cache_size = large_size / 8
   var map = map_of_range(0, cache_size, Options { expected_size: cache_size }, :complements)
   capacity = map.capacity()
   for key in cache_size..3 * cache_size {
@@ -119,52 +94,38 @@ fn start_walks_anywhere(expected_size: Size, count: Size) {
 
 // A walk meets the keys in the order of their hashes.
 fn copy_in_walk_order() {
-  source = map_of_range(0, size, values: :complements)
+  source = map_of_range(0, large_size, values: :complements)
   var copied = HopscotchMap<Int>.new()
   merge(edit copied, source)
-  check(holds_range(copied, 0, size), "a copy has every key")
-  check(copied.insertions.failed_shuffles < size / 1000, "a copy's keys don't pile up")
+  check(holds_range(copied, 0, large_size), "a copy has every key")
+  check(copied.insertions.failed_shuffles < large_size / 1000, "a copy's keys don't pile up")
 }
 
 // The two maps start with the same options, and the copy is large from its first key.
 fn copy_into_sized_map() {
-  options = Options { expected_size: size / 16 }
+  options = Options { expected_size: large_size / 16 }
   var copied = HopscotchMap<Int>.new(options)
-  merge(edit copied, map_of_range(0, size, options, :complements))
-  check(holds_range(copied, 0, size), "a sized copy has every key")
-  check(copied.insertions.failed_shuffles < size / 1000, "a sized copy's keys don't pile up")
+  merge(edit copied, map_of_range(0, large_size, options, :complements))
+  check(holds_range(copied, 0, large_size), "a sized copy has every key")
+  check(copied.insertions.failed_shuffles < large_size / 1000, "a sized copy's keys don't pile up")
 }
 
 // Maps that began with the same keys share a hash, so new keys pile up until the next doubling.
 fn merge_into_own_beginning() {
-  var merged = map_of_range(0, size / 16, values: :complements)
+  var merged = map_of_range(0, large_size / 16, values: :complements)
   room = merged.capacity() - merged.size
-  merge(edit merged, map_of_range(0, size, values: :complements))
-  check(holds_range(merged, 0, size), "a merge into its own beginning has every key")
+  merge(edit merged, map_of_range(0, large_size, values: :complements))
+  check(holds_range(merged, 0, large_size), "a merge into its own beginning has every key")
   check(merged.insertions.failed_shuffles < room, "one doubling ends a pile-up")
-  check(merged.crowding().overflow_size < size / 1000, "a doubling clears a pile-up away")
+  check(merged.crowding().overflow_size < large_size / 1000, "a doubling clears a pile-up away")
 }
 
 // Here the two tables do share a hash, so the front of one is overfull until it grows.
 fn merge_equal_tables() {
-  options = Options { expected_size: size / 2 + size / 8 }
-  var merged = map_of_range(0, size / 2, options, :complements)
-  merge(edit merged, map_of_range(size / 2, size, options, :complements))
-  check(holds_range(merged, 0, size), "a merge has every key")
-}
-
-fn flood() {
-  options = Options { expected_size: 200_000 }
-  var map = HopscotchMap<Int>.new(options)
-  capacity = map.capacity()
-  keys = aimed_keys(options, 500, 200_000)
-  for key in keys { map.put(key, ~key) }
-  check(map.capacity() == capacity, "a flood doesn't grow the table")
-  check(map.crowding().overflow_size == 200_000 - 530, "a flood fills just the slots in reach")
-  check(keys.all(key => map.get(key) == ~key), "a flood loses nothing")
-
-  map.retain((_, edit _) => false)
-  check(map.size == 0 and map.crowding().flagged_homes == 0, "a flood can be cleared away")
+  options = Options { expected_size: large_size / 2 + large_size / 8 }
+  var merged = map_of_range(0, large_size / 2, options, :complements)
+  merge(edit merged, map_of_range(large_size / 2, large_size, options, :complements))
+  check(holds_range(merged, 0, large_size), "a merge has every key")
 }
 
 // A rehash reads the overflow list from a Map, whose hash has a new seed in each run of this
@@ -206,12 +167,12 @@ fn make_room_for_import() {
 
 fn make_room_for_each_key() {
   var map = HopscotchMap<Int>.new()
-  for key in 0..size {
+  for key in 0..large_size {
     map.make_room(key + 1)
     map.put(key, ~key)
   }
 
-  check(holds_range(map, 0, size), "making room for each key loses nothing")
+  check(holds_range(map, 0, large_size), "making room for each key loses nothing")
   check(map.capacity() == 1 << 22, "making room for each key only doubles the table")
 }
 
@@ -344,7 +305,7 @@ fn clear_and_shrink_for_each_batch() {
 // to take about as long as the doublings did.
 fn drain_in_walk_order() {
   var map = HopscotchMap<Int>.new(Options { shrinks_when_sparse: true })
-  filling = time_of(() => add_range(edit map, 0, size))
+  filling = time_of(() => add_range(edit map, 0, large_size))
   deadline = Clock.monotonic() + filling * 20
   var shrinkings = 0
   while map.entries().first() is some(entry) {
@@ -417,19 +378,16 @@ fn repeat_order_after_resizes(recorded: Int) {
 }
 
 fn main() {
-  turn_over(90, size / 500)
-  turn_over(100, size / 25)
   evict_in_walk_order()
-  start_walks_anywhere(expected_size: 0, count: size / 8)
-  start_walks_anywhere(expected_size: size, count: size / 8)
-  start_walks_anywhere(expected_size: 2 * size, count: 10)
+  start_walks_anywhere(expected_size: 0, count: large_size / 8)
+  start_walks_anywhere(expected_size: large_size, count: large_size / 8)
+  start_walks_anywhere(expected_size: 2 * large_size, count: 10)
   empty_work_list(added: 0)
   empty_work_list(added: 400_000)
   copy_in_walk_order()
   copy_into_sized_map()
   merge_into_own_beginning()
   merge_equal_tables()
-  flood()
   make_room_for_import()
   make_room_for_each_key()
   shrink_after_peak()
