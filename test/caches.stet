@@ -1,7 +1,7 @@
 // Checks that a cache's keys stay out of the overflow list, however roomy its table is.
 import random
 import ../hopscotch { HopscotchMap, Insertions, Options }
-import ./helpers { check }
+import ./helpers { check, large_size, map_of_range }
 
 // Stores the keys up to `end`, and keeps `size` of them by evicting a new walk's first entry.
 pub fn run_cache(options: Options, size: Size, end: Size) -> ignorable HopscotchMap<Int> {
@@ -55,10 +55,31 @@ fn repeat_recorded_cache() {
   check(map.insertions == totals, "a cache's totals are as recorded")
 }
 
+// A cache makes room by dropping the first tenth of a walk, which is all at the table's front.
+fn evict_in_walk_order() {
+  cache_size = large_size / 8
+  var map = map_of_range(0, cache_size, Options { expected_size: cache_size }, :complements)
+  capacity = map.capacity()
+  for key in cache_size..3 * cache_size {
+    if map.size == cache_size {
+      check(map.crowding().overflow_size <= capacity / 10, "an eviction's survivors don't pile up")
+      for entry in map.entries().list()[..cache_size / 10] { map.remove(entry.key) }
+    }
+
+    map.put(key, ~key)
+  }
+
+  check(map.capacity() == capacity, "an eviction doesn't grow the table")
+  check(map.entries().count() == cache_size, "a cache is full again after an eviction")
+  check(map.entries().all(entry => map.get(entry.key) == ~entry.key), "a cache finds its keys")
+}
+
 fn main() {
   run_drawn_caches()
   repeat_recorded_cache()
   for size in [10_000, 1000] {
     run_cache(Options { expected_size: 100_000 }, size, end: 2_000_000)
   }
+
+  evict_in_walk_order()
 }

@@ -3,25 +3,6 @@
 import ../hopscotch { HopscotchMap, Options }
 import ./helpers { add_range, check, holds_range, large_size, map_of_range, merge, time_of }
 
-// A cache makes room by dropping the first tenth of a walk, which is all at the table's front.
-fn evict_in_walk_order() {
-  cache_size = large_size / 8
-  var map = map_of_range(0, cache_size, Options { expected_size: cache_size }, :complements)
-  capacity = map.capacity()
-  for key in cache_size..3 * cache_size {
-    if map.size == cache_size {
-      check(map.crowding().overflow_size <= capacity / 10, "an eviction's survivors don't pile up")
-      for entry in map.entries().list()[..cache_size / 10] { map.remove(entry.key) }
-    }
-
-    map.put(key, ~key)
-  }
-
-  check(map.capacity() == capacity, "an eviction doesn't grow the table")
-  check(map.entries().count() == cache_size, "a cache is full again after an eviction")
-  check(map.entries().all(entry => map.get(entry.key) == ~entry.key), "a cache finds its keys")
-}
-
 // A walk meets the keys in the order of their hashes.
 fn copy_in_walk_order() {
   source = map_of_range(0, large_size, values: :complements)
@@ -272,7 +253,6 @@ fn beat_doing_it_by_hand() {
 }
 
 fn main() {
-  evict_in_walk_order()
   copy_in_walk_order()
   copy_into_sized_map()
   merge_into_own_beginning()
