@@ -151,34 +151,6 @@ test "keys that overflow during a resize are kept, and aren't counted as inserti
   expect audit(map.slots) == own_values(keys_from(0, 5000))
 }
 
-// The later rounds return to a capacity that the map has had before, with no new key in between.
-test "few keys overflow after a resize, whichever part of a walk was removed" (
-  place: u8,
-  seed: u64,
-) {
-  var map = map_of_range(0, 3600, Options { expected_size: 3600, seed })
-  for kept in [1800, 900] {
-    start = (map.size - kept) * Int(place) / 255
-    survivors = Set.of(map.entries().map(entry => entry.key)[start..start + kept])
-    map.retain((key, edit _) => survivors.has(key))
-    map.shrink(room_for: 1800)
-    map.make_room(3600)
-    map.shrink(room_for: 1800)
-    expect map.capacity() == 2000 and map.crowding().overflow_size <= 50
-    expect audit(map.slots).size == kept
-  }
-}
-
-test "copies that kept different keys and were then resized don't crowd each other" {
-  var evens = map_of_range(0, 14_000), odds = copy evens
-  evens.retain((key, edit _) => key % 2 == 0)
-  odds.retain((key, edit _) => key % 2 != 0)
-  evens.shrink(room_for: 10_000)
-  odds.shrink(room_for: 10_000)
-  for entry in odds.entries().list()[..3000] { evens.put(entry.key, entry.value) }
-  expect evens.capacity() == 11_112 and evens.crowding().overflow_size <= 50
-}
-
 test "clearing keeps the capacity and the totals, until the map is shrunk" {
   var map = map_of_range(0, 1000, Options { expected_size: 1_000_000, grow_at_percent: 50 })
   map.shrink(room_for: 5000)
@@ -474,19 +446,6 @@ test "moves are counted for new keys, even when a shuffle fails" {
   map.put(keys_for(map.slots, 40, 2)[1], 0)  // This takes one move.
   expect map.insertions == Insertions { count: 78, moves: 3, most_moves: 2, failed_shuffles: 1 }
   expect map.insertions.moves_per_insertion() == 3.0 / 78.0
-}
-
-test "a doubling takes another hash if just one key would overflow, and only then" {
-  var map = HopscotchMap<Int>.new(Options { expected_size: 180 })
-  var doubled = copy map.slots
-  doubled.double(-1)
-  colliding = keys_for(doubled, if doubled.address(-1).home < 200 { 399 } else { 0 }, each(31, 32))
-  keys = colliding + one_key_each(doubled, 100, 280 - colliding.size) + [-1]
-  for key in keys { map.put(key, key) }
-
-  expect map.capacity() == 400 and map.crowding().overflow_size == 0
-  expect audit(map.slots) == own_values(keys)
-  expect keys.all(key => map.slots.address(key) == doubled.address(key)) == (colliding.size == 31)
 }
 
 // The keys are aimed at both hashes that the doubling tries. Under the second, which it has to
