@@ -1,5 +1,4 @@
-// Runs large maps through the loads that hurt hash tables. Work that grew with the square of the
-// size would take hours here.
+// Checks large maps that shrink by themselves.
 import ../hopscotch { HopscotchMap, Options }
 import ./helpers { add_range, check, large_size, map_of_range, time_of }
 
