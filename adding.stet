@@ -50,14 +50,8 @@ inline fn HopscotchMap.add(edit self, address: Address, key: Int, value: V) {
   }
 }
 
-// A walk goes in the order of the hash. So a cache that evicts the first keys that it meets empties
-// the front of the table and overfills the rest, and never gets a doubling to clear that up.
-//
-// Each new hash has to be earned by removals, so colliding keys can't bring on one after another.
-// Its cost goes by the table's size and not by the keys, and so does the number of removals.
 inline fn HopscotchMap.needs_reseed(self) -> Bool {
-  (@slots.has_piled_up() or @slots.has_overflowed_share_of(@size))
-    and @removal_count() - @removals_at_reseed > @slots.pile_up_size()
+  @slots.needs_reseed(@size, count_removals: () => @removal_count() - @removals_at_reseed)
 }
 
 fn HopscotchMap.removal_count(self) -> Int { @insertions.count - @size }

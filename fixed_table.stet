@@ -1,7 +1,7 @@
 // A hopscotch table whose size is fixed until its owner doubles it. It takes any number of keys,
 // since those that don't fit near their homes go in the overflow list.
 
-part clearing, counting, growing, resizing, retaining, soundness, walking
+part clearing, counting, growing, reseeding, resizing, retaining, soundness, walking
 
 import masks
 import splitmix

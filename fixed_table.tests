@@ -250,26 +250,26 @@ test "a doubling keeps keys that still fill their neighborhood after it" {
 }
 
 test "only a large table that has doubled before keeps its hash, and not if keys have piled up" {
-  var fixed = FixedTable<Int>.new(large_home_count / 4, 0)
+  var fixed = FixedTable<Int>.new(min_homes_to_keep_hash / 4, 0)
   fixed.double(0)
-  expect not fixed.keeps_its_hash()
-    and not FixedTable<Int>.new(large_home_count, 0).keeps_its_hash()
+  expect not fixed.can_double_with_same_hash()
+    and not FixedTable<Int>.new(min_homes_to_keep_hash, 0).can_double_with_same_hash()
 
   fixed.double(0)
   for key in 0..4096 { fixed.overflow.add(0, key, 0) }
-  expect fixed.keeps_its_hash()
+  expect fixed.can_double_with_same_hash()
 
   fixed.overflow.add(0, 4096, 0)
-  expect not fixed.keeps_its_hash()
+  expect not fixed.can_double_with_same_hash()
 }
 
 // At 100% full, hundreds of keys wait in the overflow list. Home 0's wait too, since their new
 // neighborhood is the last to be emptied.
 test "a table that's large enough to keep its hash passes the audit after it doubles" {
   set_time_limit(120s)
-  var fixed = FixedTable<Int>.new(large_home_count / 2, 0)
+  var fixed = FixedTable<Int>.new(min_homes_to_keep_hash / 2, 0)
   fixed.double(0)
-  count = large_home_count * each(50, 100) / 100
+  count = min_homes_to_keep_hash * each(50, 100) / 100
   keys = keys_for(fixed, 0, 8) + List.filled_by(count, n => -1 - n)
   insert_all(edit fixed, keys)
   for key in keys.filter(key => key % 100 == 0) { _ = fixed.remove(key) }

@@ -1,22 +1,10 @@
 // Doubles a table or changes its hash in place, so that there are never two lists of entries.
+// reseeding.stet says when the hash changes.
 
 part of fixed_table
 
 // How many slots ahead it looks, to have each key's new home in the cache when it gets there.
 const prefetch_distance = 16
-
-// A table with fewer homes than this fits in the cache, where a new hash costs little.
-const large_home_count = 65_536
-
-// An overflow list that's no longer than this costs little, however small the table.
-const min_pile_up_size = 256
-
-// One that's shorter than this costs little, however few keys are in the slots.
-const min_share_size = 500
-
-// In a half-full table, this limit is eight standard deviations above a stretch's average.
-const stretch_size = 8192
-const max_stretch_keys = stretch_size / 2 + 512
 
 // Doubles the table for a new key.
 pub fn FixedTable.double(edit self, new_key: Int) {
@@ -24,18 +12,11 @@ pub fn FixedTable.double(edit self, new_key: Int) {
   claim if (old self).is_sound() { @has_kept(old self) }
 
   split = @hasher.split()
-  @rehash(if @keeps_its_hash() { split } else { split.reseeded(new_key) })
+  @rehash(if @can_double_with_same_hash() { split } else { split.reseeded(new_key) })
   @has_doubled = true
 
   // This happens just once, or keys that were aimed at each hash in turn could keep it going.
-  if @is_still_crowded() { @reseed(new_key) }
-}
-
-// A table that has just doubled is at most half full. So no key overflows by chance, and no long
-// stretch is much fuller than that. The keys of one that is would overflow as the table filled.
-fn FixedTable.is_still_crowded(self) -> Bool {
-  @overflow.size() > 0
-    or @tags.chunks(stretch_size).any(tags => tags.count(tag => tag != free_tag) > max_stretch_keys)
+  if @is_crowded_after_doubling() { @reseed(new_key) }
 }
 
 // Spreads the keys over the same homes again, by a hash that depends on a new key.
@@ -44,25 +25,6 @@ pub fn FixedTable.reseed(edit self, new_key: Int) {
   claim if (old self).is_sound() { @has_kept(old self) }
 
   @rehash(@hasher.reseeded(new_key))
-}
-
-// Even a full table overflows less than this, unless its keys have piled up in some part of it.
-pub fn FixedTable.pile_up_size(self) -> Int { max(min_pile_up_size, @home_count() / 16) }
-
-pub fn FixedTable.has_piled_up(self) -> Bool { @overflow.size() > @pile_up_size() }
-
-// A roomy table may have too few keys to reach `pile_up_size`, even if they all overflow. Asking at
-// a tenth keeps a cache safely under the eighth that it's promised.
-pub fn FixedTable.has_overflowed_share_of(self, key_count: Size) -> Bool {
-  @overflow.size() >= min_share_size and 10 * @overflow.size() >= key_count
-}
-
-// With the same hash, a doubling reads and writes memory in order, which is far faster. But if two
-// tables share a hash, keys that are copied in the larger one's order pile up at the front of the
-// smaller. So a table first gets a hash that depends on its own keys. It takes a new one if its
-// keys have piled up anyway, or were aimed to collide.
-fn FixedTable.keeps_its_hash(self) -> Bool {
-  @has_doubled and @home_count() >= large_home_count and not @has_piled_up()
 }
 
 // Moves every entry to where another hasher sends it, whose table may be larger.
