@@ -20,9 +20,10 @@ inline fn HopscotchMap.add(edit self, address: Address, key: Int, value: V) {
       and max(@insertions.most_moves, 0) == max(old @insertions.most_moves, moves)
   }
 
-  claim @capacity() == (old self).next_capacity() and @keeps_unused_room_of(old self)
+  claim @capacity() == (old self).next_capacity()
+  claim @reservation() == (old self).next_reservation()
 
-  if @options.shrinks_when_sparse and @size >= @room.total { @room = Room {} }
+  if @options.shrinks_when_sparse { @room.note_new_key(@size) }
 
   // Rearranging the table makes `address` stale. Each such branch has its own insertion, since one
   // that they shared measured a tenth more instructions for an ordinary key.

@@ -14,6 +14,7 @@ part adding, sizing, specs
 import splitmix
 import ./fixed_table { FixedTable, Position }
 import ./hashing { Address, fold }
+import ./kept_room { KeptRoom, Reservation }
 import ./reports
 
 pub type Entry<V: Plain> = fixed_table.Entry<V>
@@ -37,17 +38,12 @@ pub data Options {
   shrinks_when_sparse: Bool = false,
 }
 
-// What `make_room` has promised: the table won't shrink by itself below `capacity` until a new key
-// takes the map past `total` entries.
-data Room { total: Size = 0, capacity: Size = 0 }
-
 pub type HopscotchMap<V: Plain> {
   options: Options,
   slots: FixedTable<V>,
   removals_at_reseed: Int = 0,
-  removals_at_sizing: Int = 0,  // That's the last resize, or request to shrink.
   resize_count: Int = 0,
-  room: Room = Room {},  // This stays empty unless the map shrinks by itself.
+  room: KeptRoom = KeptRoom.new(),  // This matters only if the map shrinks by itself.
   // A hash of the options, and of each new key and resize in turn, by which the map knows its own
   // cursors.
   fingerprint: u64,
@@ -63,7 +59,8 @@ pub type HopscotchMap<V: Plain> {
 
 pub fn HopscotchMap.new(options: Options = Options {}) -> HopscotchMap<V> {
   claim result.size == 0 and result.is_valid()
-  claim result.options == options and result.insertions == Insertions {} and result.room == Room {}
+  claim result.options == options and result.insertions == Insertions {}
+  claim result.reservation() == Reservation {}
   claim every key: Int { result.value_of(key) is none }
   claim result.capacity() * options.grow_at_percent >= options.expected_size * 100
   claim result.capacity() == options.fitted_capacity(options.expected_size)
@@ -94,7 +91,8 @@ pub inline fn HopscotchMap.put(edit self, key: Int, value: V) -> ignorable V? {
   }
 
   claim if result is none {
-    @insertions.count == old @insertions.count + 1 and @keeps_unused_room_of(old self)
+    @insertions.count == old @insertions.count + 1
+      and @reservation() == (old self).next_reservation()
   } else {
     @has_same_layout(old self) and @has_same_history(old self)
   }
@@ -153,11 +151,11 @@ pub fn HopscotchMap.clear(edit self) {
 // A map that shrinks by itself keeps the room until a new key takes it past `total`.
 pub fn HopscotchMap.make_room(edit self, total: Size) {
   claim if (old self).is_valid() { @has_same_entries(old self) }
-  claim @has_room_for(total) and @keeps_room_for(total)
-  claim @room.total <= max(old @room.total, total)
+  claim @has_room_for(total) and @wont_grow_before(total)
+  claim @reservation().total <= max((old self).reservation().total, total)
   claim if @has_lost_keys() { (old self).has_lost_keys() }
   claim if (old self).has_room_for(total) {
-    @differs_only_in_room(old self) and @removals_at_sizing == old @removals_at_sizing
+    @differs_only_in_reservation(old self)
   } else {
     @is_resize_of(old self)
       and @capacity() == max(@options.fitted_capacity(total), 2 * (old self).capacity())
@@ -172,7 +170,7 @@ pub fn HopscotchMap.make_room(edit self, total: Size) {
   // All of a doubling is kept, or asking for a little more each time would double the table and
   // shrink it by turns. Room for the expected size is never given back anyway.
   if @options.shrinks_when_sparse and total > @options.expected_size {
-    @room = Room { total: max(@room.total, total), capacity: max(@room.capacity, capacity) }
+    @room.reserve(total, capacity)
   }
 }
 
@@ -184,18 +182,18 @@ pub fn HopscotchMap.shrink(edit self, room_for: Size = 0) {
 
   claim if (old self).is_valid() { @has_same_entries(old self) }
   claim if fitted < (old self).capacity() {
-    @is_resize_of(old self) and @capacity() == fitted and @room == Room {}
+    @is_resize_of(old self) and @capacity() == fitted and @reservation() == Reservation {}
   } else {
-    @differs_only_in_room(old self) and @room == old @room
+    @differs_only_in_room(old self) and @reservation() == (old self).reservation()
   }
 
   claim not (@shrinks_by_itself() and @has_lost_keys())
 
-  if @options.shrinks_when_sparse { @removals_at_sizing = @removal_count() }
+  if @options.shrinks_when_sparse { @room.keep_all_until_next_removal(@removal_count()) }
   capacity = @options.fitted_capacity(max(@size, room_for))
   if capacity >= @capacity() { return }
   @resize(capacity)
-  @room = Room {}
+  @room.cancel_reservation()
 }
 
 pub type Entries<V: Plain> { slots: read FixedTable<V>, position: Position }

@@ -43,7 +43,7 @@ pub fn overwrite<V: Plain>(edit map: HopscotchMap<V>, key: Int, initial: V, valu
       map.insertions.count == old map.insertions.count + 1
         and map.size == old map.size + 1
         and map.capacity() == (old map).next_capacity()
-        and map.keeps_unused_room_of(old map)
+        and map.reservation() == (old map).next_reservation()
     } else {
       map.has_same_layout(old map) and map.has_same_history(old map)
     }
@@ -220,7 +220,7 @@ pub fn store_after_removals<V: Plain>(
   claim if (old map).is_valid()
       and result is some(size)
       and options.shrinks_when_sparse
-      and not (old map).keeps_room_above(size)
+      and size >= (old map).reservation().total
       and 400 * size < (old map).capacity() * options.grow_at_percent {
     wanted = max(2 * size, options.expected_size)
     map.capacity()
@@ -297,7 +297,8 @@ pub fn first_growth<V: Plain>(edit map: HopscotchMap<V>, total: Size, calls: [Ca
   var was_room_used = false
   for call in calls {
     invariant if (old map).is_valid() {
-      map.is_valid() and (map.keeps_room_for(total) or (was_room_used and map.shrinks_by_itself()))
+      map.is_valid()
+        and (map.wont_grow_before(total) or (was_room_used and map.shrinks_by_itself()))
     }
 
     (capacity, size) = (map.capacity(), map.size)

@@ -23,19 +23,20 @@ internal fn HopscotchMap.has_room_for(self, total: Size) -> Bool {
   (total - 1) * 100 < @capacity() * @options.grow_at_percent
 }
 
-// A map that has lost no key since it was resized, or asked to shrink, keeps the room that it has.
 inline fn HopscotchMap.needs_shrinking(self) -> Bool {
   @options.shrinks_when_sparse
     and @is_sparse()
-    and @removal_count() > @removals_at_sizing
+    and @room.has_removal_since_sizing(@removal_count())
     and @capacity_when_sparse() < @capacity()
 }
 
-fn HopscotchMap.is_sparse(self) -> Bool { 4 * @size * 100 < @capacity() * @options.grow_at_percent }
+// Under a quarter as full as it may get.
+fn HopscotchMap.is_sparse(self) -> Bool { @size * 400 < @capacity() * @options.grow_at_percent }
 
 // The size then has to double before the table grows, or halve before it shrinks again.
 fn HopscotchMap.capacity_when_sparse(self) -> Int {
-  max(@options.fitted_capacity(max(2 * @size, @options.expected_size)), @room.capacity)
+  fitted = @options.fitted_capacity(max(2 * @size, @options.expected_size))
+  max(fitted, @room.reservation.capacity)
 }
 
 // The new hash depends on the keys. With the old hash, what's left of one stretch of a walk would
@@ -50,6 +51,6 @@ fn HopscotchMap.resize(edit self, capacity: Size) {
   with_capacity = splitmix.mix(@fingerprint +% u64(capacity))
   @fingerprint = splitmix.mix(with_capacity ^ @slots.hash_of_keys(with_capacity))
   @resize_count += 1
-  @removals_at_sizing = @removal_count()
+  @room.keep_all_until_next_removal(@removal_count())
   @slots = @slots.resized(capacity, @options.seed ^ @fingerprint)
 }

@@ -8,7 +8,7 @@ part of hopscotch
 pub spec fn HopscotchMap.is_valid(self) -> Bool {
   @slots.is_sound()
     and @size == @slots.key_count()
-    and @removals_at_sizing <= @insertions.count - @size
+    and @room.removals_at_sizing <= @insertions.count - @size
 }
 
 // The value that's stored with a key. In a valid map, it's what `get` returns.
@@ -37,7 +37,6 @@ pub spec fn HopscotchMap.has_same_history(self, before: HopscotchMap<V>) -> Bool
     and @resize_count == before.resize_count
     and @fingerprint == before.fingerprint
     and @room == before.room
-    and @removals_at_sizing == before.removals_at_sizing
 }
 
 pub spec fn Entries.belongs_to(self, map: HopscotchMap<V>) -> Bool { identical(@slots, map.slots) }
@@ -81,7 +80,8 @@ pub spec fn HopscotchMap.next_capacity(self) -> Int {
     2 * @capacity()
   } else if @shrinks_by_itself() and @size * 400 < limit and @has_lost_keys() {
     fitted = @options.fitted_capacity(max(2 * @size, @options.expected_size))
-    min(@capacity(), if @size < @room.total { max(fitted, @room.capacity) } else { fitted })
+    reserved = @reservation()
+    min(@capacity(), if @size < reserved.total { max(fitted, reserved.capacity) } else { fitted })
   } else {
     @capacity()
   }
@@ -95,29 +95,38 @@ pub spec fn HopscotchMap.is_resize_of(self, before: HopscotchMap<V>) -> Bool {
     and @size == before.size
 }
 
-// Nothing has changed, except that a map that shrinks by itself may have more room to keep.
-pub spec fn HopscotchMap.differs_only_in_room(self, before: HopscotchMap<V>) -> Bool {
-  identical(self, HopscotchMap { ..before, room: @room, removals_at_sizing: @removals_at_sizing })
-    and (@shrinks_by_itself()
-      or (@room == before.room and @removals_at_sizing == before.removals_at_sizing))
-}
-
 // Whether a key has been removed or cleared that could let the map shrink by itself.
 internal spec fn HopscotchMap.has_lost_keys(self) -> Bool {
-  @insertions.count - @size > @removals_at_sizing
+  @insertions.count - @size > @room.removals_at_sizing
 }
 
-// Whether room that was made still stands for a new key that finds the map at this size.
-internal spec fn HopscotchMap.keeps_room_above(self, size: Int) -> Bool { size < @room.total }
+// Nothing has changed, except perhaps which room a map that shrinks by itself will keep: what
+// `make_room` has reserved, and whether it keeps all of its table until another key is removed.
+pub spec fn HopscotchMap.differs_only_in_room(self, before: HopscotchMap<V>) -> Bool {
+  identical(self, HopscotchMap { ..before, room: @room })
+    and (@shrinks_by_itself() or @room == before.room)
+}
+
+// Nothing has changed, except perhaps what `make_room` has reserved in a map that shrinks by
+// itself.
+internal spec fn HopscotchMap.differs_only_in_reservation(self, before: HopscotchMap<V>) -> Bool {
+  reservation = if @shrinks_by_itself() { @reservation() } else { before.reservation() }
+  identical(self, HopscotchMap { ..before, room: before.room.with_reservation(reservation) })
+}
+
+internal spec fn HopscotchMap.reservation(self) -> Reservation { @room.reservation }
+
+// The reservation that the next new key will leave.
+internal spec fn HopscotchMap.next_reservation(self) -> Reservation {
+  is_outgrown = @shrinks_by_itself() and @size + 1 > @reservation().total
+  if is_outgrown { Reservation {} } else { @reservation() }
+}
 
 // Whether the map can reach `total` entries without growing, even if it shrinks by itself first.
-internal spec fn HopscotchMap.keeps_room_for(self, total: Size) -> Bool {
+internal spec fn HopscotchMap.wont_grow_before(self, total: Size) -> Bool {
+  reserved = @reservation()
   @has_room_for(total)
     and (not @shrinks_by_itself()
       or total <= @options.expected_size
-      or (total <= @room.total and total * 100 <= @room.capacity * @options.grow_at_percent))
-}
-
-internal spec fn HopscotchMap.keeps_unused_room_of(self, before: HopscotchMap<V>) -> Bool {
-  @room == if @shrinks_by_itself() and @size > before.room.total { Room {} } else { before.room }
+      or (total <= reserved.total and total * 100 <= reserved.capacity * @options.grow_at_percent))
 }
