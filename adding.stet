@@ -4,10 +4,10 @@ part of hopscotch
 
 // Every new key comes through here. Apart from `make_room`, only this makes the table grow.
 inline fn HopscotchMap.add(edit self, address: Address, key: Int, value: V) {
-  claim if (old @slots).can_add(key) and (old @slots).is_address_of(key, address) {
-    @slots.has_gained(old @slots, key, value)
+  claim if (old @table).can_add(key) and (old @table).is_address_of(key, address) {
+    @table.has_gained(old @table, key, value)
       and @insertions.failed_shuffles
-        == old @insertions.failed_shuffles + Int(@slots.has_overflowed(key))
+        == old @insertions.failed_shuffles + Int(@table.has_overflowed(key))
   }
 
   claim @size == old @size + 1 and @insertions.count == old @insertions.count + 1
@@ -28,17 +28,17 @@ inline fn HopscotchMap.add(edit self, address: Address, key: Int, value: V) {
   // Rearranging the table makes `address` stale. Each such branch has its own insertion, since one
   // that they shared measured a tenth more instructions for an ordinary key.
   placement = if @is_full() {
-    @slots.double(key)
-    @slots.insert_slowly(key, value)
+    @table.double(key)
+    @table.insert_slowly(key, value)
   } else if @needs_shrinking() {
     @resize(@capacity_when_sparse())
-    @slots.insert_slowly(key, value)
+    @table.insert_slowly(key, value)
   } else if @needs_reseed() {
-    @slots.reseed(key)
+    @table.reseed(key)
     @removals_at_reseed = @removal_count()
-    @slots.insert_slowly(key, value)
+    @table.insert_slowly(key, value)
   } else {
-    @slots.insert(address, key, value)
+    @table.insert(address, key, value)
   }
 
   @fingerprint = fold(@fingerprint ^ u64.wrap(key))
@@ -52,7 +52,7 @@ inline fn HopscotchMap.add(edit self, address: Address, key: Int, value: V) {
 }
 
 inline fn HopscotchMap.needs_reseed(self) -> Bool {
-  @slots.needs_reseed(@size, count_removals: () => @removal_count() - @removals_at_reseed)
+  @table.needs_reseed(@size, count_removals: () => @removal_count() - @removals_at_reseed)
 }
 
 fn HopscotchMap.removal_count(self) -> Int { @insertions.count - @size }

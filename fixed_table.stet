@@ -1,5 +1,5 @@
-// A hopscotch table whose size is fixed until its owner doubles it. It takes any number of keys,
-// since those that don't fit near their homes go in the overflow list.
+// A hopscotch table whose size is fixed until its owner doubles or resizes it. It takes any number
+// of keys, since those that don't fit near their homes go in the overflow list.
 
 part clearing, counting, growing, reseeding, resizing, retaining, soundness, walking
 
@@ -186,7 +186,7 @@ pub fn FixedTable.insert_slowly(edit self, key: Int, value: V) -> Placement {
   address = @address(key)
   home = address.home
   var moves = 0
-  free_slot = @make_room(home, edit moves)
+  free_slot = @shuffle_for(home, edit moves)
   if free_slot is some(slot) {
     @blocks.list(slot)
     prove if (old self).is_sound() { @has_kept(old self) }
@@ -222,12 +222,12 @@ inline fn FixedTable.add_to_overflow(edit self, home: Size, key: Int, value: V) 
   @bitmaps[home].set_overflow(true)
 }
 
-// Frees a slot in a home's neighborhood, or returns none if that can't be done. Each move leaves a
-// sound table, so there's nothing to undo after a failure.
+// Moves entries to free a slot in a home's neighborhood, or returns none if that can't be done.
+// Each move leaves a sound table, so there's nothing to undo after a failure.
 //
 // It starts from the side where a free slot has less far to come. Under turnover that takes a
 // quarter fewer moves than always starting forward, and it leaves keys nearer their homes.
-fn FixedTable.make_room(edit self, home: Size, edit moves: Int) -> Int? {
+fn FixedTable.shuffle_for(edit self, home: Size, edit moves: Int) -> Int? {
   claim moves == old moves + FixedTable.move_into.calls.size
 
   // It loses nothing, whether or not it frees a slot.

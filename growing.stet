@@ -73,6 +73,17 @@ simd fn FixedTable.rehash(edit self, hasher: Hasher) {
   @blocks.tidy(0, @tags)
 }
 
+// Clears a mask's highest bit, and returns its position.
+inline fn take_highest_bit(edit mask: u64) -> Int {
+  require mask != 0
+  claim has_bit(old mask, result) and every n in result..64 { not has_bit(mask, n) }
+  claim every n in 0..64 { has_bit(mask, n) == (has_bit(old mask, n) and n != result) }
+
+  position = mask.bit_width() - 1
+  mask ^= u64(1) << position
+  position
+}
+
 fn FixedTable.overflow_entries(self) -> List<Entry<V>> {
   claim result.size == @overflow.size() and has_distinct_keys(result)
   claim every entry in result { identical(@overflow.value_of(entry.key), some(entry.value)) }
@@ -153,8 +164,8 @@ inline fn FixedTable.prefetch(self, key: Int) {
   @entries.prefetch(home)
 }
 
-// Partway through a doubling, each of the old entries is in just one of three places: the new
-// table, its old slot or the waiting list.
+// Partway through a rehash, for a doubling or a new hash, each of the old entries is in just one of
+// three places: the new table, its old slot or the waiting list.
 spec fn FixedTable.shares_out(
   self,
   before: FixedTable<V>,

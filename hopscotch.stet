@@ -40,7 +40,7 @@ pub data Options {
 
 pub type HopscotchMap<V: Plain> {
   options: Options,
-  slots: FixedTable<V>,
+  table: FixedTable<V>,
   removals_at_reseed: Int = 0,
   resize_count: Int = 0,
   room: KeptRoom = KeptRoom.new(),  // This matters only if the map shrinks by itself.
@@ -65,16 +65,19 @@ pub fn HopscotchMap.new(options: Options = Options {}) -> HopscotchMap<V> {
   claim result.capacity() * options.grow_at_percent >= options.expected_size * 100
   claim result.capacity() == options.fitted_capacity(options.expected_size)
 
-  slots = FixedTable<V>.new(options.fitted_capacity(options.expected_size), options.seed)
-  HopscotchMap { options, slots, fingerprint: options.fingerprint() }
+  HopscotchMap {
+    options,
+    table: FixedTable<V>.new(options.fitted_capacity(options.expected_size), options.seed),
+    fingerprint: options.fingerprint(),
+  }
 }
 
 // The number of home slots. The map is `size / capacity()` full.
-pub fn HopscotchMap.capacity(self) -> Size { @slots.home_count() }
+pub fn HopscotchMap.capacity(self) -> Size { @table.home_count() }
 
 // Returns the value itself and not a copy, so "if edit map.get(key) is some(value)" can change it
 // in place.
-pub inline fn HopscotchMap.get(self, key: Int) -> edit V? { @slots.get(@slots.address(key), key) }
+pub inline fn HopscotchMap.get(self, key: Int) -> edit V? { @table.get(@table.address(key), key) }
 
 pub inline fn HopscotchMap.has(self, key: Int) -> Bool {
   claim if @is_valid() { result == (@value_of(key) is not none) }
@@ -104,16 +107,16 @@ pub inline fn HopscotchMap.put(edit self, key: Int, value: V) -> ignorable V? {
   claim @capacity()
     == if result is none { (old self).next_capacity() } else { (old self).capacity() }
 
-  address = @slots.address(key)
-  if edit @slots.get(address, key) is some(stored) { return replace(edit stored, value) }
+  address = @table.address(key)
+  if edit @table.get(address, key) is some(stored) { return replace(edit stored, value) }
   @add(address, key, value)
   none
 }
 
 // Returns a key's value, to read or change in place. If the key is new, it's given `value` first.
 pub fn HopscotchMap.get_or_insert(edit self, key: Int, value: V) -> edit V {
-  address = @slots.address(key)
-  if edit @slots.get(address, key) is some(stored) { return stored }
+  address = @table.address(key)
+  if edit @table.get(address, key) is some(stored) { return stored }
   @add(address, key, value)
   @get(key) else panic("a key that was just stored is missing")
 }
@@ -131,7 +134,7 @@ pub inline fn HopscotchMap.remove(edit self, key: Int) -> ignorable V? {
   claim @capacity() == (old self).capacity()
   claim if (old self).is_valid() { @keeps_walks_of(old self) }
 
-  value = try @slots.remove(key)
+  value = try @table.remove(key)
   @size -= 1
   value
 }
@@ -142,7 +145,7 @@ pub fn HopscotchMap.clear(edit self) {
   claim @capacity() == (old self).capacity()
   claim if (old self).is_valid() { @keeps_walks_of(old self) }
 
-  @slots.clear()
+  @table.clear()
   @size = 0
 }
 
@@ -196,15 +199,15 @@ pub fn HopscotchMap.shrink(edit self, room_for: Size = 0) {
   @room.cancel_reservation()
 }
 
-pub type Entries<V: Plain> { slots: read FixedTable<V>, position: Position }
-  claim @position.fits(@slots.home_count())
+pub type Entries<V: Plain> { table: read FixedTable<V>, position: Position }
+  claim @position.fits(@table.home_count())
 
 pub Entries<V> is Iterator {
   fn next(edit self) -> Entry<V>? {
-    claim identical(@slots, old @slots)
-    claim if @slots.is_sound() { @slots.is_step(old @position, @position, result) }
+    claim identical(@table, old @table)
+    claim if @table.is_sound() { @table.is_step(old @position, @position, result) }
 
-    @slots.next(edit @position)
+    @table.next(edit @position)
   }
 }
 
@@ -215,7 +218,7 @@ pub fn HopscotchMap.entries(self) -> Entries<V> {
     every key: Int { result.is_ahead(key) == (@value_of(key) is not none) }
   }
 
-  Entries { slots: @slots, position: Position.start() }
+  Entries { table: @table, position: Position.start() }
 }
 
 // Lets `keep` change each value, and removes the entries for which it returns false. It stops at
@@ -225,7 +228,7 @@ pub fn HopscotchMap.retain<V: Plain, E>(edit self, keep: fn(Int, edit V) -> Bool
 
   // The table's `retain` has the claims about what `keep` is offered, and what becomes of it.
   var offers = fixed_table.no_offers<V>()
-  @slots.retain(edit @size, edit offers, keep)
+  @table.retain(edit @size, edit offers, keep)
 }
 
 // A place in a walk over one map. It doesn't borrow the map, so between steps you may remove any
@@ -267,14 +270,14 @@ pub fn HopscotchMap.can_resume(self, cursor: Cursor) -> Bool {
 // Returns the cursor's next entry, or none when the walk is over.
 pub inline fn HopscotchMap.next(self, edit cursor: Cursor) -> Entry<V>? {
   require @can_resume(cursor)
-  claim if @is_valid() { @slots.is_step(old cursor.position, cursor.position, result) }
+  claim if @is_valid() { @table.is_step(old cursor.position, cursor.position, result) }
   claim @can_resume(cursor)
 
-  @slots.next(edit cursor.position)
+  @table.next(edit cursor.position)
 }
 
 // Says how crowded the neighborhoods are. It reads the whole table.
-pub fn HopscotchMap.crowding(self) -> Crowding { @slots.crowding() }
+pub fn HopscotchMap.crowding(self) -> Crowding { @table.crowding() }
 
 // All the memory that the map holds, spare room included, divided by the number of entries, or none
 // if there are none. It's less exact for a copy with a long overflow list, as NOTES.md says.
@@ -286,7 +289,7 @@ pub fn HopscotchMap.crowding(self) -> Crowding { @slots.crowding() }
 // If the size is 256 or more and a multiple of 32, the figure may be up to 21% too high, as
 // README.md says.
 pub fn HopscotchMap.bytes_per_entry(self, value_size: Size) -> F64? {
-  if @size == 0 { none } else { F64(@slots.memory_size(value_size)) / F64(@size) }
+  if @size == 0 { none } else { F64(@table.memory_size(value_size)) / F64(@size) }
 }
 
 // The quicker `fold` will do for the keys, but it gives some regular seeds the same answer.

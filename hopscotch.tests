@@ -4,7 +4,7 @@ import ./fixed_table { audit }
 import ./test/helpers { Point, Track, crowded_keys, keys_from, track_at }
 
 // Lets the tests in test/ audit a map's table, and aim keys at its hash.
-pub fn table_of<V: Plain>(map: HopscotchMap<V>) -> read FixedTable<V> { map.slots }
+pub fn table_of<V: Plain>(map: HopscotchMap<V>) -> read FixedTable<V> { map.table }
 
 test "a key gives back the value that was last stored" {
   var map = HopscotchMap<Int>.new()
@@ -58,7 +58,7 @@ fn compare_with_map<V: Plain + Equal>(
 
     expect map.size == model.size and map.get(key) == model.get(key)
     expect map.capacity() == capacity or size * 100 >= capacity * percent
-    if step % 20 == 0 { expect audit(map.slots) == model }
+    if step % 20 == 0 { expect audit(map.table) == model }
   }
 
   expect keys.all(key => map.get(key) == model.get(key))
@@ -70,7 +70,7 @@ fn compare_with_map<V: Plain + Equal>(
 
   for key in model.keys() { change(edit model[key]) }
   model.retain((key, _) => key % 3 != 0)
-  expect audit(map.slots) == model and map.size == model.size
+  expect audit(map.table) == model and map.size == model.size
   expect Map.of_pairs(map.entries().map(entry => (entry.key, entry.value))) == model
 }
 

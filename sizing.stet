@@ -46,11 +46,11 @@ fn HopscotchMap.resize(edit self, capacity: Size) {
   require capacity > 0
   claim @capacity() == capacity and @is_resize_of(old self)
   claim if (old self).is_valid() { @is_valid() and @has_same_entries(old self) }
-  claim if (old @slots).is_sound() { @slots.has_kept(old @slots) }
+  claim if (old @table).is_sound() { @table.has_kept(old @table) }
 
   with_capacity = splitmix.mix(@fingerprint +% u64(capacity))
-  @fingerprint = splitmix.mix(with_capacity ^ @slots.hash_of_keys(with_capacity))
+  @fingerprint = splitmix.mix(with_capacity ^ @table.hash_of_keys(with_capacity))
   @resize_count += 1
   @room.keep_all_until_next_removal(@removal_count())
-  @slots = @slots.resized(capacity, @options.seed ^ @fingerprint)
+  @table = @table.resized(capacity, @options.seed ^ @fingerprint)
 }

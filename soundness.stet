@@ -150,7 +150,7 @@ spec fn FixedTable.is_free(self, slot: Int) -> Bool {
 
 spec fn is_neighbor(home: Int, slot: Int) -> Bool { 0 <= slot - home < neighborhood_size }
 
-// An address is only good until the table doubles.
+// An address is only good for one hash, so a doubling, a resize or a new hash makes it stale.
 pub spec fn FixedTable.is_address_of(self, key: Int, address: Address) -> Bool {
   @hasher.is_address_of(key, address)
 }

@@ -6,13 +6,13 @@ part of hopscotch
 // Every key is stored once, in its home's marked neighborhood or else in the overflow list with its
 // home flagged, and `size` counts them. A new map is valid, and every call leaves it so.
 pub spec fn HopscotchMap.is_valid(self) -> Bool {
-  @slots.is_sound()
-    and @size == @slots.key_count()
+  @table.is_sound()
+    and @size == @table.key_count()
     and @room.removals_at_sizing <= @insertions.count - @size
 }
 
 // The value that's stored with a key. In a valid map, it's what `get` returns.
-pub spec fn HopscotchMap.value_of(self, key: Int) -> V? { @slots.value_of(key) }
+pub spec fn HopscotchMap.value_of(self, key: Int) -> V? { @table.value_of(key) }
 
 pub spec fn HopscotchMap.differs_only_at(self, key: Int, before: HopscotchMap<V>) -> Bool {
   every other: Int {
@@ -27,7 +27,7 @@ pub spec fn HopscotchMap.has_same_entries(self, before: HopscotchMap<V>) -> Bool
 
 // No key has been added, removed or moved.
 pub spec fn HopscotchMap.has_same_layout(self, before: HopscotchMap<V>) -> Bool {
-  @slots.has_same_layout(before.slots)
+  @table.has_same_layout(before.table)
 }
 
 // There's been no new key or resize, so the map accepts the same cursors. It keeps the same room.
@@ -39,13 +39,13 @@ pub spec fn HopscotchMap.has_same_history(self, before: HopscotchMap<V>) -> Bool
     and @room == before.room
 }
 
-pub spec fn Entries.belongs_to(self, map: HopscotchMap<V>) -> Bool { identical(@slots, map.slots) }
+pub spec fn Entries.belongs_to(self, map: HopscotchMap<V>) -> Bool { identical(@table, map.table) }
 
-pub spec fn Entries.is_ahead(self, key: Int) -> Bool { @slots.is_ahead(@position, key) }
+pub spec fn Entries.is_ahead(self, key: Int) -> Bool { @table.is_ahead(@position, key) }
 
 // Whether the map has a key that the cursor has yet to reach.
 pub spec fn HopscotchMap.is_ahead(self, cursor: Cursor, key: Int) -> Bool {
-  @slots.is_ahead(cursor.position, key)
+  @table.is_ahead(cursor.position, key)
 }
 
 // No key is new, and every cursor has the same keys ahead of it, apart from those that are gone.

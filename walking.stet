@@ -72,17 +72,6 @@ inline fn take_lowest_bit(edit mask: u64) -> Int {
   position
 }
 
-// Clears a mask's highest bit, and returns its position.
-inline fn take_highest_bit(edit mask: u64) -> Int {
-  require mask != 0
-  claim has_bit(old mask, result) and every n in result..64 { not has_bit(mask, n) }
-  claim every n in 0..64 { has_bit(mask, n) == (has_bit(old mask, n) and n != result) }
-
-  position = mask.bit_width() - 1
-  mask ^= u64(1) << position
-  position
-}
-
 // Returns the entry at or after a position, and steps past it.
 pub inline fn FixedTable.next(self, edit position: Position) -> Entry<V>? {
   proved require position.fits(@home_count())
