@@ -1,16 +1,15 @@
 # hopscotch
-A hash map from `Int` keys to fixed-size values, for Stet programs that mostly read. Lookups stay
-short even when the table is nearly full.
+This package is a hash map from `Int` keys to fixed-size values, for Stet programs that mostly read.
+Its lookups stay short even when the table is nearly full.
 
-Each key lies within 30 slots of its home slot, and the home has a bitmap of the neighbors that
-hold its keys. An insertion shuffles other entries along to bring a free slot that close. If it
-can't, the key goes in an overflow list and its home is flagged. The table grows only with the
-number of keys, or when you make room, and never because keys collide. If keys pile up while others
-are being removed, as in a cache that evicts the first entries of a walk, the table takes a new hash
-and stays the same size.
+Each key lies within 30 slots of its home slot, and the home has a bitmap of the neighbors that hold
+its keys. An insertion shuffles other entries along to bring a free slot that close. If it can't,
+the key goes in an overflow list and its home is flagged. The table grows with the number of keys,
+and never because they collide.
 
 ## Using it
-In your project, run `stet add PATH/TO/THIS/FOLDER local/hopscotch`. Then:
+In your project, run `stet add PATH/TO/THIS/FOLDER local/hopscotch`. Put this in src/main.stet, and
+run it with `stet run src/main.stet`. The comments show what it prints.
 
 ```stet
 import local/hopscotch { HopscotchMap }
@@ -26,6 +25,7 @@ fn main() {
 ```
 
 A value can be of any `Plain` type, such as a number, or an array or a record of numbers.
+demo/main.stet is a longer example, with a cursor and the reports.
 
 | Call | What it does |
 |-|-|
@@ -33,42 +33,84 @@ A value can be of any `Plain` type, such as a number, or an array or a record of
 | `get(key)`, `has(key)` | Looks a key up. You can change the value in place. |
 | `put(key, value)` | Stores a value, and returns the one that it replaces. |
 | `get_or_insert(key, value)` | Returns the key's value, storing `value` first if the key is new. |
-| `remove(key)` | Takes a value out and returns it. The capacity stays. |
-| `clear()` | Removes every key. The capacity stays. |
-| `make_room(total)` | Lets the map reach `total` entries in all without growing. |
-| `shrink(room_for)` | Fits the table to its entries, or to `room_for` in all if that's more. It may be left out. |
+| `remove(key)` | Takes a value out and returns it. |
+| `clear()` | Removes every key. |
+| `make_room(total)` | Lets the map reach `total` entries without growing. |
+| `shrink(room_for)` | Fits the table to its entries, or to an optional `room_for` if that's more. |
 | `entries()` | Gives each `key` and `value` to a `for` loop, in no particular order. |
 | `retain(keep)` | Removes the entries for which `keep` returns false. It may also edit them. |
 | `cursor()`, `next(edit cursor)` | Walks the entries while you remove any keys or change any values. |
-| `can_resume(cursor)` | Is false after a new key or a resize, or for another map's cursor. `next` would then panic. |
-| `size`, `capacity()` | The numbers of entries and of home slots. |
-| `crowding()` | Keys per home, distances from home, full neighborhoods and the overflow list's size. |
-| `insertions` | Totals of moves and failed shuffles, with `moves_per_insertion()`. |
-| `bytes_per_entry(value_size)` | Memory for each entry in an optimized build, spare room included. Pass [the bytes in one value, padding included](#bytes-per-entry). |
+| `can_resume(cursor)` | Says whether the map [accepts a cursor](#cursors). If not, `next` panics. |
+| `size`, `capacity()` | Give the numbers of entries and of home slots. |
+| `crowding()` | Counts keys per home, distances from home, full neighborhoods and overflowed keys. |
+| `insertions` | Totals the new keys, moves and failed shuffles, and has `moves_per_insertion()`. |
+| `bytes_per_entry(value_size)` | Gives [the memory for each entry](#bytes-per-entry), spare room included. |
 
-| Option | Default | What it sets |
+| Option | Default | What it does |
 |-|-|-|
-| `expected_size` | 0 | How many entries fit before the table grows. |
-| `grow_at_percent` | 90 | How full the table gets before it doubles, from 50 to 100. |
-| `seed` | 0 | The hash function. Pass a random number if strangers pick the keys. |
-| `shrinks_when_sparse` | false | Whether the map [shrinks by itself](#shrinking-by-itself) after removals. |
+| `expected_size` | 0 | Sets how many entries fit before the table grows. Give it if you know it. |
+| `grow_at_percent` | 90 | Sets how full the table gets before it doubles, from 50 to 100. |
+| `seed` | 0 | Picks the hash, which isn't cryptographic. Pass a random number if strangers pick the keys. |
+| `shrinks_when_sparse` | false | Lets the map [shrink by itself](#shrinking-by-itself) after removals. |
 
-A map refuses a cursor unless the map that made it had the same capacity and options, and the same
-new keys and resizes in the same order. So a copy accepts the original's cursors until either gets a
-new key or is resized. That can't catch every mix-up. Maps of one capacity that differ only in their
-removals accept each other's cursors, unless they held different keys at a resize, and so may any
-two of one capacity by a very rare coincidence of their 64-bit fingerprints. The walk may then skip
-entries without warning, but it doesn't panic.
+## What's proved, and what's tested
+These are proved for any keys and options, after any series of calls:
+- **Answers.** `get` and `has` find the value that was last stored for a key, until it's removed or
+  cleared, and find no other key. `put`, `get_or_insert`, `remove` and an edit in place change that
+  key alone, and the three calls return the value that it had. `size` is the number of keys.
+- **Layout.** Every key is stored once, near its home and marked in the bitmap, or else in the
+  overflow list with its home flagged. Nothing else is marked or flagged.
+- **Nothing is lost.** No shuffle, doubling, new hash or resize loses, adds or changes an entry,
+  even a shuffle that fails partway. Those that an insertion sets off come to an end.
+- **Growth.** `put` doubles the table exactly when the key is new and the table was at least
+  `grow_at_percent` full. No call but `make_room` grows a table that's less than half full, or more
+  than doubles it. After `make_room(n)`, no insertion grows it until it would hold more than n,
+  unless you shrink it first.
+- **Capacities.** `make_room`, `shrink` and `clear` give just the capacities that are described
+  below, and leave `insertions` alone.
+- **Shrinking by itself** needs the option. Unless room is being kept, the first new key after
+  removals have left the map sparse gives it the capacity that's described below. After `shrink`, it
+  waits until another key is removed or cleared. While the size varies by less than a factor of two,
+  insertions and removals may shrink the table or grow it, but not both.
+- **Walks.** `entries()` meets each entry once. A cursor meets no key twice, and meets every key
+  that's still there at the end, whatever is removed, cleared or changed on the way.
+- **Cursors.** A new key or a resize makes `can_resume` false, and no removal or change of a value
+  does. A map refuses the cursor of one with another capacity, and no cursor that it accepts makes a
+  step look in a slot that the table doesn't have.
+- **`retain`** offers each entry once, keeps the edits, and removes just those that are rejected. If
+  `keep` fails, the answers so far stand, and the other entries are left alone.
+- **Reports.** Each figure of `crowding()` is a true count. `insertions` counts each new key, each
+  that overflowed, and the moves of each insertion that didn't rearrange the whole table.
+- **`get`** never panics, and always returns.
 
-The hash isn't cryptographic. But keys that are made to collide don't enlarge the table. They go in
-the overflow list, where a lookup uses a standard `Map`, and adding or removing one also takes a
-binary search.
+The proofs are run for two types of value, `Int` and a record of a float and some bytes, and other
+types use the same code. Except for `get`, they say what's true when a call returns. Indexes and
+sums that the compiler can't prove safe are checked at run time.
 
-demo/main.stet is a longer example, with a cursor and the reports. To try it:
+These are only tested:
+- The other calls don't panic, apart from `next` with a cursor that's refused. Your own walk or
+  `retain` ends.
+- The map passes on the results of the inner code for which `retain` and the reports are proved, and
+  offering an entry calls `keep` just once.
+- Maps of bytes, wide records, empty records and optional values give the right answers too.
+- Keys spread well and few overflow, even after a turnover, a doubling, a resize or a merge of maps
+  with different hashes. The proofs would still hold if nearly all of them overflowed. In small
+  tables, a shuffle fails only when no arrangement of the keys has room.
+- A cache that evicts a walk's first entry for each new key never has more than an eighth of its
+  keys overflowed, or 500 if that's more. One that fills an `expected_size` of 4,000 or more, and
+  evicts any stretch of a walk, has at most one overflowed key for every eight homes.
+- The order of entries depends only on the options and the calls, so it's the same on every run.
+- A map refuses the cursors of one that had other options, new keys or resizes.
+- A walk starts quickly, however much of the table is empty. A resize and `clear` take the time and
+  memory that are described below, and `bytes_per_entry` is as exact as is said there.
+- `moves_per_insertion()` is right, and leaves out the moves that rearrange the whole table.
+- Two million keys survive turnover, copying and merging, and so do 200,000 that collide.
 
-    stet build demo/main.stet -o tmp/demo && tmp/demo
+hopscotch.tests checks the answers, and test/ has the other tests by subject. `stet test --scripts`
+runs them all, and `stet prove` checks the proofs.
 
-## Making room, shrinking and clearing
+## Finer points
+### Making room, shrinking and clearing
 ```stet
 import local/hopscotch { HopscotchMap }
 
@@ -89,54 +131,72 @@ fn main() {
 
 The *fitted capacity* for n entries is that of a new map with an `expected_size` of n, and this
 map's `grow_at_percent`.
-- `make_room` does nothing if the map has the room already. Otherwise the table gets the fitted
+- `make_room` leaves the table alone if it has the room already. Otherwise the table gets the fitted
   capacity, or doubles if that's more, so it's cheap to call before each small batch. A request
   that's too large for memory fails as such an `expected_size` does.
 - `shrink` gives the table the fitted capacity, even below the original `expected_size`, and frees
   the rest of its memory. It leaves the table alone unless that makes it smaller.
-- `clear` is a quicker way to remove every key, and frees the overflow list. A cursor that was
-  accepted still is, and finds nothing more.
+- Removals keep the capacity, and so does `clear`, which frees the overflow list. It's usually
+  quicker than removing every key, but see [the limits](#limits).
 
-A `make_room` or `shrink` that changes the capacity is a *resize*. It ends every walk, and changes
-the hash and the order of entries. It takes about as long as building the new table by hand, and
-holds both tables meanwhile. None of the three calls changes `insertions`.
+Making room or shrinking that changes the capacity is a *resize*. It changes the hash and the order
+of entries, takes about as long as building the new table by hand, and holds both tables meanwhile.
 
-## Shrinking by itself
+### Shrinking by itself
 A map is *sparse* when it's under a quarter as full as `grow_at_percent`, which by default is 22.5%.
-With `Options { shrinks_when_sparse: true }`, a map that `remove`, `retain` or `clear` has left
-sparse shrinks when the next new key is stored. It gets the fitted capacity for twice its size, or
-for its `expected_size` if that's more, unless that's no smaller than it is. So a map that falls
-from a million keys to 10,000 goes from 44 MB to under 0.5 MB.
-- It's a resize, so that one insertion takes as long as a `shrink`. Afterward the table doubles as
-  usual. The size has to double before it grows, or about halve before it shrinks again.
-- The removals themselves don't shrink the table, so they still end no walk. If no new key may come
-  for a long time, call `shrink`.
+With `shrinks_when_sparse`, a map that `remove`, `retain` or `clear` has left sparse is resized when
+the next new key comes. It gets the fitted capacity for twice its size before that key, or for its
+`expected_size` if that's more, unless that's no smaller than it is. If no new key may come for a
+long time, call `shrink`. Two things hold it off:
 - Room from `make_room(n)` is kept until a new key takes the map past n, or `shrink` makes the table
-  smaller. So a map that's filled to exactly n keeps that room when it's emptied.
-- After `shrink`, whether or not it changed the capacity, the map keeps the room that it has until
-  another key is removed or cleared.
+  smaller.
+- After any resize or call of `shrink`, the map keeps all of its room until another key is removed
+  or cleared.
 
-## Bytes per entry
-Pass `bytes_per_entry` the bytes in one value, padding included, in an optimized build. A record's
-padding can be hard to guess, so copy demo/value_size.stet to measure your own.
+### Cursors
+A new key or a resize ends every walk. A copy accepts the original's cursors until either has one of
+those, and other maps refuse them unless they have the same capacity and options, and had the same
+new keys and resizes. So maps that differ only in their removals may accept each other's cursors, as
+may any two of one capacity by a very rare coincidence. The walk may then skip entries without
+warning, but it doesn't panic.
 
-| Value | Size to pass |
-|-|-:|
-| An empty record | 0 |
-| `Int` | 8 |
-| A record of an `Int` and a `u8`, which is packed | 9 |
-| `[Int; 64]` | 512 |
-| A record of an `Int` and an `[Int; 64]`, which is padded | 576 |
+### Bytes per entry
+The figure is for an optimized build. Pass the bytes in one value, padding included. That's 0 for an
+empty record, 8 for an `Int`, 9 for a record of an `Int` and a `u8`, and 576 for a record of an
+`Int` and an `[Int; 64]`. Padding can be hard to guess, so copy demo/value_size.stet to measure your
+own.
 
-The figure is within 3% of what the allocator has handed out, or 32 KB in all, with two exceptions.
-- **If the size is 256 or more and a multiple of 32, it can be too high by 21%,** plus those 32 KB.
-  Some such values, like arrays of numbers, need padding between themselves and their keys, and
-  others don't. The size can't tell them apart, so the map counts the padding: 56 bytes a slot if
-  the size is a multiple of 64, and otherwise 24. A record of an `[Int; 33]` and an `[Int; 31]` has
-  none, so a full map reports 646 bytes an entry and takes 584, which is 11% too high.
-- For a copy with a long overflow list it can be off either way, within the limit in NOTES.md.
+The figure is within 3% of what the allocator has handed out, or 32 KB in all, except for [a
+copy](#limits) and for some wide values. If the size is 256 or more and a multiple of 32, it can be
+21% too high, plus those 32 KB, since the map counts padding that only some such values have.
 
-## Speed and memory
+### Limits
+- **Two maps that share a hash crowd each other in a merge.** If you walk one and put its entries in
+  the other, many keys may overflow, such as a fifth of them. Nothing is lost, but lookups are
+  slower until the target doubles, is resized or takes a new hash. Maps share a hash if:
+  - they started with the same seed and capacity;
+  - one is a copy of the other;
+  - they have the same options, and both made the same room while new, or reached a resize by the
+    same calls; or
+  - they shared one at one capacity, and the same key made each double.
+
+  Otherwise the sharing ends when either is resized, takes a new hash or doubles. But a table of
+  65,536 homes or more that has doubled before usually keeps its hash as it doubles again. To avoid
+  the crowding, give each map its own `seed`, and in place of a copy, fill a new map that has
+  another seed. Or sort the entries by key before you merge them.
+- **`clear` is slower than `remove` for a handful of keys in millions of slots,** by five to ten
+  times in a table for 10 million keys. In a fuller table they take about as long, until it's about
+  1% full. Remove such keys one by one, or shrink the map.
+- **A whole walk of a table that removals have emptied can scan it.** Only the first entry is sure
+  to be found quickly, and removing that may scan each empty stretch once. A walk of the last 10
+  keys of 10 million takes about 2.5 ms, until you call `shrink`.
+- **A copy's bytes per entry can be too low,** or too high, by up to 72 bytes for each overflowed
+  key with `Int` values. That lasts until its overflow list next gives back memory, or its table
+  doubles or is resized.
+- **Making room for each batch keeps the peak's memory,** even with `shrinks_when_sparse`, since no
+  key takes the map past the last batch's room. Call `shrink` after the removals.
+
+### Speed and memory
 These are nanoseconds for each call, with random keys and `Int` values in a table that's 90% full,
 on one core of a busy, shared Xeon server. The standard `Map`'s times are in parentheses.
 
@@ -146,82 +206,17 @@ on one core of a busy, shared Xeon server. The standard `Map`'s times are in par
 | 1,000,000 | 19 (44) | 16 (24) | 45 | 78 (47) | 35 (61) |
 | 10,000,000 | 43 (74) | 31 (41) | 92 | 119 (85) | 72 (90) |
 
-Give `expected_size` if you know it. Such a table takes 23.4 bytes for each entry, and an insertion
-makes 0.08 moves. About 1 key in 8,000 overflows, or 1 in 700 after a long run of removals and
-insertions. A table doubles in place, so growing needs little memory beyond its new size. To remove
-many entries in one walk, `retain` is about twice as fast as a cursor.
-
-A walk finds its first entry quickly, however much of the table is empty, so a map can serve as a
-work list. Emptying one of 800,000 keys, with a new walk for each removal, takes about 0.05 seconds.
-To time your own machine:
+Such a table takes 23.4 bytes for each entry, and an insertion makes 0.08 moves. About 1 key in
+8,000 overflows, or 1 in 700 after a long turnover. A table doubles in place, so growing needs
+little memory beyond its new size. To remove many entries, `retain` is about twice as fast as a
+cursor. bench/load.stet times a mixed load, and this times your own machine as above:
 
     stet build bench/main.stet -o tmp/bench && tmp/bench 10000 1000000 10000000
 
-bench/load.stet is the load that the map was tuned on: an index of ids that takes 90% lookups, with
-a steady turnover, walks and reports. Each time covers two builds and 50 million calls.
-
-| Map | Before tuning | Now | Peak memory before | Now |
-|-|-:|-:|-:|-:|
-| 10,000 keys | 1.1 s | 0.9 s | | |
-| 1 million | 2.9 s | 2.1 s | 73 MB | 55 MB |
-| 10 million | 9.9 s | 5.8 s | 584 MB | 434 MB |
-| 1 million, with 32-byte values, 99% full | 4.4 s | 3.3 s | 77 MB | 59 MB |
-
-    stet build bench/load.stet -o tmp/load && tmp/load
-
-## What's proved, and what's tested
-Proved, for any keys, seed and options, after any series of calls:
-- **Answers.** `get` and `has` find the value that was last stored for a key, until it's removed
-  or cleared, and find no other key. `put`, `get_or_insert`, `remove` and an edit in place change
-  that key alone. Those three calls return the value that the key had, if any. `size` is the number
-  of keys.
-- **Layout.** Every key is stored once: within 30 slots of its home and marked in that home's
-  bitmap, or else in the overflow list with its home flagged. Nothing else is marked or flagged.
-- **Shuffles, doublings and new hashes** come to an end and lose nothing, even if the shuffle fails
-  partway.
-- **Growth.** No call but `make_room` grows a table that's less than half full, or more than doubles
-  it. `put` doubles it exactly when the key is new and the table was at least `grow_at_percent`
-  full.
-- **`make_room` and `shrink`** never lose, add or change an entry, and leave `insertions` alone.
-  They give just the capacities that are described above, or else leave the table as it was. After
-  `make_room(n)`, no insertion grows the table until it would hold more than n, unless you shrink it
-  first. A resize makes `can_resume` false, even if later ones restore the capacity.
-- **Shrinking by itself** comes to an end, never loses, adds or changes an entry, and doesn't happen
-  without the option. Once removals of any kind have left the map sparse, the next new key gives it
-  just the capacity that's described above, unless it's still keeping room from `make_room`, or
-  `shrink` was called since. After any `shrink`, it doesn't happen until another key is removed or
-  cleared.
-- **A size that hovers** doesn't make the table shrink and grow by turns. While the size varies by
-  less than a factor of two, as from 1,000 to 1,999, insertions and removals may shrink the table or
-  grow it, but not both.
-- **`clear`** leaves no key, and keeps the capacity and `insertions`. A walk that was under way can
-  go on, and finds nothing more.
-- **Walks.** `entries()` meets each entry once. A cursor meets no key twice, and meets every key
-  that's still there at the end, whatever is removed or changed on the way. Storing a new key makes
-  `can_resume` false, and no removal or change of a value does.
-- **Other maps' cursors.** A map refuses the cursor of one with another capacity. No cursor that it
-  accepts makes a step look for an entry in a slot that the table doesn't have.
-- **`retain`** offers each entry once, keeps the edits, and removes just those that are rejected. If
-  `keep` fails, the answers so far stand, and the entries that weren't offered are left alone.
-- **Reports.** Each figure of `crowding()` is a true count of the bitmaps, the slots or the overflow
-  list. `insertions` counts each new key, each that overflowed, and the moves of each insertion that
-  didn't double the table, shrink it or give it a new hash.
-- `get` never panics, and always returns.
-
-Where the proofs stop:
-- Only `get` is proved never to panic. For the other calls that's only tested, and the rules above
-  say what's true when they return. It's also only tested that your own walk or `retain` ends.
-- The rules for `retain`, `crowding()` and the counts of moves and overflows are proved of the inner
-  code that does the work. It's only tested that the map's own calls pass its results on unchanged,
-  and that offering an entry calls `keep` just once.
-- The proofs are run for two types of value: `Int`, and a record of a float and some bytes. Other
-  types use the same code. `keep` may answer, edit or fail in any way.
-- Nothing is proved about speed, memory or how well the hash spreads keys. Every rule above would
-  still hold if nearly all the keys overflowed.
-
-For claims of your own, use `is_valid()` and `value_of(key)`, as proved.stet does. A claim about an
-edit through `get_or_insert` may not be proved without one extra step, which says that only a value
-has changed since it was lent:
+### Claims of your own
+Write them with `is_valid()`, `value_of(key)` and the other public terms in specs.stet, as
+proved.stet does. A claim about an edit through `get_or_insert` may need one extra step, which says
+that only a value has changed since it was lent:
 
 ```stet
 import local/hopscotch { HopscotchMap }
@@ -241,34 +236,3 @@ fn main() {
   store(edit map, 7, 1)
 }
 ```
-
-Only tested:
-- Keys spread well, and few overflow. In small tables, a shuffle fails only when no arrangement of
-  the keys has room.
-- A cache that fills its `expected_size` of 4,000 or more, and evicts in a walk's order, has at most
-  one overflowed key for every eight homes.
-- A cache of steady size that evicts a walk's first entry for each new key never has more than an
-  eighth of its keys overflowed, or 500 if that's more, however large its table.
-- A doubling leaves as few keys overflowed as a new map would have, even after a merge has piled
-  them up. NOTES.md says where that stops.
-- Maps of bytes and of wide records give a plain `Map`'s answers too, with keys that collide.
-- The order of entries is the same on every run.
-- A walk starts quickly, whichever entries have been removed or added.
-- A map refuses the cursors of one that had other options, other new keys or other resizes. A
-  step with another map's cursor that it does accept doesn't panic in any other way.
-- Few keys overflow after a resize, even if they were left by one stretch of a walk. Resized maps
-  with different keys don't crowd each other in a merge.
-- Shrinking and clearing give their memory back, and a resize holds no more than the two tables. It
-  takes about as long as rebuilding by hand, and `clear` is quicker than removing the keys.
-- A map that shrinks by itself gives its memory back too, and few of its keys overflow. It keeps no
-  more than NOTES.md says for room that you made.
-- Making too much room fails as such an `expected_size` does.
-- `bytes_per_entry` keeps to [the limits above](#bytes-per-entry), for values of many shapes and up
-  to 4 KB. For some of them, that's also tested as the overflow list empties, and after a resize or
-  `clear`.
-- `moves_per_insertion()`, and that the moves of a doubling, a shrinking or a new hash aren't
-  counted.
-- Two million keys survive turnover, copying and merging, and so do 200,000 that collide.
-
-Checked at run time: indexes and sums that the compiler can't prove safe, and that a map accepts the
-cursor that's passed to `next`.

@@ -280,7 +280,7 @@ pub inline fn HopscotchMap.next(self, edit cursor: Cursor) -> Entry<V>? {
 pub fn HopscotchMap.crowding(self) -> Crowding { @table.crowding() }
 
 // All the memory that the map holds, spare room included, divided by the number of entries, or none
-// if there are none. It's less exact for a copy with a long overflow list, as NOTES.md says.
+// if there are none. It's less exact for a copy with a long overflow list, as README.md says.
 //
 // A package can't ask for the size of a type, so pass the bytes in one value, padding included, as
 // 8 for an Int or 0 for an empty record. demo/value_size.stet measures that. Both it and the figure

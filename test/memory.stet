@@ -75,7 +75,7 @@ fn churn(edit rng: random.Rng, options: Options, keys: [Int]) {
   }
 }
 
-// A copy's Map has no spare room at first, and then doubles from there. NOTES.md has the limit.
+// A copy's Map has no spare room at first, and then doubles from there. README.md has the limit.
 fn compare_copy(map: HopscotchMap<Int>, keys: [Int]) {
   at_first = memory_left()
   var copied = copy map

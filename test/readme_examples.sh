@@ -1,6 +1,6 @@
 #!/bin/sh
-# Proves the README's example of a claim as a user would: in another project, which doesn't get this
-# one's saved proofs. Then runs its example of resizing there, which has to print what it says.
+# Tries README.md's examples as a user would: in another project, which doesn't get this one's saved
+# proofs. Two have to print what their comments say, and the other's claim has to be proved.
 set -e
 package=$PWD
 project=$(mktemp -d)
@@ -9,10 +9,19 @@ trap 'rm -rf "$project"' EXIT
 cd "$project"
 stet new . tool empty
 stet add "$package" local/hopscotch
-sed -n '/^For claims of your own/,/^```$/p' "$package/README.md" | sed '1,/^```stet$/d;$d' > src/main.stet
+
+# Makes the first example under a heading the project's program.
+use_example() {
+  sed -n "/^#* $1/,/^\`\`\`\$/p" "$package/README.md" | sed '1,/^```stet$/d;$d' > src/main.stet
+}
+
+use_example 'Claims of your own'
 grep -q '^  claim ' src/main.stet
 stet prove
 
-sed -n '/^## Making room/,/^```$/p' "$package/README.md" | sed '1,2d;$d' > src/main.stet
-grep -q 'make_room' src/main.stet
-test "$(stet run src/main.stet)" = "$(sed -n 's|^  Console.print(.*  // ||p' src/main.stet)"
+for heading in 'Using it' 'Making room'; do
+  use_example "$heading"
+  expected=$(sed -n 's|^  Console.print(.*  // ||p' src/main.stet)
+  test -n "$expected"
+  test "$(stet run src/main.stet)" = "$expected"
+done
