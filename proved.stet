@@ -1,7 +1,12 @@
 // This file is only here for its proofs, and the package's users can't import it.
+//
+// It has the claims about several calls, or about a call that lends a place, and names the rules in
+// NOTES.md that each proves. Rules 1 to 4 also rest on the claims of the other calls, rule 5 on
+// those in retaining.stet, and rule 6 on those in counting.stet and adding.stet. Rule 8 and parts
+// of the others are only tested, as README.md says.
 import ./hopscotch { Cursor, Entry, HopscotchMap, grew_sparingly }
 
-// `get` and `get_or_insert` lend places, so they can't have claims of their own.
+// Rule 1, for `get`. Like `get_or_insert`, that lends a place, so it can't have claims of its own.
 pub fn look_up<V: Plain>(map: HopscotchMap<V>, key: Int) -> V? {
   proved require map.is_valid()
   claim identical(result, map.value_of(key))
@@ -11,6 +16,7 @@ pub fn look_up<V: Plain>(map: HopscotchMap<V>, key: Int) -> V? {
   map.get(key)
 }
 
+// Rules 1 and 2, for an edit through `get`.
 pub fn change_in_place<V: Plain>(edit map: HopscotchMap<V>, key: Int, value: V) {
   claim map.has_same_layout(old map) and map.has_same_history(old map)
   claim if (old map).is_valid() {
@@ -25,7 +31,7 @@ pub fn change_in_place<V: Plain>(edit map: HopscotchMap<V>, key: Int, value: V) 
   if edit map.get(key) is some(stored) { stored = value }
 }
 
-// Returns the value that `get_or_insert` lent, having stored another there.
+// Rules 1 to 4, for `get_or_insert`. Returns the value that it lent, having stored another there.
 pub fn overwrite<V: Plain>(edit map: HopscotchMap<V>, key: Int, initial: V, value: V) -> V {
   claim terminates  // No shuffle, doubling or shrinking goes on forever.
   claim grew_sparingly(old map, map)
@@ -59,8 +65,8 @@ pub fn overwrite<V: Plain>(edit map: HopscotchMap<V>, key: Int, initial: V, valu
 pub type Answer<V: Plain> = keep(V) | reject | stop(V)
 pub data Stopped {}
 
-// A function that takes a closure is proved for the closures that it's given. This one may give any
-// answers, store any values and fail at any call.
+// Rule 5, for `retain`, whose claims are proved for the closures that it's given. This one may give
+// any answers, store any values and fail at any call.
 pub fn retain_by_script<V: Plain>(edit map: HopscotchMap<V>, take answers: List<Answer<V>>)
     fails Stopped {
   map.retain((_, edit value) => match answers.pop() else :reject {
@@ -76,7 +82,8 @@ pub fn retain_by_script<V: Plain>(edit map: HopscotchMap<V>, take answers: List<
   })
 }
 
-// A loop over `entries()` meets a key once, with its value, or not at all if the map lacks it.
+// Rule 5, for a loop over `entries()`. It meets a key once, with its value, or not at all if the
+// map lacks it.
 pub fn values_met<V: Plain>(map: HopscotchMap<V>, key: Int) -> List<V> {
   claim if map.is_valid() {
     result.size <= 1 and identical(result.first(), map.value_of(key))
@@ -106,7 +113,8 @@ pub type Interruption<V: Plain> =
   | retain(List<Answer<V>>)
   | clear
 
-// Walks a map, with any removals and changes after each step. It returns the keys that it met.
+// Rule 5, for a cursor, and rule 7, that no removal or change ends a walk. Walks a map, with any of
+// those after each step, and returns the keys that it met.
 pub fn walk<V: Plain>(
   edit map: HopscotchMap<V>,
   interruptions: [List<Interruption<V>>],
@@ -149,9 +157,7 @@ spec fn is_on_course<V: Plain>(
 
 fn interrupt<V: Plain>(edit map: HopscotchMap<V>, interruption: Interruption<V>) {
   claim if (old map).is_valid() { map.is_valid() and map.keeps_walks_of(old map) }
-  claim if (old map).is_valid() {
-    map.capacity() == (old map).capacity() and grew_sparingly(old map, map)
-  }
+  claim if (old map).is_valid() { grew_sparingly(old map, map) }
 
   match interruption {
     :remove(key) => map.remove(key)
@@ -165,7 +171,8 @@ fn interrupt<V: Plain>(edit map: HopscotchMap<V>, interruption: Interruption<V>)
   }
 }
 
-// Returns whether one map accepts another's cursor, after some steps there.
+// Rule 7, for another capacity. Returns whether one map accepts another's cursor, after some steps
+// there.
 pub fn accepts_cursor_of<V: Plain>(
   map: HopscotchMap<V>,
   other: HopscotchMap<V>,
@@ -179,7 +186,7 @@ pub fn accepts_cursor_of<V: Plain>(
   map.can_resume(cursor)
 }
 
-// A cursor that went on after a new key could miss entries, or meet them twice.
+// Rule 7, for a new key. A cursor that went on after one could miss entries, or meet them twice.
 pub fn resumes_after_storing<V: Plain>(
   edit map: HopscotchMap<V>,
   cursor: Cursor,
@@ -206,8 +213,9 @@ fn store<V: Plain>(edit map: HopscotchMap<V>, entry: Entry<V>, uses_put: Bool) {
   }
 }
 
-// Removes keys in any ways, and then stores one. Returns the size in between, if a key was removed
-// and the stored one was new.
+// No numbered rule, but README.md's capacity for a map that shrinks by itself. Removes keys in any
+// ways, and then stores one. Returns the size in between, if a key was removed and the stored one
+// was new.
 pub fn store_after_removals<V: Plain>(
   edit map: HopscotchMap<V>,
   removals: [Interruption<V>],
@@ -230,10 +238,7 @@ pub fn store_after_removals<V: Plain>(
   size_at_first = map.size
   for removal in removals {
     invariant if (old map).is_valid() {
-      map.is_valid()
-        and map.has_same_history(old map)
-        and map.capacity() == (old map).capacity()
-        and map.given_options() == options
+      map.is_valid() and map.has_same_history(old map) and map.given_options() == options
     }
 
     interrupt(edit map, removal)
@@ -246,7 +251,7 @@ pub fn store_after_removals<V: Plain>(
 
 pub type Resize = make_room(Size) | shrink(Size)
 
-// Returns whether any of the calls changed the capacity.
+// Rules 3 and 7, for making room and shrinking. Returns whether any call changed the capacity.
 pub fn resize_in_turn<V: Plain>(edit map: HopscotchMap<V>, calls: [Resize]) -> Bool {
   claim if (old map).is_valid() { map.is_valid() and map.has_same_entries(old map) }
   claim map.insertions == old map.insertions
@@ -283,10 +288,19 @@ pub type Call<V: Plain> =
   | make_room(Size)
   | other(Interruption<V>)
 
+fn make_call<V: Plain>(edit map: HopscotchMap<V>, call: Call<V>) {
+  match call {
+    :put(entry) => store(edit map, entry, uses_put: true)
+    :get_or_insert(entry) => store(edit map, entry, uses_put: false)
+    :make_room(total) => map.make_room(total)
+    :other(interruption) => interrupt(edit map, interruption)
+  }
+}
+
 // `was_room_used` says whether an earlier key had taken the map past the room that was made.
 pub data Growth { size: Size, was_room_used: Bool }
 
-// Makes room, and then any calls but `shrink`. Returns the size at which a call other than
+// Rule 9. Makes room, and then any calls but `shrink`. Returns the size at which a call other than
 // `make_room` first grows the table.
 pub fn first_growth<V: Plain>(edit map: HopscotchMap<V>, total: Size, calls: [Call<V>]) -> Growth? {
   claim if (old map).is_valid() and result is some(growth) {
@@ -296,19 +310,13 @@ pub fn first_growth<V: Plain>(edit map: HopscotchMap<V>, total: Size, calls: [Ca
   map.make_room(total)
   var was_room_used = false
   for call in calls {
-    invariant if (old map).is_valid() {
-      map.is_valid()
-        and (map.wont_grow_before(total) or (was_room_used and map.shrinks_by_itself()))
+    invariant if (old map).is_valid() { map.is_valid() }
+    invariant if (old map).is_valid() and not (was_room_used and map.shrinks_by_itself()) {
+      map.wont_grow_before(total)
     }
 
     (capacity, size) = (map.capacity(), map.size)
-    match call {
-      :put(entry) => map.put(entry.key, entry.value)
-      :get_or_insert(entry) => _ = overwrite(edit map, entry.key, entry.value, entry.value)
-      :make_room(more) => map.make_room(more)
-      :other(interruption) => interrupt(edit map, interruption)
-    }
-
+    make_call(edit map, call)
     if call is not :make_room(_) and map.capacity() > capacity {
       return Growth { size: map.size, was_room_used }
     }
@@ -319,8 +327,9 @@ pub fn first_growth<V: Plain>(edit map: HopscotchMap<V>, total: Size, calls: [Ca
   none
 }
 
-// Asks a map to shrink, and then makes any other calls until one of them removes a key. Returns
-// whether the map shrank by itself meanwhile.
+// No numbered rule, but README.md's promise that `shrink` keeps its room. Asks a map to shrink, and
+// then makes any other calls until one of them removes a key. Returns whether the map shrank by
+// itself meanwhile.
 pub fn shrinks_after_request<V: Plain>(
   edit map: HopscotchMap<V>,
   room_for: Size,
@@ -335,13 +344,7 @@ pub fn shrinks_after_request<V: Plain>(
     }
 
     (capacity, size) = (map.capacity(), map.size)
-    match call {
-      :put(entry) => map.put(entry.key, entry.value)
-      :get_or_insert(entry) => _ = overwrite(edit map, entry.key, entry.value, entry.value)
-      :make_room(total) => map.make_room(total)
-      :other(interruption) => interrupt(edit map, interruption)
-    }
-
+    make_call(edit map, call)
     if map.capacity() < capacity { return true }
     if map.size < size { break }
   }
@@ -351,7 +354,8 @@ pub fn shrinks_after_request<V: Plain>(
 
 pub data Changes { has_grown: Bool, has_shrunk: Bool }
 
-// Makes any calls but resizes, for as long as the size is at least `low` and less than twice that.
+// Rule 10. Makes any calls but resizes, for as long as the size is at least `low` and less than
+// twice that.
 pub fn hover<V: Plain>(edit map: HopscotchMap<V>, low: Size, calls: [Call<V>]) -> Changes {
   claim if (old map).is_valid() { not (result.has_grown and result.has_shrunk) }
 
@@ -366,14 +370,9 @@ pub fn hover<V: Plain>(edit map: HopscotchMap<V>, low: Size, calls: [Call<V>]) -
     }
 
     if not (low <= map.size < 2 * low) { break }
+    if call is :make_room(_) { continue }
     capacity = map.capacity()
-    match call {
-      :put(entry) => store(edit map, entry, true)
-      :get_or_insert(entry) => store(edit map, entry, false)
-      :make_room(_) => continue
-      :other(interruption) => interrupt(edit map, interruption)
-    }
-
+    make_call(edit map, call)
     if map.capacity() > capacity { changes.has_grown = true }
     if map.capacity() < capacity { changes.has_shrunk = true }
   }
