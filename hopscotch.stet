@@ -5,7 +5,7 @@
 // is flagged.
 //
 // This file has the calls. adding.stet says what a new key sets off, sizing.stet how large the
-// table gets, and specs.stet what the terms in the claims mean.
+// table gets, reseeding.stet when it takes a new hash, and specs.stet what the claims' terms mean.
 
 pub module
 
